@@ -1,0 +1,31 @@
+// The app's releases.
+import server/store
+
+// Versions are ordered by their numbers, so 1.10.0 is newer than 1.9.0, whichever came out first.
+pub data Version { major: u32, minor: u32, patch: u32 }
+pub Version is Ordered
+
+pub Version is Shown, FromText {
+  misfit = "must be three numbers, such as 1.4.0"
+
+  fn text(self) -> Text { "{@major}.{@minor}.{@patch}" }
+
+  fn read(text: Str) -> Version? {
+    [major, minor, patch] = text.split('.').list() else return none
+    Version {
+      major: try read_number(major),
+      minor: try read_number(minor),
+      patch: try read_number(patch),
+    }
+  }
+}
+
+// A leading zero is refused, so that each version has one spelling.
+fn read_number(digits: Str) -> u32? {
+  if digits.size > 1 and digits.starts_with("0") { return none }
+  u32.of(try digits.to_u64())
+}
+
+pub data Release { published_at: Moment }
+
+pub type Catalog = store.Table<Version, Release>

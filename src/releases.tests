@@ -1,0 +1,13 @@
+fn version(text: Str) -> Version { Version.read(text) else panic("that's a version") }
+
+expect version("1.10.0") > version("1.9.7")
+expect version("2.0.0") > version("1.10.0")
+
+test "a version reads back from its text" (original: Version) {
+  expect Version.read("{original}") == original
+}
+
+test "a version is exactly three plain numbers" {
+  text = each("", "1.2", "1.2.3.4", "1..3", "01.2.3", "+1.2.3", "1.2.3-beta", "1.2.4294967296")
+  expect Version.read(text) is none
+}
