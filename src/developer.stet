@@ -1,12 +1,20 @@
 // The routes that the developer's build system and shop call.
+import codec
 import error
 import json { Json }
+import server/auth
 import server/http { Created, Reply, Request, Response, Staff }
 import server/verbs { Verbs }
+import ./answers
+import ./purchases { Ledger, Order, Seats }
 import ./releases { Release, Version }
-import ./state { database }
+import ./state { database, License }
 
-pub fn add_routes(edit router: http.Router<Text>) { router.write("POST /releases", publish) }
+pub fn add_routes(edit router: http.Router<Text>) {
+  router.write("POST /releases", publish)
+  router.write("POST /licenses", sell)
+  router.read("GET /licenses/:id", show)
+}
 
 data NewRelease is Json { version: Version }
 data ReleaseAnswer is Json { version: Version, published_at: Moment }
@@ -19,5 +27,30 @@ fn publish(caller: Staff<Text>, request: Request, new: NewRelease) -> Response {
 
     state.releases.insert(new.version, Release { published_at: tx.now })
     Created(ReleaseAnswer { version: new.version, published_at: tx.now }).respond()
+  })
+}
+
+data Sale is Json { order: Order, seats: Seats }
+
+fn sell(caller: Staff<Text>, request: Request, sale: Sale) -> Response {
+  key = auth.new_prefixed_token("lic_")
+  database.write(request, caller, (state, tx) => {
+    if state.licenses.has(sale.order) {
+      fail error.conflict("That order has already been recorded.", code: "order_recorded")
+    }
+
+    license = License {
+      key_hash: codec.hex(key.hash),
+      ledger: Ledger(sale.order, sale.seats, tx.now),
+    }
+
+    state.licenses.insert(sale.order, license)
+    Created(answers.describe(sale.order, license, state.releases)).respond().with_token("key", key)
+  })
+}
+
+fn show(_: Staff<Text>, request: Request, id: Str) -> answers.LicenseAnswer {
+  database.read(request, state => {
+    answers.describe(id, error.found(state.licenses.get(id)), state.releases)
   })
 }

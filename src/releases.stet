@@ -29,3 +29,21 @@ fn read_number(digits: Str) -> u32? {
 pub data Release { published_at: Moment }
 
 pub type Catalog = store.Table<Version, Release>
+
+// Returns the highest version among those that were published before `deadline`.
+pub fn newest_before(catalog: Catalog, deadline: Moment) -> Version? {
+  claim if result is some(newest) { came_out_before(catalog, newest, deadline) }
+  claim every version: Version {
+    if came_out_before(catalog, version, deadline) { result is some(newest) and version <= newest }
+  }
+
+  for row in catalog.all().reversed() {
+    if row.value().published_at < deadline { return row.key() }
+  }
+
+  none
+}
+
+pub spec fn came_out_before(catalog: Catalog, version: Version, deadline: Moment) -> Bool {
+  catalog.row(version) is some(release) and release.published_at < deadline
+}

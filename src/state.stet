@@ -2,9 +2,25 @@
 // change is synced to a log on disk before its response is sent.
 import server/saved_state { Tx }
 import server/store
+import ./purchases { Ledger }
 import ./releases { Catalog }
 
-pub type State { pub releases: Catalog = store.Table() }
+// A license key is shown once, and only its hash is kept.
+pub data License { key_hash: Text, ledger: Ledger }
+
+pub data LicenseIndexes { key_hash: store.Index<Text> }
+
+pub LicenseIndexes is store.Indexes<Text, License> {
+  fn add_keys(edit self, _id: Text, license: License) { @key_hash.add_unique(license.key_hash) }
+}
+
+pub type State {
+  pub releases: Catalog = store.Table(),
+
+  // A license's id is the order that it was first bought with.
+  pub licenses: store.Table<Text, License, store.InMemory, LicenseIndexes> = store.Table(),
+}
+
 pub State is store.Tables
 
 pub const database = saved_state.Database<State>.new()
@@ -12,7 +28,7 @@ pub const database = saved_state.Database<State>.new()
 pub State is saved_state.Stored {
   fn rules(before: State, after: State, edit tx: Tx) {
     // A new table won't compile until it's listed here.
-    State { releases } = after
+    State { releases, licenses: _ } = after
 
     releases_stay = releases.all_old_rows(before.releases, _ => false)
     kept_releases = tx.keeps_rule("a release is never removed or given another date", releases_stay)
