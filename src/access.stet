@@ -1,10 +1,18 @@
-// Who is calling. The developer sends the token from the DEVELOPER_TOKEN setting.
+// Who is calling. The developer sends the token from the DEVELOPER_TOKEN setting, and a customer or
+// their installation sends a license key.
+import codec
+import error
 import keys { Key, Keys }
 import settings
 import server/auth
 import server/http
+import ./state { database }
 
+const customer_role = 0
 pub const developer_role = 1
+
+// This keeps a license whose id is "developer" apart from the developer.
+const customer_prefix = "license:"
 
 pub fn developer_token() -> Key {
   token = Keys.get("DEVELOPER_TOKEN") else fail settings.invalid("DEVELOPER_TOKEN", "is required")
@@ -20,5 +28,16 @@ pub fn sign_in(request: http.SignInRequest, token: Key) -> auth.SignIn<Text> {
     return auth.key_unavailable(e)
   }
 
-  auth.by_proof(proof, developer_role)
+  if proof is not none { return auth.by_proof(proof, developer_role) }
+
+  auth.by_hash(request.bearer(), hash => {
+    (id, _) =
+      database.state().licenses.find(it => it.key_hash, codec.hex(hash)) else return :unknown
+    :found("{customer_prefix}{id}", customer_role)
+  })
+}
+
+// Returns the id of the license whose key the caller sent. A customer's route takes no other id.
+pub fn own_license(caller: http.SignedIn<Text>) -> Text {
+  caller.id.strip_prefix(customer_prefix) else fail error.forbidden()
 }

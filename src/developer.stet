@@ -14,6 +14,7 @@ pub fn add_routes(edit router: http.Router<Text>) {
   router.write("POST /releases", publish)
   router.write("POST /licenses", sell)
   router.read("GET /licenses/:id", show)
+  router.write("POST /licenses/:id/key", replace_key)
 }
 
 data NewRelease is Json { version: Version }
@@ -52,5 +53,16 @@ fn sell(caller: Staff<Text>, request: Request, sale: Sale) -> Response {
 fn show(_: Staff<Text>, request: Request, id: Str) -> answers.LicenseAnswer {
   database.read(request, state => {
     answers.describe(id, error.found(state.licenses.get(id)), state.releases)
+  })
+}
+
+// This is for a key that was lost or has leaked. The old one stops working.
+fn replace_key(caller: Staff<Text>, request: Request, id: Str) -> Response {
+  key = auth.new_prefixed_token("lic_")
+  database.write(request, caller, (state, _) => {
+    var license = error.found(state.licenses.get(id))
+    license.key_hash = codec.hex(key.hash)
+    state.licenses.put(id, license)
+    http.json_of(200, answers.describe(id, license, state.releases)).with_token("key", key)
   })
 }

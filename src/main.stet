@@ -6,10 +6,12 @@ import server/config
 import server/http
 import server/saved_state
 import ./access
+import ./customer
 import ./developer
 import ./state { database }
 
 fn add_routes(edit router: http.Router<Text>) {
+  customer.add_routes(edit router)
   developer.add_routes(edit router)
   router.health("/healthz", () => true)
 }

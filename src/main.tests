@@ -1,7 +1,10 @@
 // These tests run the real server on a simulated network, disk and clock, which starts on
 // 2027-03-01.
 import json
-import server/scenarios { Reply, TestClient, anonymous, as_user, day, kill, move_clock, start }
+import server/scenarios {
+  Reply, TestClient, anonymous, as_user, checkpoint, count_writes_containing, day, kill, move_clock,
+  start,
+}
 
 with scenarios
 
@@ -25,6 +28,11 @@ fn publish(version: Str) { expect try_to_publish(version).status() == 201 }
 
 fn try_to_sell(order: Str, seats: Int) -> Reply {
   shop().post("/licenses", json.object().put("order", order).put("seats", seats).finish())
+}
+
+// Returns a client that has the new license's key.
+fn sell(order: Str, seats: Int) -> TestClient {
+  with_bearer(order, try_to_sell(order, seats).text_at("key"))
 }
 
 // ## Releases
@@ -75,5 +83,31 @@ test "an order buys one license, for 1 to 100 computers" {
     expect try_to_sell("bo", 0).status() == 400 and try_to_sell("bo", 101).status() == 400
     expect try_to_sell("b/o", 1).status() == 400
     expect shop().get("/licenses/bo").status() == 404
+  })
+}
+
+// ## Keys
+
+test "a key opens its own license, and none of the developer's routes" {
+  with_server(() => {
+    (ann, impostor) = (sell("ann", 2), sell("developer", 1))
+    expect ann.get("/license").text_at("id") == "ann"
+    expect impostor.get("/licenses/ann").status() == 403
+    expect impostor.post("/releases", `{"version":"1.0.0"}`).status() == 403
+    expect shop().get("/license").status() == 403
+    expect anonymous().get("/license").status() == 401
+  })
+}
+
+test "a replaced key stops working, and no key is saved or logged" {
+  with_server(() => {
+    since = checkpoint()
+    old_key = try_to_sell("ann", 2).text_at("key")
+    new_key = shop().post("/licenses/ann/key", "").text_at("key")
+    expect with_bearer("ann", old_key).get("/license").status() == 401
+    expect with_bearer("ann", new_key).get("/license").int_at("seats") == 2
+    for key in [old_key, new_key] {
+      expect count_writes_containing(key) == 0 and not since.was_logged(key)
+    }
   })
 }

@@ -1,5 +1,6 @@
 // The stored data, and the rules that every change has to follow. Rows are kept in memory, and each
 // change is synced to a log on disk before its response is sent.
+import error
 import server/saved_state { Tx }
 import server/store
 import ./purchases { Ledger }
@@ -26,6 +27,12 @@ pub State is store.Tables
 pub const database = saved_state.Database<State>.new()
 
 pub State is saved_state.Stored {
+  // A key may be replaced while a request that sent it is waiting for its turn.
+  fn check_caller(self, user: saved_state.AppUser, _now: Moment) {
+    hash = user.key_hash else return
+    if @licenses.find(it => it.key_hash, hash) is none { fail error.new(401, code: "key_replaced") }
+  }
+
   fn rules(before: State, after: State, edit tx: Tx) {
     // A new table won't compile until it's listed here.
     State { releases, licenses: _ } = after
