@@ -1,6 +1,7 @@
 // What the service says about a license. These have their own types, so that a field that's added
 // to a stored row isn't sent by accident.
 import json { Json }
+import server/http
 import ./releases { Catalog, Version }
 import ./state { License }
 
@@ -9,10 +10,14 @@ pub data LicenseAnswer {
   newest_release: Version?,
   updates_until: Moment?,
   seats: Int,
+  machines: List<MachineAnswer>,
   purchases: List<PurchaseAnswer>,
 }
 
 pub LicenseAnswer is Json { writes_null = true }
+
+pub data MachineAnswer { id: Int, name: Text?, activated_at: Moment, last_seen_at: Moment }
+pub MachineAnswer is Json { writes_null = true }
 
 pub data PurchaseAnswer {
   order: Text,
@@ -31,6 +36,12 @@ pub fn describe(id: Str, license: License, catalog: Catalog) -> LicenseAnswer {
     newest_release: ledger.newest_release(catalog),
     updates_until: ledger.updates_until(),
     seats: ledger.seats(),
+    machines: license.fleet.machines.map(machine => MachineAnswer {
+      id: machine.id,
+      name: machine.name,
+      activated_at: machine.activated_at,
+      last_seen_at: machine.last_seen_at,
+    }),
     purchases: ledger.purchases.map(purchase => PurchaseAnswer {
       order: purchase.order,
       paid_at: purchase.paid_at,
@@ -39,4 +50,31 @@ pub fn describe(id: Str, license: License, catalog: Catalog) -> LicenseAnswer {
       newest_release: purchase.newest_release(catalog),
     }),
   }
+}
+
+pub data CheckInAnswer {
+  machine: Int,
+  newest_release: Version?,
+  updates_until: Moment?,
+  seats: Int,
+  machine_count: Int,
+}
+
+pub CheckInAnswer is Json { writes_null = true }
+
+pub fn admit(machine: Int, license: License, catalog: Catalog) -> CheckInAnswer {
+  CheckInAnswer {
+    machine,
+    newest_release: license.ledger.newest_release(catalog),
+    updates_until: license.ledger.updates_until(),
+    seats: license.ledger.seats(),
+    machine_count: license.fleet.machines.size,
+  }
+}
+
+data RefusalAnswer { error: Text, message: Text, newest_release: Version? }
+RefusalAnswer is Json { writes_null = true }
+
+pub fn refuse(status: u16, code: Str, message: Str, newest_release: Version?) -> http.Response {
+  http.json(status, json.encode(RefusalAnswer { error: code, message, newest_release }))
 }

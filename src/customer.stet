@@ -1,16 +1,45 @@
 // The routes that a customer and their installations call, with the license key.
 import error
-import server/http { Request, SignedIn }
+import server/http { Later, Request, Response, SignedIn }
+import server/rules
 import server/verbs { Verbs }
 import ./access
 import ./answers
+import ./licenses
+import ./machines { Report }
 import ./state { database }
 
-pub fn add_routes(edit router: http.Router<Text>) { router.read("GET /license", show) }
+pub fn add_routes(edit router: http.Router<Text>) {
+  router.read("GET /license", show)
+  router.write("POST /license/check-ins", check_in)
+  router.write("DELETE /license/machines/:machine", release)
+}
 
 fn show(caller: SignedIn<Text>, request: Request) -> answers.LicenseAnswer {
   id = access.own_license(caller)
   database.read(request, state => {
     answers.describe(id, error.found(state.licenses.get(id)), state.releases)
+  })
+}
+
+// A check-in is safe to repeat, so it ignores an idempotency key. With one, two copies could be
+// sent a stored answer, and never be counted.
+fn check_in(caller: SignedIn<Text>, request: Request, body: Later<Report>) -> Response {
+  id = access.own_license(caller)
+  database.write(request, rules.caller(caller).ignore_idempotency_key(), (state, tx) => {
+    licenses.change(edit state, id, (license, catalog) => {
+      machine = license.fleet.check_in(body.read(), license.ledger.seats(), tx.now)
+      http.json_of(200, answers.admit(machine, license, catalog))
+    })
+  })
+}
+
+fn release(caller: SignedIn<Text>, request: Request, machine: Int) -> Response {
+  id = access.own_license(caller)
+  database.write(request, caller, (state, _) => {
+    licenses.change(edit state, id, (license, catalog) => {
+      license.fleet.release(machine)
+      http.json_of(200, answers.describe(id, license, catalog))
+    })
   })
 }

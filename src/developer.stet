@@ -6,6 +6,7 @@ import server/auth
 import server/http { Created, Reply, Request, Response, Staff }
 import server/verbs { Verbs }
 import ./answers
+import ./machines { Fleet }
 import ./purchases { Ledger, Order, Seats }
 import ./releases { Release, Version }
 import ./state { database, License }
@@ -43,6 +44,7 @@ fn sell(caller: Staff<Text>, request: Request, sale: Sale) -> Response {
     license = License {
       key_hash: codec.hex(key.hash),
       ledger: Ledger(sale.order, sale.seats, tx.now),
+      fleet: Fleet(),
     }
 
     state.licenses.insert(sale.order, license)

@@ -1,10 +1,13 @@
 // These tests run the real server on a simulated network, disk and clock, which starts on
 // 2027-03-01.
 import json
+import tasks
 import server/scenarios {
   Reply, TestClient, anonymous, as_user, checkpoint, count_writes_containing, day, kill, move_clock,
   start,
 }
+import ./hardware { Hardware }
+import ./machines { Report }
 
 with scenarios
 
@@ -33,6 +36,16 @@ fn try_to_sell(order: Str, seats: Int) -> Reply {
 // Returns a client that has the new license's key.
 fn sell(order: Str, seats: Int) -> TestClient {
   with_bearer(order, try_to_sell(order, seats).text_at("key"))
+}
+
+// Returns hardware that shares no part with that of any other name.
+fn computer(name: Str) -> Hardware {
+  label = "{name}'s part"
+  Hardware { board: label, disk: label, network: label, cpu: label, gpu: label, memory: label }
+}
+
+fn check_in(client: TestClient, hardware: Hardware) -> Reply {
+  client.post("/license/check-ins", json.encode(Report { hardware }))
 }
 
 // ## Releases
@@ -109,5 +122,69 @@ test "a replaced key stops working, and no key is saved or logged" {
     for key in [old_key, new_key] {
       expect count_writes_containing(key) == 0 and not since.was_logged(key)
     }
+  })
+}
+
+// ## Machines
+
+test "a full license refuses a new machine until an old one is released" {
+  with_server(() => {
+    publish("1.0.0")
+    ann = sell("ann", 2)
+    named = json.encode(Report { hardware: computer("desk"), name: "Study" })
+    expect ann.post("/license/check-ins", named).text_at("newest_release") == "1.0.0"
+    expect check_in(ann, computer("laptop")).int_at("machine") == 2
+    expect check_in(ann, computer("desk")).int_at("machine") == 1
+
+    refused = check_in(ann, computer("new"))
+    expect refused.status() == 409 and refused.text_at("error") == "no_free_seat"
+    expect refused.text_at("newest_release") == "1.0.0"
+
+    expect ann.delete("/license/machines/2").int_at("machines.size") == 1
+    expect ann.delete("/license/machines/2").status() == 404
+    expect check_in(ann, computer("new")).int_at("machine") == 3
+    expect check_in(ann, computer("laptop")).status() == 409
+    expect ann.get("/license").text_at("machines.0.name") == "Study"
+  })
+}
+
+test "a computer is still the same machine once every part has been replaced in turn" {
+  with_server(() => {
+    ann = sell("ann", 1)
+    var desk = computer("desk")
+    for step in 0..=6 {
+      expect check_in(ann, desk).int_at("machine") == 1
+      match step {
+        0 => desk.board = "new"
+        1 => desk.disk = "new"
+        2 => desk.network = "new"
+        3 => desk.cpu = "new"
+        4 => desk.gpu = none
+        else => desk.memory = "new"
+      }
+    }
+
+    expect check_in(ann, computer("desk")).status() == 409
+  })
+}
+
+test "a report with too few parts is refused, and the answer still names the newest release" {
+  with_server(() => {
+    publish("1.0.0")
+    refused = sell("ann", 1).post("/license/check-ins", `{"hardware":{"board":"b"}}`)
+    expect refused.status() == 400 and refused.text_at("error") == "bad_request"
+    expect refused.text_at("message").contains("at least four parts")
+    expect refused.text_at("newest_release") == "1.0.0"
+  })
+}
+
+test "when three computers want the last seat, one gets it" {
+  with_server(() => {
+    ann = sell("ann", 1)
+    statuses = simulate(only: [], () => {
+      tasks.map_index(3, i => check_in(ann, computer("{i}")).status())
+    })
+
+    expect statuses.sorted() == [200, 409, 409]
   })
 }

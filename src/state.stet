@@ -3,11 +3,12 @@
 import error
 import server/saved_state { Tx }
 import server/store
+import ./machines { Fleet }
 import ./purchases { Ledger }
 import ./releases { Catalog }
 
 // A license key is shown once, and only its hash is kept.
-pub data License { key_hash: Text, ledger: Ledger }
+pub data License { key_hash: Text, ledger: Ledger, fleet: Fleet }
 
 pub data LicenseIndexes { key_hash: store.Index<Text> }
 
@@ -35,10 +36,20 @@ pub State is saved_state.Stored {
 
   fn rules(before: State, after: State, edit tx: Tx) {
     // A new table won't compile until it's listed here.
-    State { releases, licenses: _ } = after
+    State { releases, licenses } = after
 
     releases_stay = releases.all_old_rows(before.releases, _ => false)
     kept_releases = tx.keeps_rule("a release is never removed or given another date", releases_stay)
     proved require kept_releases
+
+    within_seats = licenses.all_changes(before.licenses, (_, old_license, new_license) => {
+      license = new_license else return true
+      machine_count = license.fleet.machines.size
+      machine_count <= license.ledger.seats()
+        or machine_count <= (old_license?.fleet.machines.size else 0)
+    })
+
+    kept_seats = tx.keeps_rule("a machine is only added if there's a seat for it", within_seats)
+    proved require kept_seats
   }
 }

@@ -1,0 +1,32 @@
+// The one way in which a route changes a license.
+import error
+import server/http { Response }
+import ./answers
+import ./refusals { Refusal }
+import ./releases { Catalog }
+import ./state { License, State }
+
+// Saves what `make_change` does to the license, and returns its response. If it's refused or its
+// input is bad, nothing is saved, and the response says why, and still names the newest release
+// that the customer may run.
+pub fn change(
+  edit state: State,
+  id: Str,
+  make_change: fn(edit License, Catalog) -> Response fails Refusal | error.Error,
+) -> Response {
+  stored = error.found(state.licenses.get(id))
+  var license = copy stored
+  response = make_change(edit license, state.releases) catch e {
+    newest_release = stored.ledger.newest_release(state.releases)
+    return match e {
+      Refusal(refusal) =>
+        answers.refuse(refusal.status, refusal.name, refusal.message, newest_release)
+      error.Error(failure) if failure.status == 400 =>
+        answers.refuse(400, "bad_request", failure.public_message(), newest_release)
+      error.Error(failure) => fail failure
+    }
+  }
+
+  state.licenses.put(id, license)
+  response
+}

@@ -1,0 +1,5 @@
+// Why a request about a license may be turned down. A case's name is the code that the client gets.
+pub table Refusal | status: u16 | message: Str {
+  no_free_seat    | 409         | "Every seat is in use. Release a machine, or upgrade."
+  no_such_machine | 404         | "This license has no such machine."
+}
