@@ -54,6 +54,7 @@ pub fn describe(id: Str, license: License, catalog: Catalog) -> LicenseAnswer {
 
 pub data CheckInAnswer {
   machine: Int,
+  ticket: Text,
   newest_release: Version?,
   updates_until: Moment?,
   seats: Int,
@@ -62,9 +63,10 @@ pub data CheckInAnswer {
 
 pub CheckInAnswer is Json { writes_null = true }
 
-pub fn admit(machine: Int, license: License, catalog: Catalog) -> CheckInAnswer {
+pub fn admit(machine: Int, ticket: Str, license: License, catalog: Catalog) -> CheckInAnswer {
   CheckInAnswer {
     machine,
+    ticket,
     newest_release: license.ledger.newest_release(catalog),
     updates_until: license.ledger.updates_until(),
     seats: license.ledger.seats(),

@@ -28,8 +28,9 @@ fn check_in(caller: SignedIn<Text>, request: Request, body: Later<Report>) -> Re
   id = access.own_license(caller)
   database.write(request, rules.caller(caller).ignore_idempotency_key(), (state, tx) => {
     licenses.change(edit state, id, (license, catalog) => {
-      machine = license.fleet.check_in(body.read(), license.ledger.seats(), tx.now)
-      http.json_of(200, answers.admit(machine, license, catalog))
+      ticket = tx.new_id()
+      machine = license.fleet.check_in(body.read(), ticket, license.ledger.seats(), tx.now)
+      http.json_of(200, answers.admit(machine, ticket, license, catalog))
     })
   })
 }

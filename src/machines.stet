@@ -1,56 +1,134 @@
 // The machines that use a license, and how a check-in is matched to one of them.
+//
+// Labels alone can't tell a clone from a part that was swapped out and back in. So each answer has
+// a ticket, which the installation sends with its next check-in, and that lets us follow each copy
+// of the app. A copy that we can't follow may be a clone, but may as well be a reinstall or a
+// restored backup. So it shares its machine until it's seen to take turns with another copy.
 import json { Json }
 import server/store
 import ./hardware { Hardware, are_similar, similarity }
 import ./refusals { Refusal }
 
+// A license that has this many refuses more. Forgetting the oldest instead would let a large enough
+// group of clones push each other out, and never be counted.
+const max_installations = 500
+
 // It helps a customer choose which machine to release, and plays no part in matching.
 pub type Name = Text where 1 <= it.char_count() <= 100
 
-// What an installation sends when it checks in.
-pub data Report { hardware: Hardware, name: Name? = none }
+// What an installation sends when it checks in. `ticket` is from the last answer that it got.
+pub data Report { hardware: Hardware, ticket: Text? = none, name: Name? = none }
 pub Report is Json
 
+// A license's check-ins are numbered, and each is called a turn. Matching goes by those and not by
+// the time, so that setting the clock can't change their order.
 pub data Machine {
   id: Int,
   name: Name?,
-  hardware: Hardware,
+  hardware: Hardware,  // from its last check-in, so that gradual changes can add up
+  last_turn: Int,
   activated_at: Moment,
   last_seen_at: Moment,
+}
+
+// One copy of the app, as it was at its last check-in.
+pub data Installation {
+  machine: Int,
+  hardware: Hardware,
+  ticket: Text,
+  first_turn: Int,
+  last_turn: Int,
 }
 
 pub type Fleet {
   pub readonly machines: List<Machine> = [],  // oldest first
   pub readonly activations: Int = 0,  // how many there have ever been, which numbers the machines
+  installations: List<Installation> = [],  // in the order of their last turns
+  turn: Int = 0,
 }
 
 pub Fleet is store.Row
 
 pub fn Fleet.new() -> Fleet { Fleet {} }
 
-// Returns the id of the machine that sent the report, and activates it if it's new.
-pub fn Fleet.check_in(edit self, report: Report, seats: Int, now: Moment) -> Int {
-  id = @recognize(report) else @activate(report, seats, now)
+// Returns the id of the machine that sent the report, and activates it if it's new. The sender has
+// to be given `new_ticket`.
+pub fn Fleet.check_in(edit self, report: Report, new_ticket: Str, seats: Int, now: Moment) -> Int {
+  sender = @find_sender(report)
+  if sender is none and @installations.size >= max_installations {
+    fail Refusal.too_many_installations
+  }
+
+  id = @recognize(sender, report.hardware) else @activate(report.hardware, seats, now)
+  @turn += 1
+
   edit machine =
     @machines.first_where(each => each.id == id) else panic("it was just found or added")
-  machine.hardware = report.hardware  // so that gradual changes can add up to a whole new computer
+  machine.hardware = report.hardware
+  machine.last_turn = @turn
   machine.last_seen_at = now
   if report.name is not none { machine.name = report.name }
+
+  // Copies on exactly the same hardware, such as two systems on one computer, are merged.
+  @installations.retain(other => {
+    other != sender and not (other.machine == id and other.hardware == report.hardware)
+  })
+
+  @installations.push(Installation {
+    machine: id,
+    hardware: report.hardware,
+    ticket: new_ticket,
+    first_turn: sender?.first_turn else @turn,
+    last_turn: @turn,
+  })
+
   id
 }
 
-fn Fleet.recognize(self, report: Report) -> Int? {
-  similar = @machines.filter(machine => are_similar(machine.hardware, report.hardware))
-  similar.max_by(machine => similarity(machine.hardware, report.hardware))?.id
+// Returns the installation that sent the report, if it's known and its machine is still similar. So
+// a ticket can't be carried from computer to computer. Without one, exactly the same labels will
+// do, so that a clone can't hide by dropping its ticket.
+fn Fleet.find_sender(self, report: Report) -> Installation? {
+  @installations.last_where(
+    each => each.ticket == report.ticket and @resembles(each.machine, report.hardware)
+  )
+    else @installations.last_where(
+      each => each.hardware == report.hardware and @resembles(each.machine, report.hardware)
+    )
 }
 
-fn Fleet.activate(edit self, report: Report, seats: Int, now: Moment) -> Int {
+fn Fleet.resembles(self, id: Int, hardware: Hardware) -> Bool {
+  @machines.any(machine => machine.id == id and are_similar(machine.hardware, hardware))
+}
+
+// Returns the machine that the sender counts as, or none if it needs an activation of its own.
+fn Fleet.recognize(self, sender: Installation?, hardware: Hardware) -> Int? {
+  known = sender else return closest_machine(@machines, hardware)
+  is_clone =
+    @installations.any(other => known.takes_turns_with(other) and other.hardware != hardware)
+  if is_clone { none } else { known.machine }
+}
+
+// Whether a check-in by this one would complete the pattern: the other, this, the other, this.
+// Going back to an old disk or backup once doesn't.
+fn Installation.takes_turns_with(self, other: Installation) -> Bool {
+  other.machine == @machine and other.first_turn < @last_turn < other.last_turn
+}
+
+// A tie goes to the one that was seen last.
+fn closest_machine(machines: [Machine], hardware: Hardware) -> Int? {
+  similar = machines.filter(machine => are_similar(machine.hardware, hardware))
+  similar.max_by(machine => (similarity(machine.hardware, hardware), machine.last_turn))?.id
+}
+
+fn Fleet.activate(edit self, hardware: Hardware, seats: Int, now: Moment) -> Int {
   if @machines.size >= seats { fail Refusal.no_free_seat }
   @activations += 1
   @machines.push(Machine {
     id: @activations,
     name: none,
-    hardware: report.hardware,
+    hardware,
+    last_turn: @turn,
     activated_at: now,
     last_seen_at: now,
   })
@@ -61,4 +139,5 @@ fn Fleet.activate(edit self, report: Report, seats: Int, now: Moment) -> Int {
 pub fn Fleet.release(edit self, id: Int) {
   if not @machines.any(machine => machine.id == id) { fail Refusal.no_such_machine }
   @machines.retain(machine => machine.id != id)
+  @installations.retain(each => each.machine != id)
 }

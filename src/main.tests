@@ -44,8 +44,8 @@ fn computer(name: Str) -> Hardware {
   Hardware { board: label, disk: label, network: label, cpu: label, gpu: label, memory: label }
 }
 
-fn check_in(client: TestClient, hardware: Hardware) -> Reply {
-  client.post("/license/check-ins", json.encode(Report { hardware }))
+fn check_in(client: TestClient, hardware: Hardware, ticket: Text? = none) -> Reply {
+  client.post("/license/check-ins", json.encode(Report { hardware, ticket }))
 }
 
 // ## Releases
@@ -186,5 +186,26 @@ test "when three computers want the last seat, one gets it" {
     })
 
     expect statuses.sorted() == [200, 409, 409]
+  })
+}
+
+test "tickets tell a swapped part from a clone, across restarts and whatever the idempotency key" {
+  with_server(() => {
+    ann = sell("ann", 2).with_header("idempotency-key", "always the same")
+    (desk, docked) = (computer("desk"), Hardware { ..computer("desk"), network: "dock" })
+    var ticket = ""
+    for hardware in [desk, docked, desk, docked, desk] {
+      reply = check_in(ann, hardware, ticket)
+      expect reply.int_at("machine_count") == 1
+      ticket = reply.text_at("ticket")
+    }
+
+    // Both copies start out with that ticket.
+    original = check_in(ann, desk, ticket)
+    clone = check_in(ann, docked, ticket)
+    kill()
+    start([])
+    expect check_in(ann, desk, original.text_at("ticket")).int_at("machine") == 1
+    expect check_in(ann, docked, clone.text_at("ticket")).int_at("machine") == 2
   })
 }

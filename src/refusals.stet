@@ -1,5 +1,6 @@
 // Why a request about a license may be turned down. A case's name is the code that the client gets.
-pub table Refusal | status: u16 | message: Str {
-  no_free_seat    | 409         | "Every seat is in use. Release a machine, or upgrade."
-  no_such_machine | 404         | "This license has no such machine."
+pub table Refusal        | status: u16 | message: Str {
+  no_free_seat           | 409         | "Every seat is in use. Release a machine, or upgrade."
+  no_such_machine        | 404         | "This license has no such machine."
+  too_many_installations | 409         | "Too many copies have checked in. Release this machine, and try again."
 }

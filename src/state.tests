@@ -37,7 +37,7 @@ fn activate(edit state: State, count: Int) {
     "ann",
     license => for i in 0..count {
       hardware = Hardware { board: "{i}", disk: "{i}", cpu: "{i}", gpu: "{i}" }
-      _ = license.fleet.check_in(Report { hardware }, count, now) catch _ {
+      _ = license.fleet.check_in(Report { hardware }, "ticket {i}", count, now) catch _ {
         panic("there's a seat")
       }
     },
