@@ -29,6 +29,9 @@ pub data Machine {
   last_turn: Int,
   activated_at: Moment,
   last_seen_at: Moment,
+
+  // Since its last check-in, an unknown copy that could have been it was taken for another machine.
+  may_be_vacant: Bool = false,
 }
 
 // One copy of the app, as it was at its last check-in.
@@ -62,12 +65,13 @@ pub fn Fleet.check_in(edit self, report: Report, new_ticket: Str, seats: Int, no
   id = @recognize(sender, report.hardware) else @activate(report.hardware, seats, now)
   @turn += 1
 
-  edit machine =
-    @machines.first_where(each => each.id == id) else panic("it was just found or added")
-  machine.hardware = report.hardware
-  machine.last_turn = @turn
-  machine.last_seen_at = now
-  if report.name is not none { machine.name = report.name }
+  for edit machine in @machines {
+    if machine.id == id {
+      machine.note_check_in(report, @turn, now)
+    } else if sender is none and are_similar(machine.hardware, report.hardware) {
+      machine.may_be_vacant = true
+    }
+  }
 
   // Copies on exactly the same hardware, such as two systems on one computer, are merged.
   @installations.retain(other => {
@@ -85,16 +89,25 @@ pub fn Fleet.check_in(edit self, report: Report, new_ticket: Str, seats: Int, no
   id
 }
 
-// Returns the installation that sent the report, if it's known and its machine is still similar. So
-// a ticket can't be carried from computer to computer. Without one, exactly the same labels will
-// do, so that a clone can't hide by dropping its ticket.
+fn Machine.note_check_in(edit self, report: Report, turn: Int, now: Moment) {
+  if report.name is not none { @name = report.name }
+  @hardware = report.hardware
+  @last_turn = turn
+  @last_seen_at = now
+  @may_be_vacant = false
+}
+
+// Returns the installation that sent the report, if it's known. A ticket counts only on similar
+// hardware, or it could be carried from computer to computer. Without one, exactly the same labels
+// will do, so that a clone can't hide by dropping its ticket.
 fn Fleet.find_sender(self, report: Report) -> Installation? {
-  @installations.last_where(
-    each => each.ticket == report.ticket and @resembles(each.machine, report.hardware)
-  )
-    else @installations.last_where(
-      each => each.hardware == report.hardware and @resembles(each.machine, report.hardware)
-    )
+  by_ticket = @installations.last_where(each => {
+    each.ticket == report.ticket and are_similar(each.hardware, report.hardware)
+  })
+
+  by_ticket else @installations.last_where(each => {
+    each.hardware == report.hardware and @resembles(each.machine, report.hardware)
+  })
 }
 
 fn Fleet.resembles(self, id: Int, hardware: Hardware) -> Bool {
@@ -103,10 +116,23 @@ fn Fleet.resembles(self, id: Int, hardware: Hardware) -> Bool {
 
 // Returns the machine that the sender counts as, or none if it needs an activation of its own.
 fn Fleet.recognize(self, sender: Installation?, hardware: Hardware) -> Int? {
-  known = sender else return closest_machine(@machines, hardware)
-  is_clone =
-    @installations.any(other => known.takes_turns_with(other) and other.hardware != hardware)
-  if is_clone { none } else { known.machine }
+  if sender is some(known) {
+    if @resembles(known.machine, hardware) and not @is_clone(known, hardware) {
+      return known.machine
+    }
+  } else {
+    similar = @machines.filter(machine => are_similar(machine.hardware, hardware))
+    if closest(similar, hardware) is some(id) { return id }
+  }
+
+  // Two computers may have been sharing a machine only because one was mistaken for its twin. If
+  // so, the machine that it left is free. A computer that's like none before it can't be either.
+  if not @installations.any(each => are_similar(each.hardware, hardware)) { return none }
+  closest(@machines.filter(machine => machine.may_be_vacant), hardware)
+}
+
+fn Fleet.is_clone(self, sender: Installation, hardware: Hardware) -> Bool {
+  @installations.any(other => sender.takes_turns_with(other) and other.hardware != hardware)
 }
 
 // Whether a check-in by this one would complete the pattern: the other, this, the other, this.
@@ -116,9 +142,8 @@ fn Installation.takes_turns_with(self, other: Installation) -> Bool {
 }
 
 // A tie goes to the one that was seen last.
-fn closest_machine(machines: [Machine], hardware: Hardware) -> Int? {
-  similar = machines.filter(machine => are_similar(machine.hardware, hardware))
-  similar.max_by(machine => (similarity(machine.hardware, hardware), machine.last_turn))?.id
+fn closest(machines: [Machine], hardware: Hardware) -> Int? {
+  machines.max_by(machine => (similarity(machine.hardware, hardware), machine.last_turn))?.id
 }
 
 fn Fleet.activate(edit self, hardware: Hardware, seats: Int, now: Moment) -> Int {
