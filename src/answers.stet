@@ -2,6 +2,7 @@
 // to a stored row isn't sent by accident.
 import json { Json }
 import server/http
+import ./purchases { Kind }
 import ./releases { Catalog, Version }
 import ./state { License }
 
@@ -21,9 +22,11 @@ pub MachineAnswer is Json { writes_null = true }
 
 pub data PurchaseAnswer {
   order: Text,
+  kind: Kind,
   paid_at: Moment,
-  updates_from: Moment,
-  updates_until: Moment,
+  extra_seats: Int,
+  updates_from: Moment?,
+  updates_until: Moment?,
   newest_release: Version?,
 }
 
@@ -44,9 +47,11 @@ pub fn describe(id: Str, license: License, catalog: Catalog) -> LicenseAnswer {
     }),
     purchases: ledger.purchases.map(purchase => PurchaseAnswer {
       order: purchase.order,
+      kind: purchase.kind,
       paid_at: purchase.paid_at,
-      updates_from: purchase.updates.starts,
-      updates_until: purchase.updates.ends,
+      extra_seats: purchase.extra_seats,
+      updates_from: purchase.updates?.starts,
+      updates_until: purchase.updates?.ends,
       newest_release: purchase.newest_release(catalog),
     }),
   }

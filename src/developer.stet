@@ -6,16 +6,20 @@ import server/auth
 import server/http { Created, Reply, Request, Response, Staff }
 import server/verbs { Verbs }
 import ./answers
+import ./licenses
 import ./machines { Fleet }
 import ./purchases { Ledger, Order, Seats }
+import ./refusals { Refusal }
 import ./releases { Release, Version }
-import ./state { database, License }
+import ./state { database, License, State }
 
 pub fn add_routes(edit router: http.Router<Text>) {
   router.write("POST /releases", publish)
   router.write("POST /licenses", sell)
   router.read("GET /licenses/:id", show)
   router.write("POST /licenses/:id/key", replace_key)
+  router.write("POST /licenses/:id/renewals", renew)
+  router.write("POST /licenses/:id/upgrades", upgrade)
 }
 
 data NewRelease is Json { version: Version }
@@ -37,7 +41,7 @@ data Sale is Json { order: Order, seats: Seats }
 fn sell(caller: Staff<Text>, request: Request, sale: Sale) -> Response {
   key = auth.new_prefixed_token("lic_")
   database.write(request, caller, (state, tx) => {
-    if state.licenses.has(sale.order) {
+    if state.license_for_order(sale.order) is not none {
       fail error.conflict("That order has already been recorded.", code: "order_recorded")
     }
 
@@ -66,5 +70,40 @@ fn replace_key(caller: Staff<Text>, request: Request, id: Str) -> Response {
     license.key_hash = codec.hex(key.hash)
     state.licenses.put(id, license)
     http.json_of(200, answers.describe(id, license, state.releases)).with_token("key", key)
+  })
+}
+
+data Renewal is Json { order: Order }
+
+fn renew(caller: Staff<Text>, request: Request, id: Str, renewal: Renewal) -> Response {
+  database.write(request, caller, (state, tx) => {
+    add_purchase(edit state, id, renewal.order, ledger => ledger.renew(renewal.order, tx.now))
+  })
+}
+
+data Upgrade is Json { order: Order, extra_seats: Seats }
+
+fn upgrade(caller: Staff<Text>, request: Request, id: Str, new: Upgrade) -> Response {
+  database.write(request, caller, (state, tx) => {
+    add_purchase(
+      edit state,
+      id,
+      new.order,
+      ledger => ledger.upgrade(new.order, new.extra_seats, tx.now),
+    )
+  })
+}
+
+fn add_purchase(
+  edit state: State,
+  id: Str,
+  order: Str,
+  add: fn(edit Ledger) fails Refusal,
+) -> Response {
+  is_recorded = state.license_for_order(order) is not none
+  licenses.change(edit state, id, (license, catalog) => {
+    if is_recorded { fail Refusal.order_recorded }
+    add(edit license.ledger)
+    Created(answers.describe(id, license, catalog)).respond()
   })
 }

@@ -38,6 +38,15 @@ fn sell(order: Str, seats: Int) -> TestClient {
   with_bearer(order, try_to_sell(order, seats).text_at("key"))
 }
 
+fn renew(id: Str, order: Str) -> Reply {
+  shop().post("/licenses/{id}/renewals", json.object().put("order", order).finish())
+}
+
+fn upgrade(id: Str, order: Str, extra_seats: Int) -> Reply {
+  body = json.object().put("order", order).put("extra_seats", extra_seats).finish()
+  shop().post("/licenses/{id}/upgrades", body)
+}
+
 // Returns hardware that shares no part with that of any other name.
 fn computer(name: Str) -> Hardware {
   label = "{name}'s part"
@@ -207,5 +216,44 @@ test "tickets tell a swapped part from a clone, across restarts and whatever the
     start([])
     expect check_in(ann, desk, original.text_at("ticket")).int_at("machine") == 1
     expect check_in(ann, docked, clone.text_at("ticket")).int_at("machine") == 2
+  })
+}
+
+// ## Renewals and upgrades
+
+test "a renewal unlocks newer releases, and an upgrade lets in another machine" {
+  with_server(() => {
+    publish("1.0.0")
+    ann = sell("ann", 1)
+    move_clock(day * 400)
+    publish("2.0.0")
+    expect check_in(ann, computer("desk")).text_at("newest_release") == "1.0.0"
+    expect check_in(ann, computer("laptop")).status() == 409
+
+    expect upgrade("ann", "more", 1).int_at("seats") == 2
+    expect check_in(ann, computer("laptop")).text_at("newest_release") == "1.0.0"
+
+    renewed = renew("ann", "again")
+    covered = [0, 1, 2].map(i => renewed.json_at("purchases.{i}.newest_release"))
+    expect covered == [`"1.0.0"`, "null", `"2.0.0"`]
+    expect check_in(ann, computer("desk")).text_at("newest_release") == "2.0.0"
+  })
+}
+
+test "an order counts once, whatever it's sent for and however many times at once" {
+  with_server(() => {
+    _ = (sell("ann", 1), sell("bo", 1))
+    statuses = simulate(only: [], () => tasks.map_index(2, _ => renew("ann", "again").status()))
+    expect statuses.sorted() == [201, 409]
+    for reply in [
+      renew("ann", "ann"),
+      renew("bo", "again"),
+      upgrade("ann", "again", 1),
+      try_to_sell("again", 1),
+    ] {
+      expect reply.text_at("error") == "order_recorded"
+    }
+
+    expect renew("nobody", "new").status() == 404
   })
 }

@@ -1,9 +1,12 @@
 // What a customer has bought, and the computers and releases that it gives them.
+import json { Json }
 import time
 import server/store
+import ./refusals { Refusal }
 import ./releases { Catalog, Version }
 
 pub const max_seats = 100
+const max_purchases = 200
 
 // The number of computers that may run the app.
 pub type Seats = Int where 1 <= it <= max_seats
@@ -22,32 +25,62 @@ fn year_from(starts: Moment) -> Period {
   Period { starts, ends: last_day.at(time.time_of_day(starts)) }
 }
 
-pub data Purchase { order: Order, paid_at: Moment, updates: Period }
+// The first purchase and each renewal buy a year of updates, and an upgrade buys more seats.
+pub type Kind = license | renewal | upgrade
+pub Kind is Json
+
+pub data Purchase {
+  order: Order,
+  kind: Kind,
+  paid_at: Moment,
+  updates: Period? = none,
+  extra_seats: Size = 0,
+}
 
 // The purchases of one license, in the order that they were made.
 pub type Ledger { pub readonly base_seats: Seats, pub readonly purchases: List<Purchase> }
 pub Ledger is store.Row
 
 pub fn Ledger.new(order: Order, seats: Seats, now: Moment) -> Ledger {
-  Ledger {
-    base_seats: seats,
-    purchases: [Purchase { order, paid_at: now, updates: year_from(now) }],
-  }
+  first = Purchase { order, kind: :license, paid_at: now, updates: year_from(now) }
+  Ledger { base_seats: seats, purchases: [first] }
 }
 
-pub fn Ledger.seats(self) -> Int { @base_seats }
+// ## What the purchases give
+
+pub fn Ledger.seats(self) -> Int {
+  @base_seats + @purchases.sum(purchase => purchase.extra_seats)
+}
 
 // Returns when the last update period ends, or ended.
 pub fn Ledger.updates_until(self) -> Moment? {
-  @purchases.map(purchase => purchase.updates.ends).max()
+  @purchases.filter_map(purchase => purchase.updates?.ends).max()
 }
 
 // A purchase covers every release from before its period ends. Today's date plays no part, so a
 // release stays usable for good.
 pub fn Purchase.newest_release(self, catalog: Catalog) -> Version? {
-  releases.newest_before(catalog, @updates.ends)
+  releases.newest_before(catalog, try @updates?.ends)
 }
 
 pub fn Ledger.newest_release(self, catalog: Catalog) -> Version? {
   releases.newest_before(catalog, try @updates_until())
+}
+
+// ## Changes
+
+// An early renewal loses no time, and a late one doesn't pay for the gap.
+pub fn Ledger.renew(edit self, order: Order, now: Moment) {
+  starts = max(@updates_until() else now, now)
+  @add(Purchase { order, kind: :renewal, paid_at: now, updates: year_from(starts) })
+}
+
+pub fn Ledger.upgrade(edit self, order: Order, extra_seats: Seats, now: Moment) {
+  if @seats() + extra_seats > max_seats { fail Refusal.too_many_seats }
+  @add(Purchase { order, kind: :upgrade, paid_at: now, extra_seats })
+}
+
+fn Ledger.add(edit self, take purchase: Purchase) {
+  if @purchases.size >= max_purchases { fail Refusal.too_many_purchases }
+  @purchases.push(purchase)
 }

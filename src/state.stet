@@ -10,10 +10,13 @@ import ./releases { Catalog }
 // A license key is shown once, and only its hash is kept.
 pub data License { key_hash: Text, ledger: Ledger, fleet: Fleet }
 
-pub data LicenseIndexes { key_hash: store.Index<Text> }
+pub data LicenseIndexes { key_hash: store.Index<Text>, order: store.Index<Text> }
 
 pub LicenseIndexes is store.Indexes<Text, License> {
-  fn add_keys(edit self, _id: Text, license: License) { @key_hash.add_unique(license.key_hash) }
+  fn add_keys(edit self, _id: Text, license: License) {
+    @key_hash.add_unique(license.key_hash)
+    for purchase in license.ledger.purchases { @order.add_unique(purchase.order) }
+  }
 }
 
 pub type State {
@@ -24,6 +27,12 @@ pub type State {
 }
 
 pub State is store.Tables
+
+// Returns the id of the license that this order was for, if it has been recorded.
+pub fn State.license_for_order(self, order: Str) -> Text? {
+  (id, _) = try @licenses.find(it => it.order, order)
+  id
+}
 
 pub const database = saved_state.Database<State>.new()
 
