@@ -17,13 +17,21 @@ pub data LicenseAnswer {
 
 pub LicenseAnswer is Json { writes_null = true }
 
-pub data MachineAnswer { id: Int, name: Text?, activated_at: Moment, last_seen_at: Moment }
+pub data MachineAnswer {
+  id: Int,
+  name: Text?,
+  has_seat: Bool,
+  activated_at: Moment,
+  last_seen_at: Moment,
+}
+
 pub MachineAnswer is Json { writes_null = true }
 
 pub data PurchaseAnswer {
   order: Text,
   kind: Kind,
   paid_at: Moment,
+  refunded_at: Moment?,
   extra_seats: Int,
   updates_from: Moment?,
   updates_until: Moment?,
@@ -34,6 +42,7 @@ pub PurchaseAnswer is Json { writes_null = true }
 
 pub fn describe(id: Str, license: License, catalog: Catalog) -> LicenseAnswer {
   ledger = license.ledger
+  seated = license.fleet.seated(ledger.seats())
   LicenseAnswer {
     id,
     newest_release: ledger.newest_release(catalog),
@@ -42,6 +51,7 @@ pub fn describe(id: Str, license: License, catalog: Catalog) -> LicenseAnswer {
     machines: license.fleet.machines.map(machine => MachineAnswer {
       id: machine.id,
       name: machine.name,
+      has_seat: seated.any(each => each.id == machine.id),
       activated_at: machine.activated_at,
       last_seen_at: machine.last_seen_at,
     }),
@@ -49,6 +59,7 @@ pub fn describe(id: Str, license: License, catalog: Catalog) -> LicenseAnswer {
       order: purchase.order,
       kind: purchase.kind,
       paid_at: purchase.paid_at,
+      refunded_at: purchase.refunded_at,
       extra_seats: purchase.extra_seats,
       updates_from: purchase.updates?.starts,
       updates_until: purchase.updates?.ends,

@@ -7,6 +7,7 @@ import ./access
 import ./answers
 import ./licenses
 import ./machines { Report }
+import ./refusals { Refusal }
 import ./state { database }
 
 pub fn add_routes(edit router: http.Router<Text>) {
@@ -28,6 +29,7 @@ fn check_in(caller: SignedIn<Text>, request: Request, body: Later<Report>) -> Re
   id = access.own_license(caller)
   database.write(request, rules.caller(caller).ignore_idempotency_key(), (state, tx) => {
     licenses.change(edit state, id, (license, catalog) => {
+      if license.ledger.is_withdrawn() { fail Refusal.license_refunded }
       ticket = tx.new_id()
       machine = license.fleet.check_in(body.read(), ticket, license.ledger.seats(), tx.now)
       http.json_of(200, answers.admit(machine, ticket, license, catalog))

@@ -20,6 +20,7 @@ pub fn add_routes(edit router: http.Router<Text>) {
   router.write("POST /licenses/:id/key", replace_key)
   router.write("POST /licenses/:id/renewals", renew)
   router.write("POST /licenses/:id/upgrades", upgrade)
+  router.write("POST /orders/:order/refund", refund)
 }
 
 data NewRelease is Json { version: Version }
@@ -105,5 +106,17 @@ fn add_purchase(
     if is_recorded { fail Refusal.order_recorded }
     add(edit license.ledger)
     Created(answers.describe(id, license, catalog)).respond()
+  })
+}
+
+// A second refund of the same order changes nothing.
+fn refund(caller: Staff<Text>, request: Request, order: Str) -> Response {
+  database.write(request, caller, (state, tx) => {
+    tx.allow_when_full()
+    id = error.found(state.license_for_order(order))
+    licenses.change(edit state, id, (license, catalog) => {
+      license.ledger.refund(order, tx.now)
+      http.json_of(200, answers.describe(id, license, catalog))
+    })
   })
 }

@@ -54,15 +54,19 @@ pub Fleet is store.Row
 
 pub fn Fleet.new() -> Fleet { Fleet {} }
 
+// A refund can leave more machines than seats. The oldest then keep theirs, and the others wait for
+// a release or an upgrade.
+pub fn Fleet.seated(self, seats: Size) -> [Machine] { @machines.first_items(seats) }
+
 // Returns the id of the machine that sent the report, and activates it if it's new. The sender has
 // to be given `new_ticket`.
-pub fn Fleet.check_in(edit self, report: Report, new_ticket: Str, seats: Int, now: Moment) -> Int {
+pub fn Fleet.check_in(edit self, report: Report, new_ticket: Str, seats: Size, now: Moment) -> Int {
   sender = @find_sender(report)
   if sender is none and @installations.size >= max_installations {
     fail Refusal.too_many_installations
   }
 
-  id = @recognize(sender, report.hardware) else @activate(report.hardware, seats, now)
+  id = @recognize(sender, report.hardware, seats) else @activate(report.hardware, seats, now)
   @turn += 1
 
   for edit machine in @machines {
@@ -106,29 +110,30 @@ fn Fleet.find_sender(self, report: Report) -> Installation? {
   })
 
   by_ticket else @installations.last_where(each => {
-    each.hardware == report.hardware and @resembles(each.machine, report.hardware)
+    each.hardware == report.hardware and has_similar(@machines, each.machine, report.hardware)
   })
 }
 
-fn Fleet.resembles(self, id: Int, hardware: Hardware) -> Bool {
-  @machines.any(machine => machine.id == id and are_similar(machine.hardware, hardware))
+fn has_similar(machines: [Machine], id: Int, hardware: Hardware) -> Bool {
+  machines.any(machine => machine.id == id and are_similar(machine.hardware, hardware))
 }
 
 // Returns the machine that the sender counts as, or none if it needs an activation of its own.
-fn Fleet.recognize(self, sender: Installation?, hardware: Hardware) -> Int? {
+fn Fleet.recognize(self, sender: Installation?, hardware: Hardware, seats: Size) -> Int? {
+  seated = @seated(seats)
   if sender is some(known) {
-    if @resembles(known.machine, hardware) and not @is_clone(known, hardware) {
+    if has_similar(seated, known.machine, hardware) and not @is_clone(known, hardware) {
       return known.machine
     }
   } else {
-    similar = @machines.filter(machine => are_similar(machine.hardware, hardware))
+    similar = seated.filter(machine => are_similar(machine.hardware, hardware))
     if closest(similar, hardware) is some(id) { return id }
   }
 
   // Two computers may have been sharing a machine only because one was mistaken for its twin. If
   // so, the machine that it left is free. A computer that's like none before it can't be either.
   if not @installations.any(each => are_similar(each.hardware, hardware)) { return none }
-  closest(@machines.filter(machine => machine.may_be_vacant), hardware)
+  closest(seated.filter(machine => machine.may_be_vacant), hardware)
 }
 
 fn Fleet.is_clone(self, sender: Installation, hardware: Hardware) -> Bool {
@@ -146,7 +151,7 @@ fn closest(machines: [Machine], hardware: Hardware) -> Int? {
   machines.max_by(machine => (similarity(machine.hardware, hardware), machine.last_turn))?.id
 }
 
-fn Fleet.activate(edit self, hardware: Hardware, seats: Int, now: Moment) -> Int {
+fn Fleet.activate(edit self, hardware: Hardware, seats: Size, now: Moment) -> Int {
   if @machines.size >= seats { fail Refusal.no_free_seat }
   @activations += 1
   @machines.push(Machine {

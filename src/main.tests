@@ -47,6 +47,8 @@ fn upgrade(id: Str, order: Str, extra_seats: Int) -> Reply {
   shop().post("/licenses/{id}/upgrades", body)
 }
 
+fn refund(order: Str) -> Reply { shop().post("/orders/{order}/refund", "") }
+
 // Returns hardware that shares no part with that of any other name.
 fn computer(name: Str) -> Hardware {
   label = "{name}'s part"
@@ -255,5 +257,45 @@ test "an order counts once, whatever it's sent for and however many times at onc
     }
 
     expect renew("nobody", "new").status() == 404
+  })
+}
+
+// ## Refunds
+
+test "a refund takes back its own purchase's releases, and in the end the license" {
+  with_server(() => {
+    ann = sell("ann", 1)
+    publish("1.0.0")
+    _ = renew("ann", "again")
+    move_clock(day * 400)
+    publish("2.0.0")
+    expect check_in(ann, computer("desk")).text_at("newest_release") == "2.0.0"
+
+    refunded = refund("again")
+    expect refunded.json_at("purchases.1.newest_release") == "null"
+    expect check_in(ann, computer("desk")).text_at("newest_release") == "1.0.0"
+    expect refund("again").json_at("purchases") == refunded.json_at("purchases")
+    expect renew("ann", "again").text_at("error") == "order_recorded"
+
+    expect refund("ann").int_at("seats") == 0
+    refused = check_in(ann, computer("desk"))
+    expect refused.status() == 403 and refused.text_at("error") == "license_refunded"
+    expect refused.json_at("newest_release") == "null"
+    expect refund("unknown").status() == 404
+  })
+}
+
+test "after an upgrade is refunded, the newest machine waits for a seat" {
+  with_server(() => {
+    ann = sell("ann", 1)
+    _ = upgrade("ann", "more", 1)
+    for name in ["desk", "laptop"] { expect check_in(ann, computer(name)).status() == 200 }
+
+    expect refund("more").json_at("machines.1.has_seat") == "false"
+    expect check_in(ann, computer("laptop")).text_at("error") == "no_free_seat"
+    expect check_in(ann, computer("desk")).int_at("machine") == 1
+
+    expect ann.delete("/license/machines/1").json_at("machines.0.has_seat") == "true"
+    expect check_in(ann, computer("laptop")).int_at("machine") == 2
   })
 }

@@ -17,7 +17,7 @@ pub type Order = Text
     "must be 1 to 100 letters, digits, hyphens or underscores"
 
 // It includes `starts`, and doesn't include `ends`.
-pub data Period { starts: Moment, ends: Moment }
+pub data Period { starts: Moment, ends: Moment } where starts < ends
 
 // A year from February 29 ends on February 28.
 fn year_from(starts: Moment) -> Period {
@@ -35,6 +35,7 @@ pub data Purchase {
   paid_at: Moment,
   updates: Period? = none,
   extra_seats: Size = 0,
+  refunded_at: Moment? = none,
 }
 
 // The purchases of one license, in the order that they were made.
@@ -48,19 +49,34 @@ pub fn Ledger.new(order: Order, seats: Seats, now: Moment) -> Ledger {
 
 // ## What the purchases give
 
-pub fn Ledger.seats(self) -> Int {
-  @base_seats + @purchases.sum(purchase => purchase.extra_seats)
+// Returns none for an upgrade, or a purchase that was refunded.
+pub fn Purchase.paid_period(self) -> Period? {
+  if @refunded_at is none { @updates } else { none }
 }
 
-// Returns when the last update period ends, or ended.
+// Returns when the last paid update period ends, or ended. With none left, the license is
+// withdrawn.
 pub fn Ledger.updates_until(self) -> Moment? {
-  @purchases.filter_map(purchase => purchase.updates?.ends).max()
+  @purchases.filter_map(purchase => purchase.paid_period()?.ends).max()
+}
+
+pub fn Ledger.is_withdrawn(self) -> Bool { @updates_until() is none }
+
+// A renewal keeps the base seats even if the first purchase is refunded, or there would be no
+// computer to run its releases on.
+pub fn Ledger.seats(self) -> Size {
+  if @is_withdrawn() { return 0 }
+  @base_seats + @purchases.sum(purchase => if purchase.refunded_at is none {
+    purchase.extra_seats
+  } else {
+    0
+  })
 }
 
 // A purchase covers every release from before its period ends. Today's date plays no part, so a
 // release stays usable for good.
 pub fn Purchase.newest_release(self, catalog: Catalog) -> Version? {
-  releases.newest_before(catalog, try @updates?.ends)
+  releases.newest_before(catalog, try @paid_period()?.ends)
 }
 
 pub fn Ledger.newest_release(self, catalog: Catalog) -> Version? {
@@ -81,6 +97,20 @@ pub fn Ledger.upgrade(edit self, order: Order, extra_seats: Seats, now: Moment) 
 }
 
 fn Ledger.add(edit self, take purchase: Purchase) {
+  if @is_withdrawn() { fail Refusal.license_refunded }
   if @purchases.size >= max_purchases { fail Refusal.too_many_purchases }
   @purchases.push(purchase)
+}
+
+// A period that has begun stays as it is. One that hasn't is moved up, as if it were bought now.
+// Otherwise a customer could buy ten renewals, have nine refunded, and keep the tenth year's end.
+pub fn Ledger.refund(edit self, order: Str, now: Moment) {
+  var paid_until = now
+  for edit purchase in @purchases {
+    if purchase.order == order and purchase.refunded_at is none { purchase.refunded_at = now }
+    var period = purchase.paid_period() else continue
+    if period.starts > now { period = year_from(paid_until) }
+    purchase.updates = period
+    paid_until = max(paid_until, period.ends)
+  }
 }

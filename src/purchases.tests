@@ -27,3 +27,40 @@ test "a license has at most 200 purchases" {
   for i in 1..200 { ledger.renew("renewal-{i}", bought) }
   expect ledger.renew("last", bought) fails :too_many_purchases
 }
+
+// Its periods begin in January of 2027, 2028 and 2029.
+fn three_years() -> Ledger {
+  var ledger = Ledger("first", 2, bought)
+  for order in ["second", "third"] {
+    ledger.renew(order, bought) catch _ { panic("there's room") }
+  }
+
+  ledger
+}
+
+fn ends_after_refund(order: Str, timestamp: Str) -> Moment? {
+  var ledger = three_years()
+  ledger.refund(order, at(timestamp))
+  ledger.updates_until()
+}
+
+// A later period that hasn't begun moves up, but never into the past.
+expect ends_after_refund("second", "2027-06-01T00:00:00Z") == at("2029-01-10T00:00:00Z")
+expect ends_after_refund("second", "2028-06-01T00:00:00Z") == at("2029-06-01T00:00:00Z")
+expect ends_after_refund("first", "2027-06-01T00:00:00Z") == at("2029-06-01T00:00:00Z")
+
+// One that has begun stays, even if only just.
+expect ends_after_refund("second", "2029-01-10T00:00:00Z") == at("2030-01-10T00:00:00Z")
+expect ends_after_refund("second", "2040-01-01T00:00:00Z") == at("2030-01-10T00:00:00Z")
+expect ends_after_refund("third", "2029-06-01T00:00:00Z") == at("2029-01-10T00:00:00Z")
+
+test "a license is withdrawn once no update period is left, even with an upgrade" {
+  var ledger = three_years()
+  ledger.upgrade("more", 3, bought)
+  for order in ["first", "third"] { ledger.refund(order, bought) }
+  expect ledger.seats() == 5
+  ledger.refund("second", bought)
+  expect ledger.seats() == 0 and ledger.is_withdrawn()
+  expect ledger.renew("again", bought) fails :license_refunded
+  expect ledger.upgrade("again", 1, bought) fails :license_refunded
+}
