@@ -21,6 +21,8 @@ pub data Period { starts: Moment, ends: Moment } where starts < ends
 
 // A year from February 29 ends on February 28.
 fn year_from(starts: Moment) -> Period {
+  claim result.starts == starts
+
   last_day = time.date(starts).plus_months(12) else panic("no update period reaches the year 10000")
   Period { starts, ends: last_day.at(time.time_of_day(starts)) }
 }
@@ -65,6 +67,11 @@ pub fn Ledger.is_withdrawn(self) -> Bool { @updates_until() is none }
 // A renewal keeps the base seats even if the first purchase is refunded, or there would be no
 // computer to run its releases on.
 pub fn Ledger.seats(self) -> Size {
+  // Whoever has a paid update period has somewhere to run its releases, and nobody else has.
+  claim (result > 0) == any purchase in @purchases {
+    purchase.refunded_at is none and purchase.updates is not none
+  }
+
   if @is_withdrawn() { return 0 }
   @base_seats + @purchases.sum(purchase => if purchase.refunded_at is none {
     purchase.extra_seats
@@ -76,11 +83,31 @@ pub fn Ledger.seats(self) -> Size {
 // A purchase covers every release from before its period ends. Today's date plays no part, so a
 // release stays usable for good.
 pub fn Purchase.newest_release(self, catalog: Catalog) -> Version? {
+  claim if result is some(newest) { @covers(catalog, newest) }
+  claim every version: Version {
+    if @covers(catalog, version) { result is some(newest) and version <= newest }
+  }
+
   releases.newest_before(catalog, try @paid_period()?.ends)
 }
 
 pub fn Ledger.newest_release(self, catalog: Catalog) -> Version? {
+  claim if result is some(newest) { @covers(catalog, newest) }
+  claim every version: Version {
+    if @covers(catalog, version) { result is some(newest) and version <= newest }
+  }
+
   releases.newest_before(catalog, try @updates_until())
+}
+
+spec fn Purchase.covers(self, catalog: Catalog, version: Version) -> Bool {
+  @refunded_at is none
+    and @updates is some(period)
+    and releases.came_out_before(catalog, version, period.ends)
+}
+
+spec fn Ledger.covers(self, catalog: Catalog, version: Version) -> Bool {
+  any purchase in @purchases { purchase.covers(catalog, version) }
 }
 
 // ## Changes
@@ -105,12 +132,58 @@ fn Ledger.add(edit self, take purchase: Purchase) {
 // A period that has begun stays as it is. One that hasn't is moved up, as if it were bought now.
 // Otherwise a customer could buy ten renewals, have nine refunded, and keep the tenth year's end.
 pub fn Ledger.refund(edit self, order: Str, now: Moment) {
+  // That order is refunded, and no other is.
+  claim @purchases.size == old @purchases.size
+  claim every at, was in old @purchases {
+    (@purchases[at].refunded_at is not none) == (was.order == order or was.refunded_at is not none)
+  }
+
+  claim @honors(old self, now)
+
   var paid_until = now
-  for edit purchase in @purchases {
+  for at, edit purchase in @purchases {
+    invariant paid_until >= now
+    invariant every done in 0..at { @purchases[done].honors((old @purchases)[done], now) }
+
     if purchase.order == order and purchase.refunded_at is none { purchase.refunded_at = now }
     var period = purchase.paid_period() else continue
     if period.starts > now { period = year_from(paid_until) }
     purchase.updates = period
     paid_until = max(paid_until, period.ends)
   }
+}
+
+// Whether this is a fair successor to `earlier` at the time `now`, which the store asks of every
+// change. No purchase is dropped, no refund is undone, and no period changes once it has begun.
+pub fn Ledger.honors(self, earlier: Ledger, now: Moment) -> Bool {
+  @base_seats == earlier.base_seats
+    and @purchases.size >= earlier.purchases.size
+    and every at, was in earlier.purchases { @purchases[at].honors(was, now) }
+}
+
+fn Purchase.honors(self, was: Purchase, now: Moment) -> Bool {
+  if was.refunded_at is not none { return self == was }
+  may_move = was.updates is some(period)
+    and period.starts > now
+    and @updates is some(moved)
+    and moved.ends > now
+  @order == was.order and @extra_seats == was.extra_seats and (@updates == was.updates or may_move)
+}
+
+// Whatever a change does, a release that's out and was covered stays covered, unless its purchase
+// has been refunded. The rule above only speaks of periods.
+pub proof fn releases_stay_usable(
+  earlier: Ledger,
+  later: Ledger,
+  now: Moment,
+  catalog: Catalog,
+  version: Version,
+  at: Size,
+) {
+  require later.honors(earlier, now)
+  require at < earlier.purchases.size and earlier.purchases[at].covers(catalog, version)
+  require catalog.row(version) is some(release) and release.published_at <= now
+  require later.purchases[at].refunded_at is none
+
+  claim later.newest_release(catalog) is some(newest) and version <= newest
 }

@@ -64,3 +64,70 @@ test "a license is withdrawn once no update period is left, even with an upgrade
   expect ledger.renew("again", bought) fails :license_refunded
   expect ledger.upgrade("again", 1, bought) fails :license_refunded
 }
+
+test "a ledger isn't honored if a purchase is dropped or a refund is undone" {
+  var refunded = three_years()
+  refunded.refund("second", bought)
+  expect refunded.honors(three_years(), bought)
+  expect not refunded.honors(three_years(), at("2029-06-01T00:00:00Z"))
+  expect not three_years().honors(refunded, bought)
+  expect not Ledger("first", 2, bought).honors(three_years(), bought)
+}
+
+type Days = Int where 0 <= it <= 800
+type Step = wait(Days) | renew | upgrade(Seats) | refund(u8)
+type History = List<Step> where it.size <= 40
+
+// It's the developer who'd be hurt by time or seats that nobody paid for.
+test "whatever is bought and refunded, the time and seats left are those paid for" (
+  steps: History,
+) {
+  var ledger = Ledger("0", 2, bought), now = bought
+  var orders: List<Text> = ["0"], years = Set.of(orders), extra_seats = Map<Text, Int>()
+  for number, step in steps {
+    order = "{number + 1}"
+    match step {
+      :wait(days) => now = now + 24h * days
+      :renew => {
+        ledger.renew(order, now) catch :license_refunded {
+          expect years.is_empty()
+          continue
+        }
+
+        orders.push(order)
+        years.add(order)
+      }
+      :upgrade(seats) => {
+        is_allowed = not years.is_empty() and 2 + extra_seats.values().sum() + seats <= 100
+        ledger.upgrade(order, seats, now) catch _ {
+          expect not is_allowed
+          continue
+        }
+
+        expect is_allowed
+        orders.push(order)
+        extra_seats[order] = seats
+      }
+      :refund(index) => {
+        refunded = orders[index % orders.size]
+        ledger.refund(refunded, now)
+        _ = (years.swap_remove(refunded), extra_seats.swap_remove(refunded))
+      }
+    }
+
+    expect ledger.seats() == if years.is_empty() { 0 } else { 2 + extra_seats.values().sum() }
+
+    // The paid years don't overlap, and no unpaid time lies ahead between them.
+    periods =
+      ledger.purchases.filter(each => years.has(each.order)).filter_map(each => each.updates)
+    expect periods.size == years.size
+    var until = bought
+    for period in periods {
+      expect until <= period.starts <= max(until, now)
+      expect 24h * 365 <= period.ends - period.starts <= 24h * 366
+      until = period.ends
+    }
+
+    expect ledger.updates_until() == periods.last()?.ends
+  }
+}

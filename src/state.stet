@@ -51,6 +51,17 @@ pub State is saved_state.Stored {
     kept_releases = tx.keeps_rule("a release is never removed or given another date", releases_stay)
     proved require kept_releases
 
+    purchases_stay = licenses.all_changes(before.licenses, (_, old_license, new_license) => {
+      was = old_license else return true
+      new_license is some(license) and license.ledger.honors(was.ledger, tx.now)
+    })
+
+    kept_purchases = tx.keeps_rule(
+      "a purchase is only ever taken back by a refund, which is final",
+      purchases_stay,
+    )
+    proved require kept_purchases
+
     within_seats = licenses.all_changes(before.licenses, (_, old_license, new_license) => {
       license = new_license else return true
       machine_count = license.fleet.machines.size

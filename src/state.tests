@@ -44,6 +44,17 @@ fn activate(edit state: State, count: Int) {
   )
 }
 
+test "a purchase is only ever taken back by a refund, which is final" {
+  expect is_allowed(
+    state => _ = state.licenses.update("ann", license => license.ledger.refund("ann", now))
+  )
+  expect not is_allowed(state => state.licenses.remove("ann"))
+  other = each(Ledger("ann", 1, now + 1h), Ledger("ann", 2, now), Ledger("bo", 1, now))
+  expect not is_allowed(
+    state => _ = state.licenses.update("ann", license => license.ledger = other)
+  )
+}
+
 test "a machine is only added if there's a seat for it" {
   expect is_allowed(state => activate(edit state, 1))
   expect not is_allowed(state => activate(edit state, 2))
