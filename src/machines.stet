@@ -4,9 +4,11 @@
 // a ticket, which the installation sends with its next check-in, and that lets us follow each copy
 // of the app. A copy that we can't follow may be a clone, but may as well be a reinstall or a
 // restored backup. So it shares its machine until it's seen to take turns with another copy.
+part machine_proofs
+
 import json { Json }
 import server/store
-import ./hardware { Hardware, are_similar, similarity }
+import ./hardware { Hardware, are_similar, differ_in_at_most_one_part, similarity }
 import ./refusals { Refusal }
 
 // A license that has this many refuses more. Forgetting the oldest instead would let a large enough
@@ -49,6 +51,10 @@ pub type Fleet {
   installations: List<Installation> = [],  // in the order of their last turns
   turn: Int = 0,
 }
+  claim every each in @installations {
+    each.first_turn <= each.last_turn <= @turn and each.machine <= @activations
+  }
+  claim every machine in @machines { machine.id <= @activations }
 
 pub Fleet is store.Row
 
@@ -61,6 +67,73 @@ pub fn Fleet.seated(self, seats: Size) -> [Machine] { @machines.first_items(seat
 // Returns the id of the machine that sent the report, and activates it if it's new. The sender has
 // to be given `new_ticket`.
 pub fn Fleet.check_in(edit self, report: Report, new_ticket: Str, seats: Size, now: Moment) -> Int {
+  // Only an activation takes a seat, and nobody is refused one while there's one free.
+  claim @machines.size - old @machines.size == @activations - old @activations
+  claim if fails :no_free_seat { @machines.size >= seats }
+
+  // Whoever is let in has a seat, and can be followed from here.
+  claim if succeeds {
+    any machine in @seated(seats) { machine.id == result }
+  }
+
+  claim if succeeds and (old self).is_unused(new_ticket) {
+    @is_held_by(result, report.hardware, new_ticket, seats)
+  }
+
+  // Another machine's check-in doesn't disturb a computer.
+  claim every id: Int, hardware: Hardware, ticket: Text {
+    if succeeds
+        and result != id
+        and new_ticket != ticket
+        and report.ticket != ticket
+        and (old self).is_held_by(id, hardware, ticket, seats) {
+      @is_held_by(id, hardware, ticket, seats)
+    }
+  }
+
+  // Replacing a part is free for a computer that sends its ticket, and for one that has lost it.
+  claim every id: Int, hardware: Hardware {
+    if report.ticket is some(ticket)
+        and (old self).is_held_by(id, hardware, ticket, seats)
+        and differ_in_at_most_one_part(hardware, report.hardware) {
+      succeeds and result == id and @activations == old @activations
+    }
+  }
+
+  claim every machine in (old self).seated(seats) {
+    if (old self).is_unfamiliar(report)
+        and differ_in_at_most_one_part(machine.hardware, report.hardware) {
+      @activations == old @activations and not fails :no_free_seat
+    }
+  }
+
+  // The rest is what `clones_are_told_apart` goes by.
+  claim if succeeds {
+    @turn == old @turn + 1
+      and @is_occupied(result)
+      and @installations.last() is some(own)
+      and own.machine == result
+      and own.hardware == report.hardware
+      and own.ticket == new_ticket
+      and own.last_turn == @turn
+  }
+
+  claim every at in 0..@installations.size - 1 { (old @installations).has(@installations[at]) }
+  claim every other in old @installations {
+    if other.ticket != report.ticket and other.hardware != report.hardware {
+      @installations.has(other)
+    }
+  }
+
+  claim every own in old @installations {
+    if succeeds and (old self).is_sent_by(own, report) {
+      @installations.last()?.first_turn == own.first_turn
+        and if (old self).is_occupied(result) {
+          result == own.machine and not (old self).is_clone(own, report.hardware)
+        }
+    }
+  }
+
   sender = @find_sender(report)
   if sender is none and @installations.size >= max_installations {
     fail Refusal.too_many_installations
@@ -69,7 +142,15 @@ pub fn Fleet.check_in(edit self, report: Report, new_ticket: Str, seats: Size, n
   id = @recognize(sender, report.hardware, seats) else @activate(report.hardware, seats, now)
   @turn += 1
 
-  for edit machine in @machines {
+  spec unvisited = @machines
+  for at, edit machine in @machines {
+    invariant every done in 0..at {
+      @machines[done].id == unvisited[done].id
+        and (unvisited[done].id != id or not @machines[done].may_be_vacant)
+        and @machines[done].hardware
+          == if unvisited[done].id == id { report.hardware } else { unvisited[done].hardware }
+    }
+
     if machine.id == id {
       machine.note_check_in(report, @turn, now)
     } else if sender is none and are_similar(machine.hardware, report.hardware) {

@@ -1,0 +1,75 @@
+// The terms that machines.stet's claims use, and the proof that clones are told apart.
+part of machines
+
+// Whether the computer with this hardware and ticket was the last to check in as that machine,
+// which has a seat.
+spec fn Fleet.is_held_by(self, id: Int, hardware: Hardware, ticket: Str, seats: Size) -> Bool {
+  (any machine in @seated(seats) { machine.id == id and machine.hardware == hardware })
+    and any own in @installations {
+      own.machine == id
+        and own.hardware == hardware
+        and own.ticket == ticket
+        and every other in @installations {
+          other == own
+            or (other.ticket != ticket and (other.machine != id or other.last_turn < own.last_turn))
+        }
+    }
+}
+
+spec fn Fleet.is_unused(self, ticket: Str) -> Bool {
+  every each in @installations { each.ticket != ticket }
+}
+
+spec fn Fleet.is_unfamiliar(self, report: Report) -> Bool {
+  every each in @installations {
+    each.ticket != report.ticket and each.hardware != report.hardware
+  }
+}
+
+// Whether the report has the ticket that only this installation was given, on similar hardware.
+spec fn Fleet.is_sent_by(self, own: Installation, report: Report) -> Bool {
+  @installations.has(own)
+    and report.ticket == own.ticket
+    and are_similar(own.hardware, report.hardware)
+    and every other in @installations { other == own or other.ticket != own.ticket }
+}
+
+spec fn Fleet.is_occupied(self, id: Int) -> Bool {
+  id <= @activations
+    and every machine in @machines { machine.id != id or not machine.may_be_vacant }
+}
+
+// Whatever came before, two copies with different hardware that check in by turns are two machines
+// by their second turns, unless one is refused. They may change their hardware as they go.
+pub fn clones_are_told_apart(
+  edit fleet: Fleet,
+  first: [Report; 2],
+  second: [Report; 2],
+  tickets: [Text; 4],
+  seats: Size,
+  now: Moment,
+) -> Bool {
+  proved require fleet.is_unused(tickets[0]) and fleet.is_unused(tickets[1])
+  require tickets[0] != tickets[1] and tickets[1] != tickets[2]
+  require first[1].ticket == tickets[0] and second[1].ticket == tickets[1]
+  require second[0].ticket != tickets[0]
+  require are_similar(first[0].hardware, first[1].hardware),
+    are_similar(second[0].hardware, second[1].hardware)
+  require every one in first {
+    every other in second { one.hardware != other.hardware }
+  }
+
+  claim if succeeds { result }
+
+  _ = fleet.check_in(first[0], tickets[0], seats, now)
+  spec first_before = fleet.installations[fleet.installations.size - 1]
+  _ = fleet.check_in(second[0], tickets[1], seats, now)
+  spec second_before = fleet.installations[fleet.installations.size - 1]
+  prove fleet.is_sent_by(first_before, first[1])
+  first_machine = fleet.check_in(first[1], tickets[2], seats, now)
+  spec first_after = fleet.installations[fleet.installations.size - 1]
+  prove fleet.is_sent_by(second_before, second[1])
+  prove first_after.first_turn < second_before.last_turn < first_after.last_turn
+  second_machine = fleet.check_in(second[1], tickets[3], seats, now)
+  first_machine != second_machine
+}
