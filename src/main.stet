@@ -21,7 +21,11 @@ fn main() {
   host = settings.host("HOST") else "127.0.0.1"
   port = settings.port("PORT") else 8080
   developer_token = access.developer_token()
-  http_config = http.Config { max_body: 65_536, staff_role: access.developer_role }
+  http_config = http.Config {
+    max_body: 65_536,
+    staff_role: access.developer_role,
+    calls_per_tenant: 100,  // so that one leaked key can't crowd out the other customers
+  }
 
   // Check the settings first, since opening the data may upgrade it, and that can't be undone.
   http_config.validate(host)

@@ -2,6 +2,8 @@
 // 2027-03-01.
 import json
 import tasks
+import server/access_test { Customer }
+import server/request_search
 import server/scenarios {
   Reply, TestClient, anonymous, as_user, checkpoint, count_writes_containing, day, kill, move_clock,
   start,
@@ -298,4 +300,53 @@ test "after an upgrade is refunded, the newest machine waits for a seat" {
     expect ann.delete("/license/machines/1").json_at("machines.0.has_seat") == "true"
     expect check_in(ann, computer("laptop")).int_at("machine") == 2
   })
+}
+
+// ## Failures and strangers
+
+test "whatever fails, what was acknowledged is kept, and a retry costs nothing more" {
+  with_server(() => {
+    ann = sell("ann", 2)
+    ticket = check_in(ann, computer("desk")).text_at("ticket")
+    repaired = Hardware { ..computer("desk"), board: "new" }
+    (checked_in, renewed) = simulate(() => {
+      tasks.all(() => check_in(ann, repaired, ticket), () => renew("ann", "again"))
+    })
+
+    if renewed.end is :status(201) { expect ann.get("/license").int_at("purchases.size") == 2 }
+    latest = if checked_in.end is :status(200) { checked_in.text_at("ticket") } else { ticket }
+    expect check_in(ann, repaired, latest).int_at("machine_count") == 1
+    _ = renew("ann", "again")
+    expect ann.get("/license").int_at("purchases.size") == 2
+  })
+}
+
+fn with_release(scene: fn()) {
+  with_server(() => {
+    publish("1.0.0")
+    scene()
+  })
+}
+
+fn set_up_customer(name: Str) -> Customer {
+  customer = sell(name, 2)
+  _ = (renew(name, "{name}-renewal"), upgrade(name, "{name}-upgrade", 1), refund("{name}-upgrade"))
+  ticket = check_in(customer, computer(name)).text_at("ticket")
+  report = Report { hardware: computer(name), ticket, name: "{name}'s desk" }
+  expect customer.post("/license/check-ins", json.encode(report)).status() == 200
+  Customer {
+    people: [customer],
+    staff: [shop()],
+    staff_only: ["/releases", "/licenses/*", "/orders/*"],
+  }
+}
+
+// This and the next test find each route by themselves, including any that's added later.
+test "each route keeps customers apart" {
+  set_time_limit(5m)
+  access_test.run(with_release, set_up_customer)
+}
+
+test "no sequence of requests breaks a rule" (seed: request_search.Seed) {
+  request_search.run(with_release, seed, set_up_customer)
 }
