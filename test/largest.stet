@@ -1,0 +1,93 @@
+// Fills one license to every limit on the built server, and then checks that each route still
+// answers, and that a crash loses nothing. It starts in an empty folder, with the program's path in
+// PROGRAM and its address in URL.
+import exec
+import json { Json }
+import settings
+import web
+
+const developer_token = "the-developers-long-token"
+
+data Sold is Json { key: Text }
+data Admitted is Json { machine: Int, ticket: Text, machine_count: Int }
+data License is Json { newest_release: Text, seats: Int, machines: List<Machine> }
+data Machine is Json { id: Int }
+
+// Starts the server, and waits until it says that it's ready.
+fn start() -> exec.Child {
+  program = settings.program("PROGRAM") else panic("PROGRAM isn't set")
+  options = exec.Start {
+    output: :pipe,
+    error: :discard,
+    settings: [exec.EnvVar { name: "DEVELOPER_TOKEN", value: developer_token }],
+    overrides: exec.any_environment(),
+  }
+
+  :started(server) = exec.start(program, options) else panic("the server didn't start")
+  if Exec.stream(server, :output)?.next() is none { panic("the server didn't start") }
+  server
+}
+
+fn client(token: Text) -> web.Client {
+  url = settings.url("URL") else panic("URL isn't set")
+  web.Client { site: web.site(url), auth: web.bearer_from_secret(token, url) }
+}
+
+// Each number of a computer is a different machine, and each of its disks another installation.
+fn check_in(customer: web.Client, computer: Int, disk: Int) -> Admitted {
+  label = "{computer}".pad_start(128, 'x')
+  var hardware = json.object().put("disk", "{computer}-{disk}".pad_start(128, 'x'))
+  for part in ["board", "network", "cpu", "gpu", "memory"] { hardware = hardware.put(part, label) }
+  report = json.object().object("hardware", hardware).put("name", "💻".repeat(100))
+  customer.post_json<Admitted>("/license/check-ins", report.finish())
+}
+
+fn order(number: Int) -> Text { "{number}".pad_start(100, 'x') }
+
+fn main() {
+  var server = start()
+  shop = client(developer_token)
+  for patch in 0..2000 {
+    _ = shop.post("/releases", :json(json.object().put("version", "1.0.{patch}").finish()))
+  }
+
+  id = order(0)
+  sale = json.object().put("order", id).put("seats", 99).finish()
+  customer = client(shop.post_json<Sold>("/licenses", sale).key)
+  upgrade = json.object().put("order", order(1)).put("extra_seats", 1).finish()
+  _ = shop.post_json<License>("/licenses/{id}/upgrades", upgrade)
+  for computer in 0..100 {
+    for disk in 0..5 { _ = check_in(customer, computer, disk) }
+  }
+
+  for number in 2..200 {
+    _ = shop.post_json<License>(
+      "/licenses/{id}/renewals",
+      json.object().put("order", order(number)).finish(),
+    )
+  }
+
+  began = Clock.monotonic()
+  for computer in 0..100 {
+    if check_in(customer, computer, 4).machine != computer + 1 {
+      panic("a machine wasn't recognized")
+    }
+  }
+
+  Console.print("a check-in on the largest license takes {(Clock.monotonic() - began) / 100}")
+
+  _ = shop.post("/orders/{order(2)}/refund", :empty)
+  _ = customer.request("/license/machines/1", web.Request { method: "DELETE" })
+  rekeyed = client(shop.post_json<Sold>("/licenses/{id}/key", "\{}").key)
+  before = shop.get("/licenses/{id}").body
+
+  _ = exec.stop(server, :kill, 0s)
+  server = start()
+  if rekeyed.get("/license").body != before { panic("the crash changed the license") }
+  license = json.decode<License>(before)
+  if license.newest_release != "1.0.1999" or license.seats != 100 or license.machines.size != 99 {
+    panic("the license is wrong")
+  }
+
+  if exec.stop(server, :term, 10s) is not :exited(0) { panic("the server didn't stop cleanly") }
+}
