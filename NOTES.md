@@ -4,6 +4,9 @@
 - **Do two copies with exactly the same labels count as "diverging"?** Here they don't, since they
   look the same as two systems or two user accounts on one computer. So a virtual machine that's
   cloned along with all of its labels is one machine until a label differs.
+- **What if the first two rules disagree?** A computer that swaps a part out, in and out again, and
+  has lost its ticket each time, looks exactly like two copies that take turns. Here it counts as
+  two, and the customer can release the spare machine.
 - **What does an upgrade buy?** Here it's more computers. It adds no update time, and there are no
   editions.
 - **What's left if the first purchase is refunded and a renewal isn't?** Here the license goes on,
@@ -17,6 +20,30 @@
 3. A license never runs on more computers than were paid for.
 4. A release that was published during an update period that I paid for stays usable, unless that
    purchase is refunded.
-5. Nobody gets updates or computers from a purchase that was refunded, or from one order twice.
+5. A refunded purchase covers no release, a refunded upgrade adds no seat, and no order counts twice.
 6. Every answer names the newest release that I may run.
 7. Nobody but the developer and whoever has my key can see or change my license.
+
+## Other rules
+- A year of updates ends on the same date and time a year later, in UTC, and one from February 29
+  ends on February 28. A release at that very moment is outside it. Dates come from the server's
+  clock.
+- An early renewal starts when the paid time ends, and a late one starts when it's recorded.
+- After a refund, renewals that haven't begun move up to close the gap, but never into the past.
+- A license with no unrefunded update period has no seats, and can't be renewed or upgraded.
+- If a refund leaves more machines than seats, the oldest keep theirs. The others show
+  `has_seat: false`, and are refused until a machine is released or a seat is bought.
+- Machines can still be activated after the updates have ended.
+- There's no limit on releasing machines. One that checks in again is new, and takes a free seat.
+- When a clone is noticed and no seat is free, the copy that the service met later is refused. That
+  can be the original, if the clone used their shared ticket first. Releasing the machine gives its
+  seat to whichever checks in next.
+- If an unknown copy resembles several machines, it's taken for the closest. Until the others check
+  in again, a copy that turns out to need a machine of its own gets one of theirs.
+- A refund that's sent again changes nothing, and a refunded order can't be used again.
+- An order is 1 to 100 letters, digits, hyphens or underscores, and a machine's name is 1 to 100
+  characters. A check-in with no name keeps the old one.
+- A license has at most 100 seats, 200 purchases and 500 installations. A check-in that has neither a
+  known ticket nor known labels adds an installation, and releasing a machine removes its own.
+- An answer doesn't name a release if the request never reached a license, as with a wrong key, or a
+  body that's too large. Nor does a refused sale, or a 400 for one of the developer's requests.
