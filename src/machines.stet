@@ -248,6 +248,12 @@ fn Fleet.activate(edit self, hardware: Hardware, seats: Size, now: Moment) -> In
 }
 
 pub fn Fleet.release(edit self, id: Int) {
+  // That machine is gone, and every other can still be followed.
+  claim @machines == (old @machines).filter(machine => machine.id != id)
+  claim if succeeds {
+    @installations == (old @installations).filter(each => each.machine != id)
+  }
+
   if not @machines.any(machine => machine.id == id) { fail Refusal.no_such_machine }
   @machines.retain(machine => machine.id != id)
   @installations.retain(each => each.machine != id)
