@@ -69,6 +69,8 @@ pub fn clones_are_told_apart(
   first_machine = fleet.check_in(first[1], tickets[2], seats, now)
   spec first_after = fleet.installations[fleet.installations.size - 1]
   prove fleet.is_sent_by(second_before, second[1])
+
+  // The second copy's last turn lies between two of the first's, so they're taking turns.
   prove first_after.first_turn < second_before.last_turn < first_after.last_turn
   second_machine = fleet.check_in(second[1], tickets[3], seats, now)
   first_machine != second_machine

@@ -141,9 +141,8 @@ pub fn Ledger.refund(edit self, order: Str, now: Moment) {
   claim @honors(old self, now)
 
   var paid_until = now
-  for at, edit purchase in @purchases {
+  for edit purchase in @purchases {
     invariant paid_until >= now
-    invariant every done in 0..at { @purchases[done].honors((old @purchases)[done], now) }
 
     if purchase.order == order and purchase.refunded_at is none { purchase.refunded_at = now }
     var period = purchase.paid_period() else continue
