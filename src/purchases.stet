@@ -1,4 +1,6 @@
 // What a customer has bought, and the computers and releases that it gives them.
+part purchase_rules
+
 import json { Json }
 import time
 import server/store
@@ -21,7 +23,12 @@ pub data Period { starts: Moment, ends: Moment } where starts < ends
 
 // A year from February 29 ends on February 28.
 fn year_from(starts: Moment) -> Period {
-  claim result.starts == starts
+  claim result.starts == starts and result.is_a_year()
+
+  // Whatever the calendar does, nobody gets less than 365 days or more than 366.
+  claim if starts >= Moment.epoch() {
+    365 * 86_400_000 <= result.ends.ms() - starts.ms() <= 366 * 86_400_000
+  }
 
   last_day = time.date(starts).plus_months(12) else panic("no update period reaches the year 10000")
   Period { starts, ends: last_day.at(time.time_of_day(starts)) }
@@ -45,6 +52,8 @@ pub type Ledger { pub readonly base_seats: Seats, pub readonly purchases: List<P
 pub Ledger is store.Row
 
 pub fn Ledger.new(order: Order, seats: Seats, now: Moment) -> Ledger {
+  claim result.seats_paid_for() == seats
+
   first = Purchase { order, kind: :license, paid_at: now, updates: year_from(now) }
   Ledger { base_seats: seats, purchases: [first] }
 }
@@ -59,6 +68,18 @@ pub fn Purchase.paid_period(self) -> Period? {
 // Returns when the last paid update period ends, or ended. With none left, the license is
 // withdrawn.
 pub fn Ledger.updates_until(self) -> Moment? {
+  claim if result is some(until) {
+    any purchase in @purchases {
+      purchase.refunded_at is none and purchase.updates?.ends == until
+    }
+  }
+
+  claim every purchase in @purchases {
+    if purchase.refunded_at is none and purchase.updates is some(period) {
+      result is some(until) and period.ends <= until
+    }
+  }
+
   @purchases.filter_map(purchase => purchase.paid_period()?.ends).max()
 }
 
@@ -67,6 +88,8 @@ pub fn Ledger.is_withdrawn(self) -> Bool { @updates_until() is none }
 // A renewal keeps the base seats even if the first purchase is refunded, or there would be no
 // computer to run its releases on.
 pub fn Ledger.seats(self) -> Size {
+  claim result == @seats_paid_for()
+
   // Whoever has a paid update period has somewhere to run its releases, and nobody else has.
   claim (result > 0) == any purchase in @purchases {
     purchase.refunded_at is none and purchase.updates is not none
@@ -114,11 +137,19 @@ spec fn Ledger.covers(self, catalog: Catalog, version: Version) -> Bool {
 
 // An early renewal loses no time, and a late one doesn't pay for the gap.
 pub fn Ledger.renew(edit self, order: Order, now: Moment) {
+  claim @seats_paid_for() == (old self).seats_paid_for()
+
   starts = max(@updates_until() else now, now)
   @add(Purchase { order, kind: :renewal, paid_at: now, updates: year_from(starts) })
 }
 
 pub fn Ledger.upgrade(edit self, order: Order, extra_seats: Seats, now: Moment) {
+  claim if succeeds {
+    @seats_paid_for() == (old self).seats_paid_for() + extra_seats <= 100
+  }
+
+  claim @updates_until() == (old self).updates_until()
+
   if @seats() + extra_seats > max_seats { fail Refusal.too_many_seats }
   @add(Purchase { order, kind: :upgrade, paid_at: now, extra_seats })
 }
@@ -138,11 +169,28 @@ pub fn Ledger.refund(edit self, order: Str, now: Moment) {
     (@purchases[at].refunded_at is not none) == (was.order == order or was.refunded_at is not none)
   }
 
+  // Its seats go, and the others stay for as long as the license does.
+  claim @is_withdrawn()
+    or @seats_paid_for()
+      == (old self).seats_paid_for()
+        - (old @purchases).sum(was => if was.order == order { was.paid_extra_seats() } else { 0 })
+
   claim @honors(old self, now)
 
   var paid_until = now
-  for edit purchase in @purchases {
+  for at, edit purchase in @purchases {
     invariant paid_until >= now
+    invariant every done in 0..at {
+      (@purchases[done].updates is none) == ((old @purchases)[done].updates is none)
+    }
+
+    invariant @purchases.sum(each => each.paid_extra_seats())
+      == (old @purchases).sum(each => each.paid_extra_seats())
+        - (old @purchases)[..at].sum(was => if was.order == order {
+          was.paid_extra_seats()
+        } else {
+          0
+        })
 
     if purchase.order == order and purchase.refunded_at is none { purchase.refunded_at = now }
     var period = purchase.paid_period() else continue
@@ -150,6 +198,13 @@ pub fn Ledger.refund(edit self, order: Str, now: Moment) {
     purchase.updates = period
     paid_until = max(paid_until, period.ends)
   }
+
+  prove every at, was in old @purchases {
+    if @purchases[at].paid_period() is not none { was.paid_period() is not none }
+  }
+
+  prove (old @purchases)[..@purchases.size] == old @purchases
+  prove @is_withdrawn() or not (old self).is_withdrawn()
 }
 
 // Whether this is a fair successor to `earlier` at the time `now`, which the store asks of every

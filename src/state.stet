@@ -65,7 +65,7 @@ pub State is saved_state.Stored {
     within_seats = licenses.all_changes(before.licenses, (_, old_license, new_license) => {
       license = new_license else return true
       machine_count = license.fleet.machines.size
-      machine_count <= license.ledger.seats()
+      machine_count <= license.ledger.seats_paid_for()
         or machine_count <= (old_license?.fleet.machines.size else 0)
     })
 
