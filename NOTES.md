@@ -29,7 +29,8 @@
   ends on February 28. A release at that very moment is outside it. Dates come from the server's
   clock.
 - An early renewal starts when the paid time ends, and a late one starts when it's recorded.
-- After a refund, renewals that haven't begun move up to close the gap, but never into the past.
+- When a year is refunded, later renewals that haven't begun move up to close the gap, but never
+  into the past.
 - A license with no unrefunded update period has no seats, and can't be renewed or upgraded.
 - If a refund leaves more machines than seats, the oldest keep theirs. The others show
   `has_seat: false`, and are refused until a machine is released or a seat is bought.

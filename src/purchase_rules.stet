@@ -24,3 +24,49 @@ pub fn Ledger.seats_paid_for(self) -> i128 {
 fn Purchase.paid_extra_seats(self) -> i128 {
   if @refunded_at is none { @extra_seats } else { 0 }
 }
+
+// Whether this is a fair successor to `earlier` at the time `now`, which the store asks of every
+// change. No purchase is dropped or edited, and no refund is undone or given another date.
+pub fn Ledger.honors(self, earlier: Ledger, now: Moment) -> Bool {
+  @base_seats == earlier.base_seats
+    and @purchases.size >= earlier.purchases.size
+    and every at in 0..earlier.purchases.size { is_honored(@purchases, earlier.purchases, at, now) }
+}
+
+fn is_honored(purchases: [Purchase], earlier: [Purchase], at: Size, now: Moment) -> Bool {
+  purchase = purchases.get(at) else return false
+  was = earlier.get(at) else return false
+  if purchase == was { return true }
+  if was.refunded_at is not none { return false }
+  if purchase == (Purchase { ..was, refunded_at: now }) { return true }
+
+  // A period moves only if it hasn't begun, and a year before it has just been refunded.
+  purchase == Purchase { ..was, updates: purchase.updates }
+    and was.updates is some(period)
+    and period.starts > now
+    and has_next_year(purchases, at, now)
+    and any before in 0..at {
+      is_newly_refunded(purchases[before], earlier[before]) and earlier[before].updates is not none
+    }
+}
+
+fn is_newly_refunded(purchase: Purchase, was: Purchase) -> Bool {
+  was.refunded_at is none and purchase.refunded_at is not none
+}
+
+// Whether that purchase has a whole year, which starts when those before it run out, or now if they
+// already have.
+fn has_next_year(purchases: [Purchase], at: Size, now: Moment) -> Bool {
+  purchases.get(at)?.updates is some(period)
+    and period.is_a_year()
+    and runs_out_at(purchases[..at], period.starts, now)
+}
+
+fn runs_out_at(purchases: [Purchase], moment: Moment, now: Moment) -> Bool {
+  moment >= now
+    and (purchases.all(each => {
+      each.refunded_at is not none or (each.updates?.ends else now) <= moment
+    }))
+    and (moment == now
+      or purchases.any(each => each.refunded_at is none and each.updates?.ends == moment))
+}

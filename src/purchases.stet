@@ -160,8 +160,9 @@ fn Ledger.add(edit self, take purchase: Purchase) {
   @purchases.push(purchase)
 }
 
-// A period that has begun stays as it is. One that hasn't is moved up, as if it were bought now.
-// Otherwise a customer could buy ten renewals, have nine refunded, and keep the tenth year's end.
+// A period that has begun stays as it is. A later one that hasn't is moved up, as if it were bought
+// now. Otherwise a customer could buy ten renewals, have nine refunded, and keep the tenth year's
+// end.
 pub fn Ledger.refund(edit self, order: Str, now: Moment) {
   // That order is refunded, and no other is.
   claim @purchases.size == old @purchases.size
@@ -177,9 +178,22 @@ pub fn Ledger.refund(edit self, order: Str, now: Moment) {
 
   claim @honors(old self, now)
 
-  var paid_until = now
+  // Sending it again changes nothing.
+  claim if (old @purchases).all(was => was.order != order or was.refunded_at is not none) {
+    self == old self
+  }
+
+  var paid_until = now, has_gap = false
   for at, edit purchase in @purchases {
-    invariant paid_until >= now
+    invariant runs_out_at(@purchases[..at], paid_until, now)
+    invariant if has_gap {
+      any before in 0..at {
+        is_newly_refunded(@purchases[before], (old @purchases)[before])
+          and (old @purchases)[before].updates is not none
+      }
+    }
+
+    invariant every done in 0..at { is_honored(@purchases, old @purchases, done, now) }
     invariant every done in 0..at {
       (@purchases[done].updates is none) == ((old @purchases)[done].updates is none)
     }
@@ -192,9 +206,13 @@ pub fn Ledger.refund(edit self, order: Str, now: Moment) {
           0
         })
 
-    if purchase.order == order and purchase.refunded_at is none { purchase.refunded_at = now }
+    if purchase.order == order and purchase.refunded_at is none {
+      purchase.refunded_at = now
+      if purchase.updates is not none { has_gap = true }
+    }
+
     var period = purchase.paid_period() else continue
-    if period.starts > now { period = year_from(paid_until) }
+    if has_gap and period.starts > now { period = year_from(paid_until) }
     purchase.updates = period
     paid_until = max(paid_until, period.ends)
   }
@@ -207,25 +225,8 @@ pub fn Ledger.refund(edit self, order: Str, now: Moment) {
   prove @is_withdrawn() or not (old self).is_withdrawn()
 }
 
-// Whether this is a fair successor to `earlier` at the time `now`, which the store asks of every
-// change. No purchase is dropped, no refund is undone, and no period changes once it has begun.
-pub fn Ledger.honors(self, earlier: Ledger, now: Moment) -> Bool {
-  @base_seats == earlier.base_seats
-    and @purchases.size >= earlier.purchases.size
-    and every at, was in earlier.purchases { @purchases[at].honors(was, now) }
-}
-
-fn Purchase.honors(self, was: Purchase, now: Moment) -> Bool {
-  if was.refunded_at is not none { return self == was }
-  may_move = was.updates is some(period)
-    and period.starts > now
-    and @updates is some(moved)
-    and moved.ends > now
-  @order == was.order and @extra_seats == was.extra_seats and (@updates == was.updates or may_move)
-}
-
 // Whatever a change does, a release that's out and was covered stays covered, unless its purchase
-// has been refunded. The rule above only speaks of periods.
+// has been refunded. `honors` only speaks of periods.
 pub proof fn releases_stay_usable(
   earlier: Ledger,
   later: Ledger,

@@ -74,6 +74,50 @@ test "a ledger isn't honored if a purchase is dropped or a refund is undone" {
   expect not Ledger("first", 2, bought).honors(three_years(), bought)
 }
 
+test "a ledger isn't honored if a prepaid year is cut short or moved, or a purchase is edited" {
+  (earlier, now) = (three_years(), at("2027-06-01T00:00:00Z"))
+  var purchases = copy earlier.purchases
+  prepaid = purchases[2]
+  purchases[2] = each(
+    Purchase {
+      ..prepaid,
+      updates: Period { starts: at("2029-01-10T00:00:00Z"), ends: at("2029-01-11T00:00:00Z") },
+    },
+    Purchase { ..prepaid, updates: year_from(now) },
+    Purchase { ..prepaid, updates: year_from(at("2040-01-01T00:00:00Z")) },
+    Purchase { ..prepaid, updates: none },
+    Purchase { ..prepaid, kind: :upgrade },
+    Purchase { ..prepaid, paid_at: now },
+    Purchase { ..prepaid, extra_seats: 1 },
+    Purchase { ..prepaid, refunded_at: bought },
+  )
+
+  expect not Ledger { base_seats: 2, purchases }.honors(earlier, now)
+}
+
+test "after a refund, a prepaid year may only move to where the paid time ends" {
+  now = at("2027-06-01T00:00:00Z")
+  var purchases = three_years().purchases
+  purchases[1].refunded_at = now
+  (starts, ends, is_fair) = each(
+    ("2028-01-10", "2029-01-10", true),
+    ("2028-01-10", "2029-01-09", false),
+    ("2028-01-09", "2029-01-09", false),
+    ("2028-01-11", "2029-01-11", false),
+  )
+
+  purchases[2].updates = Period { starts: at("{starts}T00:00:00Z"), ends: at("{ends}T00:00:00Z") }
+  expect Ledger { base_seats: 2, purchases }.honors(three_years(), now) == is_fair
+}
+
+test "a repeated refund, or one of an upgrade, moves no period even if the clock was set back" {
+  var ledger = three_years()
+  ledger.upgrade("more", 1, bought)
+  ledger.refund("second", at("2028-06-01T00:00:00Z"))
+  ledger.refund(each("second", "more"), at("2028-05-01T00:00:00Z"))
+  expect ledger.updates_until() == at("2029-06-01T00:00:00Z")
+}
+
 type Days = Int where 0 <= it <= 800
 type Step = wait(Days) | renew | upgrade(Seats) | refund(u8)
 type History = List<Step> where it.size <= 40
