@@ -8,7 +8,11 @@ import server/saved_state
 import ./access
 import ./customer
 import ./developer
+import ./purchases { Ledger }
 import ./state { database }
+
+// The store's rules can't tell which route made a change, so this says who may withdraw a purchase.
+claim never uses Ledger.refund except [developer.refund]
 
 fn add_routes(edit router: http.Router<Text>) {
   customer.add_routes(edit router)

@@ -50,6 +50,45 @@ fn is_honored(purchases: [Purchase], earlier: [Purchase], at: Size, now: Moment)
     }
 }
 
+// Whether each purchase after the first `count` is a new order that was paid now, and gives just
+// what its kind buys.
+pub fn Ledger.adds_fairly(self, count: Size, now: Moment) -> Bool {
+  every at in count..@purchases.size { is_fair_addition(@purchases, at, now) }
+}
+
+fn is_fair_addition(purchases: [Purchase], at: Size, now: Moment) -> Bool {
+  purchase = purchases.get(at) else return false
+  gives_its_due = match purchase.kind {
+    :license | :renewal => purchase.extra_seats == 0 and has_next_year(purchases, at, now)
+    :upgrade => purchase.extra_seats > 0 and purchase.updates is none
+  }
+
+  gives_its_due
+    and (purchase.kind is :license) == (at == 0)
+    and purchase.paid_at == now
+    and purchase.refunded_at is none
+    and purchases[..at].all(each => each.order != purchase.order)
+}
+
+spec fn Ledger.has_added(self, earlier: Ledger, order: Str, kind: Kind, now: Moment) -> Bool {
+  @purchases.last() is some(added)
+    and @purchases == earlier.purchases + [added]
+    and added.order == order
+    and added.kind == kind
+    and @adds_fairly(earlier.purchases.size, now)
+}
+
+// Whether the purchases that were refunded since `earlier` are all of one order.
+pub fn Ledger.refunds_at_most_one_order(self, earlier: Ledger) -> Bool {
+  size = min(@purchases.size, earlier.purchases.size)
+  every one in 0..size {
+    not is_newly_refunded(@purchases[one], earlier.purchases[one]) or every other in 0..size {
+      not is_newly_refunded(@purchases[other], earlier.purchases[other])
+        or @purchases[one].order == @purchases[other].order
+    }
+  }
+}
+
 fn is_newly_refunded(purchase: Purchase, was: Purchase) -> Bool {
   was.refunded_at is none and purchase.refunded_at is not none
 }

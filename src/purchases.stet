@@ -52,7 +52,7 @@ pub type Ledger { pub readonly base_seats: Seats, pub readonly purchases: List<P
 pub Ledger is store.Row
 
 pub fn Ledger.new(order: Order, seats: Seats, now: Moment) -> Ledger {
-  claim result.seats_paid_for() == seats
+  claim result.seats_paid_for() == seats and result.adds_fairly(0, now)
 
   first = Purchase { order, kind: :license, paid_at: now, updates: year_from(now) }
   Ledger { base_seats: seats, purchases: [first] }
@@ -138,6 +138,7 @@ spec fn Ledger.covers(self, catalog: Catalog, version: Version) -> Bool {
 // An early renewal loses no time, and a late one doesn't pay for the gap.
 pub fn Ledger.renew(edit self, order: Order, now: Moment) {
   claim @seats_paid_for() == (old self).seats_paid_for()
+  claim if succeeds { @has_added(old self, order, :renewal, now) }
 
   starts = max(@updates_until() else now, now)
   @add(Purchase { order, kind: :renewal, paid_at: now, updates: year_from(starts) })
@@ -149,12 +150,14 @@ pub fn Ledger.upgrade(edit self, order: Order, extra_seats: Seats, now: Moment) 
   }
 
   claim @updates_until() == (old self).updates_until()
+  claim if succeeds { @has_added(old self, order, :upgrade, now) }
 
   if @seats() + extra_seats > max_seats { fail Refusal.too_many_seats }
   @add(Purchase { order, kind: :upgrade, paid_at: now, extra_seats })
 }
 
 fn Ledger.add(edit self, take purchase: Purchase) {
+  if @purchases.any(each => each.order == purchase.order) { fail Refusal.order_recorded }
   if @is_withdrawn() { fail Refusal.license_refunded }
   if @purchases.size >= max_purchases { fail Refusal.too_many_purchases }
   @purchases.push(purchase)

@@ -118,6 +118,40 @@ test "a repeated refund, or one of an upgrade, moves no period even if the clock
   expect ledger.updates_until() == at("2029-06-01T00:00:00Z")
 }
 
+test "a ledger refuses an order that it has, even one that was refunded" {
+  var ledger = three_years()
+  ledger.refund("second", bought)
+  order = each("first", "second")
+  expect ledger.renew(order, bought) fails :order_recorded
+  expect ledger.upgrade(order, 1, bought) fails :order_recorded
+}
+
+test "a new purchase isn't fair if it repeats an order, or gives more or less than its kind buys" {
+  renewal = Purchase {
+    order: "new",
+    kind: :renewal,
+    paid_at: bought,
+    updates: year_from(at("2030-01-10T00:00:00Z")),
+  }
+
+  upgrade = Purchase { order: "new", kind: :upgrade, paid_at: bought, extra_seats: 1 }
+  added = each(
+    renewal,
+    upgrade,
+    Purchase { ..renewal, order: "second" },
+    Purchase { ..renewal, kind: :license },
+    Purchase { ..renewal, extra_seats: 1 },
+    Purchase { ..renewal, updates: year_from(bought) },
+    Purchase { ..renewal, updates: none },
+    Purchase { ..renewal, refunded_at: bought },
+    Purchase { ..upgrade, updates: renewal.updates },
+    Purchase { ..upgrade, extra_seats: 0 },
+  )
+
+  ledger = Ledger { base_seats: 2, purchases: three_years().purchases + [added] }
+  expect ledger.adds_fairly(3, bought) == (added == renewal or added == upgrade)
+}
+
 type Days = Int where 0 <= it <= 800
 type Step = wait(Days) | renew | upgrade(Seats) | refund(u8)
 type History = List<Step> where it.size <= 40

@@ -51,6 +51,11 @@ pub State is saved_state.Stored {
     kept_releases = tx.keeps_rule("a release is never removed or given another date", releases_stay)
     proved require kept_releases
 
+    released_now =
+      releases.all_new_values(before.releases, release => release.published_at, at => at == tx.now)
+    kept_dates = tx.keeps_rule("a release is dated when it's published", released_now)
+    proved require kept_dates
+
     purchases_stay = licenses.all_changes(before.licenses, (_, old_license, new_license) => {
       was = old_license else return true
       new_license is some(license) and license.ledger.honors(was.ledger, tx.now)
@@ -61,6 +66,25 @@ pub State is saved_state.Stored {
       purchases_stay,
     )
     proved require kept_purchases
+
+    one_refund = licenses.all_changes(before.licenses, (_, old_license, new_license) => {
+      was = old_license else return true
+      license = new_license else return true
+      license.ledger.refunds_at_most_one_order(was.ledger)
+    })
+
+    kept_one_refund = tx.keeps_rule("a refund takes back one order", one_refund)
+    proved require kept_one_refund
+
+    // The index on orders keeps one from counting for two licenses.
+    bought_fairly = licenses.all_changes(before.licenses, (_, old_license, new_license) => {
+      license = new_license else return true
+      license.ledger.adds_fairly(old_license?.ledger.purchases.size else 0, tx.now)
+    })
+
+    kept_bought_fairly =
+      tx.keeps_rule("a new purchase is a new order, and gives what was bought", bought_fairly)
+    proved require kept_bought_fairly
 
     within_seats = licenses.all_changes(before.licenses, (_, old_license, new_license) => {
       license = new_license else return true

@@ -2,60 +2,85 @@
 // would notice if a rule were weakened or removed.
 import ./hardware { Hardware }
 import ./machines { Report }
+import ./refusals { Refusal }
 import ./releases { Release, Version }
 
 const first_version = Version { major: 1, minor: 0, patch: 0 }
 const now = Moment.epoch()
 
-// Returns whether the rules allow this edit of a State that has one release, and one license with
-// one seat.
-fn is_allowed(make_edit: fn(edit State)) -> Bool {
-  var before = State {}
+// Returns the name of the rule that this edit breaks, if any. The State has one release, and one
+// license with one seat and a renewal.
+fn broken_by(make_edit: fn(edit State)) -> Text? {
+  var before = State {}, ledger = Ledger("ann", 1, now)
+  ledger.renew("again", now) catch _ { panic("there's room") }
   before.releases.insert(first_version, Release { published_at: now })
-  before.licenses.insert("ann", License {
-    key_hash: "a",
-    ledger: Ledger("ann", 1, now),
-    fleet: Fleet(),
-  })
+  before.licenses.insert("ann", License { key_hash: "a", ledger, fleet: Fleet() })
 
   var after = copy before, tx = saved_state.fake_tx("developer", now)
   make_edit(edit after)
   saved_state.run_rules(before, after, edit tx)
-  tx.broken_rule is none
+  tx.broken_rule.map(rule => "{rule.text()}")
+}
+
+fn broken_by_license(make_edit: fn(edit License) fails Refusal) -> Text? {
+  broken_by(state => {
+    _ = state.licenses.update("ann", make_edit) catch e { panic("the edit was refused: {e.name}") }
+  })
 }
 
 test "a release is never removed or given another date" {
+  rule = "a release is never removed or given another date"
   later = Release { published_at: now + 1h }
-  expect is_allowed(state => state.releases.put(Version { ..first_version, patch: 1 }, later))
-  expect not is_allowed(state => state.releases.put(first_version, later))
-  expect not is_allowed(state => state.releases.remove(first_version))
+  expect broken_by(state => state.releases.put(first_version, later)) == rule
+  expect broken_by(state => state.releases.remove(first_version)) == rule
 }
 
-// Activates this many machines, as a route would if it passed the wrong number of seats.
-fn activate(edit state: State, count: Int) {
-  _ = state.licenses.update(
-    "ann",
-    license => for i in 0..count {
-      hardware = Hardware { board: "{i}", disk: "{i}", cpu: "{i}", gpu: "{i}" }
-      _ = license.fleet.check_in(Report { hardware }, "ticket {i}", count, now) catch _ {
-        panic("there's a seat")
-      }
-    },
-  )
+test "a release is dated when it's published" {
+  next = Version { ..first_version, patch: 1 }
+  expect broken_by(state => state.releases.put(next, Release { published_at: now })) is none
+  misdated = Release { published_at: each(now - 1ms, now + 1h) }
+  expect broken_by(state => state.releases.put(next, misdated))
+    == "a release is dated when it's published"
 }
 
 test "a purchase is only ever taken back by a refund, which is final" {
-  expect is_allowed(
-    state => _ = state.licenses.update("ann", license => license.ledger.refund("ann", now))
+  rule = "a purchase is only ever taken back by a refund, which is final"
+  expect broken_by_license(license => license.ledger.refund("ann", now)) is none
+  expect broken_by_license(license => license.ledger.refund("ann", now - 1h)) == rule
+  expect broken_by(state => state.licenses.remove("ann")) == rule
+
+  var other = each(Ledger("ann", 1, now + 1h), Ledger("ann", 2, now), Ledger("bo", 1, now))
+  other.renew("again", now)
+  expect broken_by_license(license => license.ledger = other) == rule
+  expect broken_by_license(license => license.ledger = Ledger("ann", 1, now)) == rule
+}
+
+test "a refund takes back one order" {
+  rule = broken_by_license(
+    license => for order in ["again", "ann"] { license.ledger.refund(order, now) }
   )
-  expect not is_allowed(state => state.licenses.remove("ann"))
-  other = each(Ledger("ann", 1, now + 1h), Ledger("ann", 2, now), Ledger("bo", 1, now))
-  expect not is_allowed(
-    state => _ = state.licenses.update("ann", license => license.ledger = other)
-  )
+  expect rule == "a refund takes back one order"
+}
+
+test "a new purchase is a new order, and gives what was bought" {
+  rule = "a new purchase is a new order, and gives what was bought"
+  expect broken_by_license(license => license.ledger.renew("third", now)) is none
+  expect broken_by_license(license => license.ledger.renew("third", now + 1h)) == rule
+
+  backdated = License { key_hash: "b", ledger: Ledger("bo", 1, now - 1h), fleet: Fleet() }
+  expect broken_by(state => state.licenses.insert("bo", backdated)) == rule
+}
+
+// Activates this many machines, as a route would if it passed the wrong number of seats.
+fn activate(edit license: License, count: Int) {
+  for i in 0..count {
+    hardware = Hardware { board: "{i}", disk: "{i}", cpu: "{i}", gpu: "{i}" }
+    _ = license.fleet.check_in(Report { hardware }, "ticket {i}", count, now)
+  }
 }
 
 test "a machine is only added if there's a seat for it" {
-  expect is_allowed(state => activate(edit state, 1))
-  expect not is_allowed(state => activate(edit state, 2))
+  expect broken_by_license(license => activate(edit license, 1)) is none
+  expect broken_by_license(license => activate(edit license, 2))
+    == "a machine is only added if there's a seat for it"
 }
