@@ -26,6 +26,48 @@ spec fn Fleet.is_unfamiliar(self, report: Report) -> Bool {
   }
 }
 
+spec fn Fleet.is_stranger(self, hardware: Hardware) -> Bool {
+  (every machine in @machines { not are_similar(machine.hardware, hardware) })
+    and every each in @installations { not are_similar(each.hardware, hardware) }
+}
+
+// Whether `id` is a machine with a seat that's at least as much like this hardware as `own` is.
+spec fn Fleet.has_match_as_close(
+  self,
+  id: Int,
+  own: Machine,
+  hardware: Hardware,
+  seats: Size,
+) -> Bool {
+  any machine in @seated(seats) {
+    machine.id == id
+      and similarity(machine.hardware, hardware) >= similarity(own.hardware, hardware)
+  }
+}
+
+// A computer that has lost its ticket and replaced a part gets in as its own machine, unless
+// another is at least as much like it.
+pub fn repaired_computer_is_recognized(
+  edit fleet: Fleet,
+  own: Machine,
+  report: Report,
+  new_ticket: Str,
+  seats: Size,
+  now: Moment,
+) -> Bool {
+  proved require fleet.seated(seats).has(own) and fleet.installations.size < 500
+  proved require fleet.is_unfamiliar(report)
+    and differ_in_at_most_one_part(own.hardware, report.hardware)
+  proved require every other in fleet.machines {
+    other == own
+      or similarity(other.hardware, report.hardware) < similarity(own.hardware, report.hardware)
+  }
+
+  claim succeeds and result
+
+  fleet.check_in(report, new_ticket, seats, now) == own.id
+}
+
 // Whether the report has the ticket that only this installation was given, on similar hardware.
 spec fn Fleet.is_sent_by(self, own: Installation, report: Report) -> Bool {
   @installations.has(own)
@@ -40,7 +82,7 @@ spec fn Fleet.is_occupied(self, id: Int) -> Bool {
 }
 
 // Whatever came before, two copies with different hardware that check in by turns are two machines
-// by their second turns, unless one is refused. They may change their hardware as they go.
+// by their second turns, unless the license is full. They may change their hardware as they go.
 pub fn clones_are_told_apart(
   edit fleet: Fleet,
   first: [Report; 2],
@@ -60,6 +102,9 @@ pub fn clones_are_told_apart(
   }
 
   claim if succeeds { result }
+  claim if fails {
+    fleet.machines.size >= seats or fleet.installations.size >= 500
+  }
 
   _ = fleet.check_in(first[0], tickets[0], seats, now)
   spec first_before = fleet.installations[fleet.installations.size - 1]

@@ -55,6 +55,10 @@ pub type Fleet {
     each.first_turn <= each.last_turn <= @turn and each.machine <= @activations
   }
   claim every machine in @machines { machine.id <= @activations }
+  // allow(slow-guard): a license has at most 100 machines
+  claim every later in 0..@machines.size {
+    every at in 0..later { @machines[at].id < @machines[later].id }
+  }
 
 pub Fleet is store.Row
 
@@ -62,7 +66,11 @@ pub fn Fleet.new() -> Fleet { Fleet {} }
 
 // A refund can leave more machines than seats. The oldest then keep theirs, and the others wait for
 // a release or an upgrade.
-pub fn Fleet.seated(self, seats: Size) -> [Machine] { @machines.first_items(seats) }
+pub fn Fleet.seated(self, seats: Size) -> [Machine] {
+  claim result.size == min(seats, @machines.size) and result.is_prefix_of(@machines)
+
+  @machines.first_items(seats)
+}
 
 // Returns the id of the machine that sent the report, and activates it if it's new. The sender has
 // to be given `new_ticket`.
@@ -70,6 +78,18 @@ pub fn Fleet.check_in(edit self, report: Report, new_ticket: Str, seats: Size, n
   // Only an activation takes a seat, and nobody is refused one while there's one free.
   claim @machines.size - old @machines.size == @activations - old @activations
   claim if fails :no_free_seat { @machines.size >= seats }
+
+  // The only other refusal is at the limit on installations, and neither changes anything.
+  claim if fails and not fails :no_free_seat {
+    fails :too_many_installations and @installations.size >= 500
+  }
+
+  claim if fails { self == old self }
+
+  // A computer that's like none before it never gets in on another's activation.
+  claim if succeeds and (old self).is_stranger(report.hardware) {
+    result == @activations and @activations == old @activations + 1
+  }
 
   // Whoever is let in has a seat, and can be followed from here.
   claim if succeeds {
@@ -103,7 +123,11 @@ pub fn Fleet.check_in(edit self, report: Report, new_ticket: Str, seats: Size, n
   claim every machine in (old self).seated(seats) {
     if (old self).is_unfamiliar(report)
         and differ_in_at_most_one_part(machine.hardware, report.hardware) {
-      @activations == old @activations and not fails :no_free_seat
+      @activations == old @activations
+        and succeeds == (old @installations.size < 500)
+        and if succeeds {
+          (old self).has_match_as_close(result, machine, report.hardware, seats)
+        }
     }
   }
 
