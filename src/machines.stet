@@ -4,7 +4,7 @@
 // a ticket, which the installation sends with its next check-in, and that lets us follow each copy
 // of the app. A copy that we can't follow may be a clone, but may as well be a reinstall or a
 // restored backup. So it shares its machine until it's seen to take turns with another copy.
-part machine_proofs
+part machine_proofs, machine_rules
 
 import json { Json }
 import server/store
@@ -91,6 +91,9 @@ pub fn Fleet.check_in(edit self, report: Report, new_ticket: Str, seats: Size, n
     result == @activations and @activations == old @activations + 1
   }
 
+  // The other machines are left alone.
+  claim if succeeds { @has_one_check_in(old self, seats) }
+
   // Whoever is let in has a seat, and can be followed from here.
   claim if succeeds {
     any machine in @seated(seats) { machine.id == result }
@@ -175,6 +178,15 @@ pub fn Fleet.check_in(edit self, report: Report, new_ticket: Str, seats: Size, n
           == if unvisited[done].id == id { report.hardware } else { unvisited[done].hardware }
     }
 
+    invariant every done in 0..at {
+      @machines[done].activated_at == unvisited[done].activated_at
+        and if unvisited[done].id == id {
+          @machines[done].last_turn == @turn
+        } else {
+          @machines[done].is_untouched(unvisited[done])
+        }
+    }
+
     if machine.id == id {
       machine.note_check_in(report, @turn, now)
     } else if sender is none and are_similar(machine.hardware, report.hardware) {
@@ -194,6 +206,14 @@ pub fn Fleet.check_in(edit self, report: Report, new_ticket: Str, seats: Size, n
     first_turn: sender?.first_turn else @turn,
     last_turn: @turn,
   })
+
+  // No two machines share a number, so the loop only checked in the one at this place.
+  spec place = unvisited.find_where(machine => machine.id == id) else 0
+  prove place < min(@machines.size, seats) and unvisited[place].id == id
+  prove @has_recognized(place, old self) or @has_activated(place, old self)
+  prove every other in 0..old @machines.size {
+    other == place or @machines[other].is_untouched((old @machines)[other])
+  }
 
   id
 }

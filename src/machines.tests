@@ -117,6 +117,16 @@ test "a machine that's mistaken for its twin gets its own seat back" {
   }
 }
 
+test "the store's rule refuses a check-in by a machine that has no seat" {
+  var fleet = Fleet()
+  laptop = Hardware { ..desk, board: "other", disk: "other" }
+  for hardware in [desk, laptop] { _ = fleet.visit_without_ticket(hardware) }
+
+  earlier = copy fleet
+  expect fleet.visit_without_ticket(laptop) == 2
+  expect fleet.follows(earlier, 2) and not fleet.follows(earlier, 1)
+}
+
 // ## Generated histories
 // These know which computers really exist, and compare that with what the fleet has counted.
 

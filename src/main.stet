@@ -8,11 +8,14 @@ import server/saved_state
 import ./access
 import ./customer
 import ./developer
+import ./machines { Fleet }
 import ./purchases { Ledger }
 import ./state { database }
 
-// The store's rules can't tell which route made a change, so this says who may withdraw a purchase.
+// The store's rules can't tell which route made a change, so these say which may take something
+// away.
 claim never uses Ledger.refund except [developer.refund]
+claim never uses Fleet.release except [customer.release]
 
 fn add_routes(edit router: http.Router<Text>) {
   customer.add_routes(edit router)

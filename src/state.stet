@@ -95,5 +95,15 @@ pub State is saved_state.Stored {
 
     kept_seats = tx.keeps_rule("a machine is only added if there's a seat for it", within_seats)
     proved require kept_seats
+
+    machines_stay = licenses.all_changes(before.licenses, (_, old_license, new_license) => {
+      license = new_license else return true
+      was = old_license else return license.fleet == Fleet()
+      license.fleet.follows(was.fleet, license.ledger.seats_paid_for())
+    })
+
+    kept_machines =
+      tx.keeps_rule("machines change by one check-in or one release at a time", machines_stay)
+    proved require kept_machines
   }
 }

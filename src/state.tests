@@ -8,13 +8,30 @@ import ./releases { Release, Version }
 const first_version = Version { major: 1, minor: 0, patch: 0 }
 const now = Moment.epoch()
 
+// Returns a fleet at which these computers have checked in, however few seats were paid for.
+fn with_machines(names: [Str]) -> Fleet {
+  var fleet = Fleet()
+  for turn, name in names {
+    hardware = Hardware { board: name, disk: name, cpu: name, gpu: name }
+    _ = fleet.check_in(Report { hardware }, "ticket {turn}", 100, now) catch _ {
+      panic("there's a seat")
+    }
+  }
+
+  fleet
+}
+
 // Returns the name of the rule that this edit breaks, if any. The State has one release, and one
-// license with one seat and a renewal.
+// license with three seats, two machines and a renewal.
 fn broken_by(make_edit: fn(edit State)) -> Text? {
-  var before = State {}, ledger = Ledger("ann", 1, now)
+  var before = State {}, ledger = Ledger("ann", 3, now)
   ledger.renew("again", now) catch _ { panic("there's room") }
   before.releases.insert(first_version, Release { published_at: now })
-  before.licenses.insert("ann", License { key_hash: "a", ledger, fleet: Fleet() })
+  before.licenses.insert("ann", License {
+    key_hash: "a",
+    ledger,
+    fleet: with_machines(["desk", "laptop"]),
+  })
 
   var after = copy before, tx = saved_state.fake_tx("developer", now)
   make_edit(edit after)
@@ -49,10 +66,10 @@ test "a purchase is only ever taken back by a refund, which is final" {
   expect broken_by_license(license => license.ledger.refund("ann", now - 1h)) == rule
   expect broken_by(state => state.licenses.remove("ann")) == rule
 
-  var other = each(Ledger("ann", 1, now + 1h), Ledger("ann", 2, now), Ledger("bo", 1, now))
+  var other = each(Ledger("ann", 3, now + 1h), Ledger("ann", 2, now), Ledger("bo", 3, now))
   other.renew("again", now)
   expect broken_by_license(license => license.ledger = other) == rule
-  expect broken_by_license(license => license.ledger = Ledger("ann", 1, now)) == rule
+  expect broken_by_license(license => license.ledger = Ledger("ann", 3, now)) == rule
 }
 
 test "a refund takes back one order" {
@@ -71,16 +88,32 @@ test "a new purchase is a new order, and gives what was bought" {
   expect broken_by(state => state.licenses.insert("bo", backdated)) == rule
 }
 
-// Activates this many machines, as a route would if it passed the wrong number of seats.
-fn activate(edit license: License, count: Int) {
-  for i in 0..count {
-    hardware = Hardware { board: "{i}", disk: "{i}", cpu: "{i}", gpu: "{i}" }
-    _ = license.fleet.check_in(Report { hardware }, "ticket {i}", count, now)
-  }
+test "a machine is only added if there's a seat for it" {
+  expect broken_by_license(license => license.fleet = with_machines(["desk", "laptop", "new"]))
+    is none
+  expect broken_by_license(license => license.fleet =
+      with_machines(["desk", "laptop", "new", "extra"]))
+    == "a machine is only added if there's a seat for it"
 }
 
-test "a machine is only added if there's a seat for it" {
-  expect broken_by_license(license => activate(edit license, 1)) is none
-  expect broken_by_license(license => activate(edit license, 2))
-    == "a machine is only added if there's a seat for it"
+test "machines change by one check-in or one release at a time" {
+  rule = "machines change by one check-in or one release at a time"
+  expect broken_by_license(license => license.fleet.release(each(1, 2))) is none
+  expect broken_by_license(license => for id in [1, 2] { license.fleet.release(id) }) == rule
+  expect broken_by_license(license => license.fleet = with_machines(["desk", "laptop", "desk"]))
+    is none
+
+  names: List<Str> = each(
+    [],
+    ["desk"],
+    ["desk", "other"],
+    ["laptop", "desk"],
+    ["desk", "other", "other"],
+    ["desk", "laptop", "desk", "laptop"],
+  )
+
+  expect broken_by_license(license => license.fleet = with_machines(names)) == rule
+
+  used = License { key_hash: "b", ledger: Ledger("bo", 1, now), fleet: with_machines(["desk"]) }
+  expect broken_by(state => state.licenses.insert("bo", used)) == rule
 }
