@@ -11,6 +11,8 @@ import ./state { database }
 const customer_role = 0
 pub const developer_role = 1
 
+pub const developer_id = "developer"
+
 // This keeps a license whose id is "developer" apart from the developer.
 const customer_prefix = "license:"
 
@@ -24,7 +26,7 @@ pub fn developer_token() -> Key {
 }
 
 pub fn sign_in(request: http.SignInRequest, token: Key) -> auth.SignIn<Text> {
-  proof = auth.verify_key("developer", request.bearer(), token) catch e {
+  proof = auth.verify_key(developer_id, request.bearer(), token) catch e {
     return auth.key_unavailable(e)
   }
 
@@ -37,7 +39,13 @@ pub fn sign_in(request: http.SignInRequest, token: Key) -> auth.SignIn<Text> {
   })
 }
 
-// Returns the id of the license whose key the caller sent. A customer's route takes no other id.
-pub fn own_license(caller: http.SignedIn<Text>) -> Text {
-  caller.id.strip_prefix(customer_prefix) else fail error.forbidden()
+// Returns the id of the license whose key this user signed in with, or none for the developer.
+pub fn license_of(user_id: Str) -> Str? { user_id.strip_prefix(customer_prefix) }
+
+// A customer's route takes no other id.
+pub fn own_license(user_id: Str) -> Text { license_of(user_id) else fail error.forbidden() }
+
+// A proof about the store can't see that a route takes `Staff`, so each of its changes asks again.
+pub fn require_developer(user_id: Str) {
+  if user_id != developer_id { fail error.forbidden() }
 }

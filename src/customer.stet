@@ -17,7 +17,7 @@ pub fn add_routes(edit router: http.Router<Text>) {
 }
 
 fn show(caller: SignedIn<Text>, request: Request) -> answers.LicenseAnswer {
-  id = access.own_license(caller)
+  id = access.own_license(caller.id)
   database.read(request, state => {
     answers.describe(id, error.found(state.licenses.get(id)), state.releases)
   })
@@ -26,8 +26,8 @@ fn show(caller: SignedIn<Text>, request: Request) -> answers.LicenseAnswer {
 // A check-in is safe to repeat, so it ignores an idempotency key. With one, two copies could be
 // sent a stored answer, and never be counted.
 fn check_in(caller: SignedIn<Text>, request: Request, body: Later<Report>) -> Response {
-  id = access.own_license(caller)
   database.write(request, rules.caller(caller).ignore_idempotency_key(), (state, tx) => {
+    id = access.own_license(tx.user_id)
     licenses.change(edit state, id, (license, catalog) => {
       if license.ledger.is_withdrawn() { fail Refusal.license_refunded }
       ticket = tx.new_id()
@@ -38,8 +38,8 @@ fn check_in(caller: SignedIn<Text>, request: Request, body: Later<Report>) -> Re
 }
 
 fn release(caller: SignedIn<Text>, request: Request, machine: Int) -> Response {
-  id = access.own_license(caller)
-  database.write(request, caller, (state, _) => {
+  database.write(request, caller, (state, tx) => {
+    id = access.own_license(tx.user_id)
     licenses.change(edit state, id, (license, catalog) => {
       license.fleet.release(machine)
       http.json_of(200, answers.describe(id, license, catalog))

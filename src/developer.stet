@@ -5,15 +5,17 @@ import json { Json }
 import server/auth
 import server/http { Created, Reply, Request, Response, Staff }
 import server/verbs { Verbs }
+import ./access
 import ./answers
 import ./licenses
-import ./machines { Fleet }
 import ./purchases { Ledger, Order, Seats }
 import ./refusals { Refusal }
 import ./releases { Release, Version }
 import ./state { database, License, State }
 
 pub fn add_routes(edit router: http.Router<Text>) {
+  claim before http.Router.adds(_, route, _) { route.entry is :staff }
+
   router.write("POST /releases", publish)
   router.write("POST /licenses", sell)
   router.read("GET /licenses/:id", show)
@@ -28,6 +30,7 @@ data ReleaseAnswer is Json { version: Version, published_at: Moment }
 
 fn publish(caller: Staff<Text>, request: Request, new: NewRelease) -> Response {
   database.write(request, caller, (state, tx) => {
+    access.require_developer(tx.user_id)
     if state.releases.has(new.version) {
       fail error.conflict("That version has already been published.", code: "already_published")
     }
@@ -42,16 +45,12 @@ data Sale is Json { order: Order, seats: Seats }
 fn sell(caller: Staff<Text>, request: Request, sale: Sale) -> Response {
   key = auth.new_prefixed_token("lic_")
   database.write(request, caller, (state, tx) => {
+    access.require_developer(tx.user_id)
     if state.license_for_order(sale.order) is not none {
       fail error.conflict("That order has already been recorded.", code: "order_recorded")
     }
 
-    license = License {
-      key_hash: codec.hex(key.hash),
-      ledger: Ledger(sale.order, sale.seats, tx.now),
-      fleet: Fleet(),
-    }
-
+    license = License(codec.hex(key.hash), Ledger(sale.order, sale.seats, tx.now))
     state.licenses.insert(sale.order, license)
     Created(answers.describe(sale.order, license, state.releases)).respond().with_token("key", key)
   })
@@ -66,9 +65,10 @@ fn show(_: Staff<Text>, request: Request, id: Str) -> answers.LicenseAnswer {
 // This is for a key that was lost or has leaked. The old one stops working.
 fn replace_key(caller: Staff<Text>, request: Request, id: Str) -> Response {
   key = auth.new_prefixed_token("lic_")
-  database.write(request, caller, (state, _) => {
+  database.write(request, caller, (state, tx) => {
+    access.require_developer(tx.user_id)
     var license = error.found(state.licenses.get(id))
-    license.key_hash = codec.hex(key.hash)
+    license.replace_key(codec.hex(key.hash))
     state.licenses.put(id, license)
     http.json_of(200, answers.describe(id, license, state.releases)).with_token("key", key)
   })
@@ -78,6 +78,7 @@ data Renewal is Json { order: Order }
 
 fn renew(caller: Staff<Text>, request: Request, id: Str, renewal: Renewal) -> Response {
   database.write(request, caller, (state, tx) => {
+    access.require_developer(tx.user_id)
     add_purchase(edit state, id, renewal.order, ledger => ledger.renew(renewal.order, tx.now))
   })
 }
@@ -86,6 +87,7 @@ data Upgrade is Json { order: Order, extra_seats: Seats }
 
 fn upgrade(caller: Staff<Text>, request: Request, id: Str, new: Upgrade) -> Response {
   database.write(request, caller, (state, tx) => {
+    access.require_developer(tx.user_id)
     add_purchase(
       edit state,
       id,
@@ -112,6 +114,7 @@ fn add_purchase(
 // A second refund of the same order changes nothing.
 fn refund(caller: Staff<Text>, request: Request, order: Str) -> Response {
   database.write(request, caller, (state, tx) => {
+    access.require_developer(tx.user_id)
     tx.allow_when_full()
     id = error.found(state.license_for_order(order))
     licenses.change(edit state, id, (license, catalog) => {

@@ -10,12 +10,14 @@ import ./customer
 import ./developer
 import ./machines { Fleet }
 import ./purchases { Ledger }
-import ./state { database }
+import ./state { database, License }
 
 // The store's rules can't tell which route made a change, so these say which may take something
 // away.
 claim never uses Ledger.refund except [developer.refund]
 claim never uses Fleet.release except [customer.release]
+claim never uses License.replace_key except [developer.replace_key]
+claim never uses License.new except [developer.sell]
 
 fn add_routes(edit router: http.Router<Text>) {
   customer.add_routes(edit router)

@@ -3,12 +3,20 @@
 import error
 import server/saved_state { Tx }
 import server/store
+import ./access
 import ./machines { Fleet }
 import ./purchases { Ledger }
 import ./releases { Catalog }
 
 // A license key is shown once, and only its hash is kept.
-pub data License { key_hash: Text, ledger: Ledger, fleet: Fleet }
+pub type License { pub readonly key_hash: Text, pub ledger: Ledger, pub fleet: Fleet }
+pub License is store.Row
+
+pub fn License.new(key_hash: Str, take ledger: Ledger) -> License {
+  License { key_hash, ledger, fleet: Fleet() }
+}
+
+pub fn License.replace_key(edit self, key_hash: Str) { @key_hash = key_hash }
 
 pub data LicenseIndexes { key_hash: store.Index<Text>, order: store.Index<Text> }
 
@@ -105,5 +113,28 @@ pub State is saved_state.Stored {
     kept_machines =
       tx.keeps_rule("machines change by one check-in or one release at a time", machines_stay)
     proved require kept_machines
+
+    one_license = licenses.all_changes(before.licenses, (id, _, _) => {
+      licenses.all_changes(before.licenses, (other, _, _) => other == id)
+    })
+
+    kept_one_license = tx.keeps_rule("a change touches one license", one_license)
+    proved require kept_one_license
+
+    is_developer = tx.user_id == access.developer_id
+    by_right = licenses.all_changes(before.licenses, (id, old_license, new_license) => {
+      was = old_license else return is_developer
+      license = new_license else return is_developer
+      if is_developer { return license.fleet == was.fleet }
+      access.license_of(tx.user_id) == id
+        and license.key_hash == was.key_hash
+        and license.ledger == was.ledger
+    })
+
+    kept_rights = tx.keeps_rule(
+      "a customer changes only their own machines, and the developer everything else",
+      by_right and (is_developer or releases.all_changes(before.releases, (_, _, _) => false)),
+    )
+    proved require kept_rights
   }
 }

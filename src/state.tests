@@ -23,7 +23,7 @@ fn with_machines(names: [Str]) -> Fleet {
 
 // Returns the name of the rule that this edit breaks, if any. The State has one release, and one
 // license with three seats, two machines and a renewal.
-fn broken_by(make_edit: fn(edit State)) -> Text? {
+fn broken_by(make_edit: fn(edit State), user: Str = "developer") -> Text? {
   var before = State {}, ledger = Ledger("ann", 3, now)
   ledger.renew("again", now) catch _ { panic("there's room") }
   before.releases.insert(first_version, Release { published_at: now })
@@ -33,16 +33,20 @@ fn broken_by(make_edit: fn(edit State)) -> Text? {
     fleet: with_machines(["desk", "laptop"]),
   })
 
-  var after = copy before, tx = saved_state.fake_tx("developer", now)
+  var after = copy before, tx = saved_state.fake_tx(user, now)
   make_edit(edit after)
   saved_state.run_rules(before, after, edit tx)
   tx.broken_rule.map(rule => "{rule.text()}")
 }
 
-fn broken_by_license(make_edit: fn(edit License) fails Refusal) -> Text? {
+fn broken_by_license(make_edit: fn(edit License) fails Refusal, user: Str = "developer") -> Text? {
   broken_by(state => {
     _ = state.licenses.update("ann", make_edit) catch e { panic("the edit was refused: {e.name}") }
-  })
+  }, user)
+}
+
+fn broken_by_ann(make_edit: fn(edit License) fails Refusal) -> Text? {
+  broken_by_license(make_edit, "license:ann")
 }
 
 test "a release is never removed or given another date" {
@@ -89,19 +93,16 @@ test "a new purchase is a new order, and gives what was bought" {
 }
 
 test "a machine is only added if there's a seat for it" {
-  expect broken_by_license(license => license.fleet = with_machines(["desk", "laptop", "new"]))
-    is none
-  expect broken_by_license(license => license.fleet =
-      with_machines(["desk", "laptop", "new", "extra"]))
+  expect broken_by_ann(license => license.fleet = with_machines(["desk", "laptop", "new"])) is none
+  expect broken_by_ann(license => license.fleet = with_machines(["desk", "laptop", "new", "extra"]))
     == "a machine is only added if there's a seat for it"
 }
 
 test "machines change by one check-in or one release at a time" {
   rule = "machines change by one check-in or one release at a time"
-  expect broken_by_license(license => license.fleet.release(each(1, 2))) is none
-  expect broken_by_license(license => for id in [1, 2] { license.fleet.release(id) }) == rule
-  expect broken_by_license(license => license.fleet = with_machines(["desk", "laptop", "desk"]))
-    is none
+  expect broken_by_ann(license => license.fleet.release(each(1, 2))) is none
+  expect broken_by_ann(license => for id in [1, 2] { license.fleet.release(id) }) == rule
+  expect broken_by_ann(license => license.fleet = with_machines(["desk", "laptop", "desk"])) is none
 
   names: List<Str> = each(
     [],
@@ -112,8 +113,35 @@ test "machines change by one check-in or one release at a time" {
     ["desk", "laptop", "desk", "laptop"],
   )
 
-  expect broken_by_license(license => license.fleet = with_machines(names)) == rule
+  expect broken_by_ann(license => license.fleet = with_machines(names)) == rule
 
   used = License { key_hash: "b", ledger: Ledger("bo", 1, now), fleet: with_machines(["desk"]) }
   expect broken_by(state => state.licenses.insert("bo", used)) == rule
+}
+
+test "a change touches one license" {
+  rule = broken_by(state => {
+    _ = state.licenses.update("ann", license => license.ledger.refund("again", now))
+    state.licenses.insert("bo", License("b", Ledger("bo", 1, now)))
+  })
+
+  expect rule == "a change touches one license"
+}
+
+test "a customer changes only their own machines, and the developer everything else" {
+  rule = "a customer changes only their own machines, and the developer everything else"
+  user = each("developer", "license:ann", "license:bo", "license:developer", "ann", "")
+  unless_developer = if user == "developer" { none } else { some(rule) }
+  expect broken_by_license(license => license.replace_key("new"), user) == unless_developer
+  expect broken_by_license(license => license.ledger.refund("ann", now), user) == unless_developer
+  expect broken_by_license(license => license.ledger.renew("new", now), user) == unless_developer
+
+  sold = License("b", Ledger("bo", 1, now))
+  expect broken_by(state => state.licenses.insert("bo", sold), user) == unless_developer
+
+  (version, release) = (Version { ..first_version, patch: 1 }, Release { published_at: now })
+  expect broken_by(state => state.releases.insert(version, release), user) == unless_developer
+
+  unless_ann = if user == "license:ann" { none } else { some(rule) }
+  expect broken_by_license(license => license.fleet.release(1), user) == unless_ann
 }
