@@ -46,5 +46,9 @@
   characters. A check-in with no name keeps the old one.
 - A license has at most 100 seats, 200 purchases and 500 installations. A check-in that has neither a
   known ticket nor known labels adds an installation, and releasing a machine removes its own.
-- An answer doesn't name a release if the request never reached a license, as with a wrong key, or a
-  body that's too large. Nor does a refused sale, or a 400 for one of the developer's requests.
+- Every answer that a route gives to a valid key names a release, unless the server fails with a
+  5xx. One for a wrong key doesn't, nor one for a path or a method that has no route, nor /healthz.
+- The developer is told a license's newest release, except in a refused sale, a 404, or a refusal of
+  a request that's malformed or too large.
+- A customer's requests ignore an `idempotency-key`, so their answers are never stale. If the
+  developer repeats one, they get the first answer as it was, or 409 if that had a license key.

@@ -37,8 +37,9 @@ fn check_in(caller: SignedIn<Text>, request: Request, body: Later<Report>) -> Re
   })
 }
 
+// This is safe to repeat too, and a stored answer could name a release that's no longer the newest.
 fn release(caller: SignedIn<Text>, request: Request, machine: Int) -> Response {
-  database.write(request, caller, (state, tx) => {
+  database.write(request, rules.caller(caller).ignore_idempotency_key(), (state, tx) => {
     id = access.own_license(tx.user_id)
     licenses.change(edit state, id, (license, catalog) => {
       license.fleet.release(machine)

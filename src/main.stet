@@ -8,6 +8,7 @@ import server/saved_state
 import ./access
 import ./customer
 import ./developer
+import ./failures
 import ./machines { Fleet }
 import ./purchases { Ledger }
 import ./state { database, License }
@@ -48,6 +49,7 @@ fn main() {
         http.coded_errors,
         add_routes,
         store: database.upkeep(),
+        order: failures.NamingRelease {},
       )
     })
   }

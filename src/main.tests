@@ -5,8 +5,8 @@ import tasks
 import server/access_test { Customer }
 import server/request_search
 import server/scenarios {
-  Reply, TestClient, anonymous, as_user, checkpoint, count_writes_containing, day, kill, move_clock,
-  start,
+  Reply, TestClient, anonymous, as_user, checkpoint, count_writes_containing, day, fill_in_path,
+  kill, move_clock, served_routes, start, wait,
 }
 import ./hardware { Hardware }
 import ./machines { Report }
@@ -299,6 +299,97 @@ test "after an upgrade is refunded, the newest machine waits for a seat" {
 
     expect ann.delete("/license/machines/1").json_at("machines.0.has_seat") == "true"
     expect check_in(ann, computer("laptop")).int_at("machine") == 2
+  })
+}
+
+// ## The newest release
+
+// Ann's year covers 1.0.0, and a renewal that covered 2.0.0 has been refunded.
+fn customer_with_old_release() -> TestClient {
+  ann = sell("ann", 1)
+  publish("1.0.0")
+  _ = renew("ann", "again")
+  move_clock(day * 400)
+  publish("2.0.0")
+  _ = refund("again")
+  ann
+}
+
+// This finds each route by itself, including any that's added later.
+test "whatever a customer sends to any route, the answer names their newest release" {
+  with_server(() => {
+    ann = customer_with_old_release()
+    reports = ["desk", "laptop"].map(name => json.encode(Report { hardware: computer(name) }))
+    bodies = reports + ["", "not JSON", `{"hardware":{}}`, "x".repeat(70_000)]
+    routes = served_routes().filter(((_, pattern)) => pattern != "/healthz")
+
+    var statuses = Set<Int>()
+    for newest in [`"1.0.0"`, "null"] {
+      for (method, pattern) in routes {
+        for path in fill_in_path(pattern, ["ann", "abc", "0", "1", "-1", "9".repeat(30)]) {
+          for body in bodies {
+            reply = ann.call(method, path, body)
+            expect reply.json_at("newest_release") == newest
+            statuses.add(reply.status())
+          }
+        }
+      }
+
+      _ = refund("ann")
+    }
+
+    expect statuses.keys().sorted() == [200, 400, 403, 404, 409, 413]
+  })
+}
+
+test "a release that's sent again isn't given a stored answer, whose newest release is stale" {
+  with_server(() => {
+    publish("1.0.0")
+    ann = sell("ann", 1).with_header("idempotency-key", "always the same")
+    _ = check_in(ann, computer("desk"))
+    expect ann.delete("/license/machines/1").text_at("newest_release") == "1.0.0"
+    _ = refund("ann")
+    expect ann.delete("/license/machines/1").json_at("newest_release") == "null"
+  })
+}
+
+test "the developer's repeat under an idempotency key gets the first answer, but never a key" {
+  with_server(() => {
+    sale = `{"order":"ann","seats":1}`
+    selling = shop().with_header("idempotency-key", "sale")
+    expect [0, 1].map(_ => selling.post("/licenses", sale).status()) == [201, 409]
+
+    renewing = shop().with_header("idempotency-key", "renewal")
+    first = renewing.post("/licenses/ann/renewals", `{"order":"again"}`)
+    publish("1.0.0")
+    expect renewing.post("/licenses/ann/renewals", `{"order":"again"}`).body == first.body
+  })
+}
+
+test "a refusal keeps its code and its message, and names a release only to a customer" {
+  with_server(() => {
+    ann = customer_with_old_release()
+    (named, plain) = (ann.delete("/license/machines/abc"), shop().delete("/license/machines/abc"))
+    expect plain.status() == 404 and named.status() == 404
+    expect named.body == plain.body.replace("}", `,"newest_release":"1.0.0"}`)
+  })
+}
+
+test "a request whose key is replaced on its way changes nothing, and learns nothing" {
+  // The store's `check_caller` refuses the quick one, and the library drops the slow one before it.
+  (delay, status) = each((200ms, 401), (10s, 503))
+  with_server(() => {
+    ann = customer_with_old_release()
+    (late, _) = tasks.all(
+      () => check_in(ann.with_slow_body(delay), computer("desk")),
+      () => {
+        wait(delay / 2)
+        shop().post("/licenses/ann/key", "")
+      },
+    )
+
+    expect late.status() == status and not late.contains("newest_release")
+    expect shop().get("/licenses/ann").int_at("machines.size") == 0
   })
 }
 
