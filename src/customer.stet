@@ -1,4 +1,5 @@
 // The routes that a customer and their installations call, with the license key.
+import codec
 import error
 import server/http { Later, Request, Response, SignedIn }
 import server/rules
@@ -26,11 +27,12 @@ fn show(caller: SignedIn<Text>, request: Request) -> answers.LicenseAnswer {
 // A check-in is safe to repeat, so it ignores an idempotency key. With one, two copies could be
 // sent a stored answer, and never be counted.
 fn check_in(caller: SignedIn<Text>, request: Request, body: Later<Report>) -> Response {
+  // An id from the store would show how many the other licenses had been given.
+  ticket = codec.hex(Random.bytes(16))
   database.write(request, rules.caller(caller).ignore_idempotency_key(), (state, tx) => {
     id = access.own_license(tx.user_id)
     licenses.change(edit state, id, (license, catalog) => {
       if license.ledger.is_withdrawn() { fail Refusal.license_refunded }
-      ticket = tx.new_id()
       machine = license.fleet.check_in(body.read(), ticket, license.ledger.seats(), tx.now)
       http.json_of(200, answers.admit(machine, ticket, license, catalog))
     })

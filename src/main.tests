@@ -8,6 +8,7 @@ import server/scenarios {
   Reply, TestClient, anonymous, as_user, checkpoint, count_writes_containing, day, fill_in_path,
   kill, move_clock, served_routes, start, wait,
 }
+import server/two_worlds
 import ./hardware { Hardware }
 import ./machines { Report }
 
@@ -440,4 +441,37 @@ test "each route keeps customers apart" {
 
 test "no sequence of requests breaks a rule" (seed: request_search.Seed) {
   request_search.run(with_release, seed, set_up_customer)
+}
+
+// ## Privacy
+
+// Has Bo use his license, on the same hardware as Ann's.
+fn use_license(bo: TestClient) {
+  ticket = check_in(bo, computer("desk")).text_at("ticket")
+  expect check_in(bo, computer("desk"), ticket).status() == 200
+  expect check_in(bo, computer("laptop")).status() == 409
+  expect bo.delete("/license/machines/2").status() == 404
+}
+
+test "nobody else can tell what happens to a license, or that one was sold" {
+  secret = each("check-in", "release", "renewal", "upgrade", "refund", "key", "sale")
+  two_worlds.run(with_release, worlds => {
+    (ann, bo) = (sell("ann", 2), sell("bo", 1))
+    _ = check_in(ann, computer("laptop"))
+
+    // While the clock is behind, an id from the store counts everyone's changes.
+    move_clock(-1h)
+    owner = if secret == "sale" { shop() } else { ann }
+    _ = worlds.secretly(owner, outsiders: [bo, anonymous()], () => match secret {
+      "check-in" => check_in(ann, computer("desk"))
+      "release" => ann.delete("/license/machines/1")
+      "renewal" => renew("ann", "again")
+      "upgrade" => upgrade("ann", "more", 1)
+      "refund" => refund("ann")
+      "key" => shop().post("/licenses/ann/key", "")
+      else => try_to_sell("cy", 1)
+    })
+
+    use_license(bo)
+  })
 }
