@@ -1,14 +1,12 @@
 // The routes that a customer and their installations call, with the license key.
 import codec
-import error
 import server/http { Later, Request, Response, SignedIn }
 import server/rules
 import server/verbs { Verbs }
 import ./access
 import ./answers
-import ./licenses
 import ./machines { Report }
-import ./refusals { Refusal }
+import ./replies
 import ./state { database }
 
 pub fn add_routes(edit router: http.Router<Text>) {
@@ -19,9 +17,7 @@ pub fn add_routes(edit router: http.Router<Text>) {
 
 fn show(caller: SignedIn<Text>, request: Request) -> answers.LicenseAnswer {
   id = access.own_license(caller.id)
-  database.read(request, state => {
-    answers.describe(id, error.found(state.licenses.get(id)), state.releases)
-  })
+  database.read(request, state => replies.show(state, id))
 }
 
 // A check-in is safe to repeat, so it ignores an idempotency key. With one, two copies could be
@@ -30,22 +26,13 @@ fn check_in(caller: SignedIn<Text>, request: Request, body: Later<Report>) -> Re
   // An id from the store would show how many the other licenses had been given.
   ticket = codec.hex(Random.bytes(16))
   database.write(request, rules.caller(caller).ignore_idempotency_key(), (state, tx) => {
-    id = access.own_license(tx.user_id)
-    licenses.change(edit state, id, (license, catalog) => {
-      if license.ledger.is_withdrawn() { fail Refusal.license_refunded }
-      machine = license.fleet.check_in(body.read(), ticket, license.ledger.seats(), tx.now)
-      http.json_of(200, answers.admit(machine, ticket, license, catalog))
-    })
+    replies.check_in(edit state, access.own_license(tx.user_id), body, ticket, tx.now)
   })
 }
 
 // This is safe to repeat too, and a stored answer could name a release that's no longer the newest.
 fn release(caller: SignedIn<Text>, request: Request, machine: Int) -> Response {
   database.write(request, rules.caller(caller).ignore_idempotency_key(), (state, tx) => {
-    id = access.own_license(tx.user_id)
-    licenses.change(edit state, id, (license, catalog) => {
-      license.fleet.release(machine)
-      http.json_of(200, answers.describe(id, license, catalog))
-    })
+    replies.release(edit state, access.own_license(tx.user_id), machine)
   })
 }

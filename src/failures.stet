@@ -1,9 +1,9 @@
 // Names a customer's newest release in a refusal that no handler worded, as when a path's value
 // doesn't fit or a body is too large. It covers every route, so a new one can't forget to.
 import error
-import json
 import server/http { Arrived, OrderSteps, Request, Response }
 import ./access
+import ./replies
 import ./state { database }
 
 // The usual order. It's here because only an order knows who sent a request that never reached its
@@ -23,15 +23,6 @@ fn refuse(request: Request, user_id: Str, take failure: error.Error) -> Response
   // After a 401 the key is no longer theirs, and a failure of the server's has to be logged.
   if failure.status == 401 or failure.status >= 500 { fail failure }
 
-  state = database.state()
   id = access.license_of(user_id) else fail failure
-  license = state.licenses.get(id) else fail failure
-  usual = http.coded_errors(request, failure)
-  var body = json.try_decode<json.Tree>(usual.bytes()?.utf8() else "") else fail failure
-  _ = body.put("newest_release", match license.ledger.newest_release(state.releases) {
-    some(version) => :text("{version}")
-    none => :null
-  })
-
-  http.json(usual.status, body.json()).with_failure(failure)
+  replies.refuse(database.state(), id, request, failure)
 }

@@ -10,6 +10,7 @@ import ./customer
 import ./developer
 import ./failures
 import ./machines { Fleet }
+import ./privacy
 import ./purchases { Ledger }
 import ./state { database, License }
 

@@ -1,0 +1,57 @@
+// Proves that a customer learns nothing about another license. Nothing calls this code.
+import error
+import server/http { Later, Request, Response }
+import ./machines { Report }
+import ./replies
+import ./state { License, State }
+
+// Each way in which a customer is answered. Add a case for each new function of replies.stet.
+pub type Call =
+  | show
+  | check_in(body: Later<Report>, ticket: Text, now: Moment)
+  | release(machine: Int)
+  | refuse(request: Request, failure: error.Error)
+
+type Outcome = replied(Response) | failed(error.Error)
+
+fn outcome_of(edit state: State, id: Str, call: Call) -> (Outcome, License?) {
+  response = reply_to(edit state, id, call) catch failure {
+    return (:failed(failure), state.licenses.get(id))
+  }
+
+  (:replied(response), state.licenses.get(id))
+}
+
+fn reply_to(edit state: State, id: Str, call: Call) -> Response {
+  match call {
+    :show => http.json_of(200, replies.show(state, id))
+    :check_in(body, ticket, now) => replies.check_in(edit state, id, body, ticket, now)
+    :release(machine) => replies.release(edit state, id, machine)
+    :refuse(request, failure) => replies.refuse(state, id, request, failure)
+  }
+}
+
+// Adding, changing or removing another license makes no difference to what a customer is told, even
+// in a refusal, or to what becomes of their own license.
+pub fn other_license_makes_no_difference(
+  edit state: State,
+  id: Str,
+  call: Call,
+  other_id: Str,
+  other: License?,
+) -> ProofOnly<Bool> fails nothing {
+  claim result
+
+  if other_id == id { return proof_only(true) }
+  var unchanged = copy state
+  if other is some(license) {
+    state.licenses.put(other_id, license)
+  } else {
+    state.licenses.remove(other_id)
+  }
+
+  // allow(lost-edit): this run is only made to be compared
+  before = outcome_of(edit unchanged, id, call)
+  after = outcome_of(edit state, id, call)
+  proof_only(identical(before, after))
+}
