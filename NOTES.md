@@ -7,6 +7,9 @@
 - **What if the first two rules disagree?** A computer that swaps a part out, in and out again, and
   has lost its ticket each time, looks exactly like two copies that take turns. Here it counts as
   two, and the customer can release the spare machine.
+- **Do parts count as replaced one at a time, if the check-ins between them were refused?** Here they
+  don't, since a refusal saves nothing. So a machine that changes too much while it waits for a seat
+  comes back as a new one, just as if it had been offline, and the customer can release the old one.
 - **What does an upgrade buy?** Here it's more computers. It adds no update time, and there are no
   editions.
 - **What's left if the first purchase is refunded and a renewal isn't?** Here the license goes on,
@@ -35,7 +38,9 @@
 - If a refund leaves more machines than seats, the oldest keep theirs. The others show
   `has_seat: false`, and are refused until a machine is released or a seat is bought.
 - Machines can still be activated after the updates have ended.
-- There's no limit on releasing machines. One that checks in again is new, and takes a free seat.
+- There's no limit on releasing machines. A released computer that checks in again is an unknown
+  copy, and never gets its number back. If it resembles another machine, as a clone does, it shares
+  that one until they've taken turns. Then, or if it resembles none, it needs a free seat.
 - When a clone is noticed and no seat is free, the copy that the service met later is refused. That
   can be the original, if the clone used their shared ticket first. Releasing the machine gives its
   seat to whichever checks in next.

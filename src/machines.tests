@@ -90,6 +90,17 @@ test "a clone with no seat is refused each time, and its original goes on" {
   expect fleet.visit(edit clone, 1) == 2
 }
 
+test "a released computer is a new machine, but a released clone first shares its original's" {
+  var fleet = Fleet(), original = App { hardware: desk }, clone = App { hardware: new_disk }
+  for _ in 0..2 { _ = (fleet.visit(edit original), fleet.visit(edit clone)) }
+
+  fleet.release(2)
+  expect [fleet.visit(edit clone), fleet.visit(edit original), fleet.visit(edit clone)] == [1, 1, 3]
+
+  for id in [1, 3] { fleet.release(id) }
+  expect fleet.visit(edit original) == 4
+}
+
 test "at the limit on installations, known ones go on, and releasing the machine makes room" {
   var fleet = Fleet()
   for i in 0..500 {
@@ -239,4 +250,171 @@ test "twins that lose their tickets and replace parts don't use up a spare activ
   ])
 
   expect fleet.activations == 2
+}
+
+// ## Rougher histories
+// Here parts come from a small drawer, so old ones return and computers grow alike again. Machines
+// are released, and seats are bought and refunded.
+
+type Spare = original | first | second | removed
+type FewSeats = Int where 0 <= it <= 4
+
+type Event =
+  | check_in(Index, Answer)
+  | refit(Index, Part, Spare, Answer)
+  | reinstall(Index)
+  | clone(Index, Part, Spare)
+  | buy_another
+  | release(Index)
+  | set_seats(FewSeats)
+
+type Events = List<Event> where it.size <= 40
+
+data World { fleet: Fleet = Fleet(), apps: List<App> = [App { hardware: desk }], seats: Int = 100 }
+
+// Only two parts are ever left out, so that four remain.
+fn Hardware.refitted(self, part: Part, spare: Spare) -> Hardware {
+  match (part, spare) {
+    (_, :original) => @with_label(part, desk.label(part) else panic("the desk has every part"))
+    (:gpu, :removed) => Hardware { ..self, gpu: none }
+    (:network, :removed) => Hardware { ..self, network: none }
+    else => @with_label(part, spare.name)
+  }
+}
+
+// Returns the machine that this computer is let in as, or none if it's refused for lack of a seat.
+fn World.visit(edit self, at: Int, answer: Answer = :kept) -> Int? {
+  var app = copy @apps[at]
+  machine = @fleet.visit(edit app, @seats) catch refusal {
+    expect refusal is :no_free_seat and @fleet.machines.size >= @seats
+    return none
+  }
+
+  expect @fleet.machines.find_where(each => each.id == machine) is some(place) and place < @seats
+  if answer is :kept { @apps[at] = app }
+  machine
+}
+
+fn World.after(events: [Event]) -> World {
+  var world = World {}
+  _ = world.visit(0)
+  for number, event in events { world.apply(event, "part {number}") }
+  world
+}
+
+// An event that's about a computer ends with its check-in.
+fn World.apply(edit self, event: Event, new_label: Label) {
+  count = @apps.size
+  match event {
+    :check_in(index, answer) => _ = @visit(index % count, answer)
+    :refit(index, part, spare, answer) => {
+      @apps[index % count].hardware = @apps[index % count].hardware.refitted(part, spare)
+      _ = @visit(index % count, answer)
+    }
+    :reinstall(index) => {
+      @apps[index % count].ticket = none
+      _ = @visit(index % count)
+    }
+    :clone(index, part, spare) => {
+      original = @apps[index % count]
+      @apps.push(App { ..original, hardware: original.hardware.refitted(part, spare) })
+      _ = @visit(count)
+    }
+    :buy_another => {
+      @apps.push(App { hardware: Hardware { ..desk, board: new_label, disk: new_label } })
+      _ = @visit(count)
+    }
+    :release(index) => if @fleet.machines.get(index % max(@fleet.machines.size, 1))
+        is some(machine) {
+      @fleet.release(machine.id)
+    }
+    :set_seats(seats) => @seats = seats
+  }
+}
+
+// Has every computer keep checking in, and returns what each got the last time.
+fn World.settle(edit self) -> List<Int?> {
+  var last = List<Int?>()
+  for _ in 0..=2 * @apps.size {
+    last = []
+    for at in 0..@apps.size { last.push(@visit(at)) }
+  }
+
+  last
+}
+
+fn Event.without_loss(self) -> Event {
+  match self {
+    :check_in(index, _) | :reinstall(index) => :check_in(index, :kept)
+    :refit(index, part, spare, _) => :refit(index, part, spare, :kept)
+    else => self
+  }
+}
+
+test "different computers that keep checking in never share a seat, or outnumber the seats" (
+  events: Events,
+) {
+  var world = World.after(events)
+  machines = world.settle()
+  var running = List<Hardware>()
+  for at, machine in machines {
+    if machine is none { continue }
+    running.push_unique(world.apps[at].hardware)
+    for other in 0..at {
+      if machines[other] == machine { expect world.apps[other].hardware == world.apps[at].hardware }
+    }
+  }
+
+  expect running.size <= world.seats
+}
+
+test "a lone computer that keeps its ticket is never charged for one part" (events: Events) {
+  var world = World.after([]), last_let_in = desk
+  for event in events.filter(each => each is not :clone(_, _, _) | :buy_another) {
+    earlier = copy world.fleet
+    world.apply(event.without_loss(), "unused")
+    hardware = world.apps[0].hardware
+    changed_parts = Part.all.count(part => hardware.label(part) != last_let_in.label(part))
+    if changed_parts <= 1 and earlier.machines.any(machine => machine.hardware == last_let_in) {
+      expect world.fleet.activations == earlier.activations
+    }
+
+    if world.fleet.turn > earlier.turn { last_let_in = hardware }
+  }
+}
+
+// See the open questions in NOTES.md.
+test "parts that are replaced while a machine is refused all count at its next check-in" {
+  world = World.after([
+    :set_seats(0),
+    :refit(0, :network, :first, :kept),
+    :refit(0, :disk, :first, :kept),
+    :set_seats(2),
+    :refit(0, :memory, :first, :kept),
+  ])
+
+  expect world.fleet.activations == 2
+}
+
+test "with tickets kept and seats to spare, machines never outnumber computers" (events: Events) {
+  var world = World.after([])
+  for number, event in events.filter(each => each is not :set_seats(_)) {
+    world.apply(event.without_loss(), "part {number}")
+    expect world.fleet.machines.size <= world.apps.size
+  }
+
+  _ = world.settle()
+  expect world.fleet.machines.size <= world.apps.size
+}
+
+test "a seat for each computer is enough, once idle machines are released" (events: Events) {
+  var world = World.after(events)
+  world.seats = world.apps.size
+  loop {
+    in_use = world.settle()
+    idle = world.fleet.machines.first_where(machine => not in_use.has(machine.id))?.id
+    world.fleet.release(idle else break)
+  }
+
+  expect not world.settle().has(none)
 }
