@@ -41,6 +41,13 @@ pub data PurchaseAnswer {
 pub PurchaseAnswer is Json { writes_null = true }
 
 pub fn describe(id: Str, license: License, catalog: Catalog) -> LicenseAnswer {
+  claim license.ledger.has_newest(catalog, result.newest_release)
+  claim result.seats == license.ledger.seats_paid_for()
+  claim result.machines.size == license.fleet.machines.size
+  claim every at, machine in result.machines {
+    machine.id == license.fleet.machines[at].id and machine.has_seat == (at < result.seats)
+  }
+
   ledger = license.ledger
   seated = license.fleet.seated(ledger.seats())
   LicenseAnswer {
@@ -80,6 +87,9 @@ pub data CheckInAnswer {
 pub CheckInAnswer is Json { writes_null = true }
 
 pub fn admit(machine: Int, ticket: Str, license: License, catalog: Catalog) -> CheckInAnswer {
+  claim license.ledger.has_newest(catalog, result.newest_release)
+  claim result.seats == license.ledger.seats_paid_for()
+
   CheckInAnswer {
     machine,
     ticket,

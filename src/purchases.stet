@@ -115,10 +115,7 @@ pub fn Purchase.newest_release(self, catalog: Catalog) -> Version? {
 }
 
 pub fn Ledger.newest_release(self, catalog: Catalog) -> Version? {
-  claim if result is some(newest) { @covers(catalog, newest) }
-  claim every version: Version {
-    if @covers(catalog, version) { result is some(newest) and version <= newest }
-  }
+  claim @has_newest(catalog, result)
 
   releases.newest_before(catalog, try @updates_until())
 }
@@ -131,6 +128,13 @@ spec fn Purchase.covers(self, catalog: Catalog, version: Version) -> Bool {
 
 spec fn Ledger.covers(self, catalog: Catalog, version: Version) -> Bool {
   any purchase in @purchases { purchase.covers(catalog, version) }
+}
+
+// Whether that's the highest version that the purchases cover, or none if they cover none.
+pub spec fn Ledger.has_newest(self, catalog: Catalog, named: Version?) -> Bool {
+  (if named is some(newest) { @covers(catalog, newest) } else { true }) and every version: Version {
+    if @covers(catalog, version) { named is some(newest) and version <= newest }
+  }
 }
 
 // ## Changes
