@@ -59,82 +59,75 @@ pub State is saved_state.Stored {
     kept_releases = tx.keeps_rule("a release is never removed or given another date", releases_stay)
     proved require kept_releases
 
-    released_now =
-      releases.all_new_values(before.releases, release => release.published_at, at => at == tx.now)
-    kept_dates = tx.keeps_rule("a release is dated when it's published", released_now)
-    proved require kept_dates
+    is_developer = tx.user_id == access.developer_id
+    published_fairly = releases.all_new_values(
+      before.releases,
+      release => release.published_at,
+      published_at => is_developer and published_at == tx.now,
+    )
 
-    purchases_stay = licenses.all_changes(before.licenses, (_, old_license, new_license) => {
-      was = old_license else return true
-      new_license is some(license) and license.ledger.honors(was.ledger, tx.now)
+    kept_publishing = tx.keeps_rule("a release is the developer's, and dated now", published_fairly)
+    proved require kept_publishing
+
+    // Each `all_changes` takes time in proportion to a license's size, so related rules share one.
+    fair_purchases = licenses.all_changes(before.licenses, (_, was, license) => {
+      has_fair_purchases(was, license else return false, tx.now)
     })
 
     kept_purchases = tx.keeps_rule(
-      "a purchase is only ever taken back by a refund, which is final",
-      purchases_stay,
+      "a purchase gives what was bought, until its own refund, which is final",
+      fair_purchases,
     )
     proved require kept_purchases
 
-    one_refund = licenses.all_changes(before.licenses, (_, old_license, new_license) => {
-      was = old_license else return true
-      license = new_license else return true
-      license.ledger.refunds_at_most_one_order(was.ledger)
-    })
-
-    kept_one_refund = tx.keeps_rule("a refund takes back one order", one_refund)
-    proved require kept_one_refund
-
-    // The index on orders keeps one from counting for two licenses.
-    bought_fairly = licenses.all_changes(before.licenses, (_, old_license, new_license) => {
-      license = new_license else return true
-      license.ledger.adds_fairly(old_license?.ledger.purchases.size else 0, tx.now)
-    })
-
-    kept_bought_fairly =
-      tx.keeps_rule("a new purchase is a new order, and gives what was bought", bought_fairly)
-    proved require kept_bought_fairly
-
-    within_seats = licenses.all_changes(before.licenses, (_, old_license, new_license) => {
-      license = new_license else return true
-      machine_count = license.fleet.machines.size
-      machine_count <= license.ledger.seats_paid_for()
-        or machine_count <= (old_license?.fleet.machines.size else 0)
-    })
-
-    kept_seats = tx.keeps_rule("a machine is only added if there's a seat for it", within_seats)
-    proved require kept_seats
-
-    machines_stay = licenses.all_changes(before.licenses, (_, old_license, new_license) => {
-      license = new_license else return true
-      was = old_license else return license.fleet == Fleet()
-      license.fleet.follows(was.fleet, license.ledger.seats_paid_for())
+    fair_machines = licenses.all_changes(before.licenses, (_, was, license) => {
+      has_fair_machines(was, license else return false)
     })
 
     kept_machines =
-      tx.keeps_rule("machines change by one check-in or one release at a time", machines_stay)
+      tx.keeps_rule("machines change by one release, or one check-in with a seat", fair_machines)
     proved require kept_machines
 
-    one_license = licenses.all_changes(before.licenses, (id, _, _) => {
-      licenses.all_changes(before.licenses, (other, _, _) => other == id)
-    })
-
-    kept_one_license = tx.keeps_rule("a change touches one license", one_license)
-    proved require kept_one_license
-
-    is_developer = tx.user_id == access.developer_id
-    by_right = licenses.all_changes(before.licenses, (id, old_license, new_license) => {
-      was = old_license else return is_developer
-      license = new_license else return is_developer
-      if is_developer { return license.fleet == was.fleet }
-      access.license_of(tx.user_id) == id
-        and license.key_hash == was.key_hash
-        and license.ledger == was.ledger
+    by_right = licenses.all_changes(before.licenses, (id, was, license) => {
+      if is_developer {
+        is_developers_change(was, license else return false)
+          and licenses.all_changes(before.licenses, (other, _, _) => other == id)
+      } else {
+        access.license_of(tx.user_id) == id
+          and is_customers_change(was else return false, license else return false)
+      }
     })
 
     kept_rights = tx.keeps_rule(
-      "a customer changes only their own machines, and the developer everything else",
-      by_right and (is_developer or releases.all_changes(before.releases, (_, _, _) => false)),
+      "a change is to one license: its machines by its customer, or the rest by the developer",
+      by_right,
     )
     proved require kept_rights
   }
+}
+
+// The index on orders keeps one from counting for two licenses.
+fn has_fair_purchases(old_license: License?, license: License, now: Moment) -> Bool {
+  ledger = license.ledger
+  was = old_license else return ledger.adds_fairly(0, now)
+  ledger.honors(was.ledger, now)
+    and ledger.refunds_at_most_one_order(was.ledger)
+    and ledger.adds_fairly(was.ledger.purchases.size, now)
+}
+
+fn has_fair_machines(old_license: License?, license: License) -> Bool {
+  was = old_license else return license.fleet == Fleet()
+  seats = license.ledger.seats_paid_for()
+  machine_count = license.fleet.machines.size
+  (machine_count <= seats or machine_count <= was.fleet.machines.size)
+    and license.fleet.follows(was.fleet, seats)
+}
+
+fn is_developers_change(old_license: License?, license: License) -> Bool {
+  was = old_license else return true
+  license.fleet == was.fleet
+}
+
+fn is_customers_change(was: License, license: License) -> Bool {
+  license.key_hash == was.key_hash and license.ledger == was.ledger
 }

@@ -8,6 +8,13 @@ import ./releases { Release, Version }
 const first_version = Version { major: 1, minor: 0, patch: 0 }
 const now = Moment.epoch()
 
+const publishing_rule = "a release is the developer's, and dated now"
+const purchases_rule = "a purchase gives what was bought, until its own refund, which is final"
+const machines_rule = "machines change by one release, or one check-in with a seat"
+
+const rights_rule =
+  "a change is to one license: its machines by its customer, or the rest by the developer"
+
 // Returns a fleet at which these computers have checked in, however few seats were paid for.
 fn with_machines(names: [Str]) -> Fleet {
   var fleet = Fleet()
@@ -60,48 +67,44 @@ test "a release is dated when it's published" {
   next = Version { ..first_version, patch: 1 }
   expect broken_by(state => state.releases.put(next, Release { published_at: now })) is none
   misdated = Release { published_at: each(now - 1ms, now + 1h) }
-  expect broken_by(state => state.releases.put(next, misdated))
-    == "a release is dated when it's published"
+  expect broken_by(state => state.releases.put(next, misdated)) == publishing_rule
 }
 
 test "a purchase is only ever taken back by a refund, which is final" {
-  rule = "a purchase is only ever taken back by a refund, which is final"
   expect broken_by_license(license => license.ledger.refund("ann", now)) is none
-  expect broken_by_license(license => license.ledger.refund("ann", now - 1h)) == rule
-  expect broken_by(state => state.licenses.remove("ann")) == rule
+  expect broken_by_license(license => license.ledger.refund("ann", now - 1h)) == purchases_rule
+  expect broken_by(state => state.licenses.remove("ann")) == purchases_rule
 
   var other = each(Ledger("ann", 3, now + 1h), Ledger("ann", 2, now), Ledger("bo", 3, now))
   other.renew("again", now)
-  expect broken_by_license(license => license.ledger = other) == rule
-  expect broken_by_license(license => license.ledger = Ledger("ann", 3, now)) == rule
+  expect broken_by_license(license => license.ledger = other) == purchases_rule
+  expect broken_by_license(license => license.ledger = Ledger("ann", 3, now)) == purchases_rule
 }
 
 test "a refund takes back one order" {
   rule = broken_by_license(
     license => for order in ["again", "ann"] { license.ledger.refund(order, now) }
   )
-  expect rule == "a refund takes back one order"
+  expect rule == purchases_rule
 }
 
 test "a new purchase is a new order, and gives what was bought" {
-  rule = "a new purchase is a new order, and gives what was bought"
   expect broken_by_license(license => license.ledger.renew("third", now)) is none
-  expect broken_by_license(license => license.ledger.renew("third", now + 1h)) == rule
+  expect broken_by_license(license => license.ledger.renew("third", now + 1h)) == purchases_rule
 
   backdated = License { key_hash: "b", ledger: Ledger("bo", 1, now - 1h), fleet: Fleet() }
-  expect broken_by(state => state.licenses.insert("bo", backdated)) == rule
+  expect broken_by(state => state.licenses.insert("bo", backdated)) == purchases_rule
 }
 
 test "a machine is only added if there's a seat for it" {
   expect broken_by_ann(license => license.fleet = with_machines(["desk", "laptop", "new"])) is none
   expect broken_by_ann(license => license.fleet = with_machines(["desk", "laptop", "new", "extra"]))
-    == "a machine is only added if there's a seat for it"
+    == machines_rule
 }
 
 test "machines change by one check-in or one release at a time" {
-  rule = "machines change by one check-in or one release at a time"
   expect broken_by_ann(license => license.fleet.release(each(1, 2))) is none
-  expect broken_by_ann(license => for id in [1, 2] { license.fleet.release(id) }) == rule
+  expect broken_by_ann(license => for id in [1, 2] { license.fleet.release(id) }) == machines_rule
   expect broken_by_ann(license => license.fleet = with_machines(["desk", "laptop", "desk"])) is none
 
   names: List<Str> = each(
@@ -113,10 +116,10 @@ test "machines change by one check-in or one release at a time" {
     ["desk", "laptop", "desk", "laptop"],
   )
 
-  expect broken_by_ann(license => license.fleet = with_machines(names)) == rule
+  expect broken_by_ann(license => license.fleet = with_machines(names)) == machines_rule
 
   used = License { key_hash: "b", ledger: Ledger("bo", 1, now), fleet: with_machines(["desk"]) }
-  expect broken_by(state => state.licenses.insert("bo", used)) == rule
+  expect broken_by(state => state.licenses.insert("bo", used)) == machines_rule
 }
 
 test "a change touches one license" {
@@ -125,13 +128,12 @@ test "a change touches one license" {
     state.licenses.insert("bo", License("b", Ledger("bo", 1, now)))
   })
 
-  expect rule == "a change touches one license"
+  expect rule == rights_rule
 }
 
 test "a customer changes only their own machines, and the developer everything else" {
-  rule = "a customer changes only their own machines, and the developer everything else"
   user = each("developer", "license:ann", "license:bo", "license:developer", "ann", "")
-  unless_developer = if user == "developer" { none } else { some(rule) }
+  unless_developer = if user == "developer" { none } else { some(rights_rule) }
   expect broken_by_license(license => license.replace_key("new"), user) == unless_developer
   expect broken_by_license(license => license.ledger.refund("ann", now), user) == unless_developer
   expect broken_by_license(license => license.ledger.renew("new", now), user) == unless_developer
@@ -140,8 +142,9 @@ test "a customer changes only their own machines, and the developer everything e
   expect broken_by(state => state.licenses.insert("bo", sold), user) == unless_developer
 
   (version, release) = (Version { ..first_version, patch: 1 }, Release { published_at: now })
-  expect broken_by(state => state.releases.insert(version, release), user) == unless_developer
+  expect broken_by(state => state.releases.insert(version, release), user)
+    == if user == "developer" { none } else { some(publishing_rule) }
 
-  unless_ann = if user == "license:ann" { none } else { some(rule) }
+  unless_ann = if user == "license:ann" { none } else { some(rights_rule) }
   expect broken_by_license(license => license.fleet.release(1), user) == unless_ann
 }
