@@ -22,6 +22,10 @@ claim never uses License.replace_key except [developer.replace_key]
 claim never uses License.new except [developer.sell]
 
 fn add_routes(edit router: http.Router<Text>) {
+  claim before http.Router.adds(_, route, _) {
+    route.entry is :credential | :staff or route.text == "GET /healthz"
+  }
+
   customer.add_routes(edit router)
   developer.add_routes(edit router)
   router.health("/healthz", () => true)
