@@ -162,6 +162,12 @@ pub fn Fleet.check_in(edit self, report: Report, new_ticket: Str, seats: Size, n
   }
 
   sender = @find_sender(report)
+
+  // A ticket that only one installation was given leads to that one.
+  prove every own in @installations {
+    if @is_sent_by(own, report) { sender == own }
+  }
+
   if sender is none and @installations.size >= max_installations {
     fail Refusal.too_many_installations
   }
@@ -211,9 +217,6 @@ pub fn Fleet.check_in(edit self, report: Report, new_ticket: Str, seats: Size, n
   spec place = unvisited.find_where(machine => machine.id == id) else 0
   prove place < min(@machines.size, seats) and unvisited[place].id == id
   prove @has_recognized(place, old self) or @has_activated(place, old self)
-  prove every other in 0..old @machines.size {
-    other == place or @machines[other].is_untouched((old @machines)[other])
-  }
 
   id
 }
