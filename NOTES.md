@@ -7,9 +7,10 @@
 - **What if the first two rules disagree?** A computer that swaps a part out, in and out again, and
   has lost its ticket each time, looks exactly like two copies that take turns. Here it counts as
   two, and the customer can release the spare machine.
-- **Do parts count as replaced one at a time, if the check-ins between them were refused?** Here they
-  don't, since a refusal saves nothing. So a machine that changes too much while it waits for a seat
-  comes back as a new one, just as if it had been offline, and the customer can release the old one.
+- **Do parts count as replaced one at a time, if the check-ins between them were refused?** Here
+  they don't, since a refusal saves nothing. So a machine that changes too much while it waits for a
+  seat comes back as a new one, just as if it had been offline, and the customer can release the old
+  one.
 - **What does an upgrade buy?** Here it's more computers. It adds no update time, and there are no
   editions.
 - **What's left if the first purchase is refunded and a renewal isn't?** Here the license goes on,
@@ -49,8 +50,8 @@
 - A refund that's sent again changes nothing, and a refunded order can't be used again.
 - An order is 1 to 100 letters, digits, hyphens or underscores, and a machine's name is 1 to 100
   characters. A check-in with no name keeps the old one.
-- A license has at most 100 seats, 200 purchases and 500 installations. A check-in that has neither a
-  known ticket nor known labels adds an installation, and releasing a machine removes its own.
+- A license has at most 100 seats, 200 purchases and 500 installations. A check-in that has neither
+  a known ticket nor known labels adds an installation, and releasing a machine removes its own.
 - Every answer that a route gives to a valid key names a release, unless the server fails with a
   5xx. One for a wrong key doesn't, nor one for a path or a method that has no route, nor /healthz.
 - The developer is told a license's newest release, except in a refused sale, a 404, or a refusal of
