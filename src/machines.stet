@@ -56,8 +56,8 @@ pub type Fleet {
   }
   claim every machine in @machines { machine.id <= @activations }
   // allow(slow-guard): a license has at most 100 machines
-  claim every later in 0..@machines.size {
-    every at in 0..later { @machines[at].id < @machines[later].id }
+  claim every at, machine in @machines {
+    every later, other in @machines { later <= at or machine.id < other.id }
   }
 
 pub Fleet is store.Row
