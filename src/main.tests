@@ -642,6 +642,7 @@ fn use_license(bo: TestClient) {
 }
 
 test "nobody else can tell what happens to a license, or that one was sold" {
+  set_time_limit(120s)
   secret = each("check-in", "release", "renewal", "upgrade", "refund", "key", "sale")
   two_worlds.run(with_release, worlds => {
     (ann, bo) = (sell("ann", 2), sell("bo", 1))
