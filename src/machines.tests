@@ -2,6 +2,7 @@ import ./hardware { Label, Part }
 
 const desk = Hardware { board: "b", disk: "d", network: "n", cpu: "c", gpu: "g", memory: "m" }
 const new_disk = Hardware { ..desk, disk: "new" }
+const laptop = Hardware { ..desk, board: "other", disk: "other" }
 
 // A copy of the app, which keeps the last ticket that it was given. Copying this clones it.
 data App { hardware: Hardware, ticket: Text? = none }
@@ -74,7 +75,7 @@ test "clones can't hide by changing a label at every check-in" {
 test "a ticket that's carried to another computer doesn't bring its machine along" {
   var fleet = Fleet(), app = App { hardware: desk }
   _ = fleet.visit(edit app)
-  app.hardware = Hardware { ..desk, board: "other", disk: "other" }
+  app.hardware = laptop
   expect fleet.visit(edit app) == 2
 }
 
@@ -121,16 +122,41 @@ test "a machine that's mistaken for its twin gets its own seat back" {
   first = App { hardware: Hardware { ..desk, disk: "third" } }
   expect fleet.visit(edit first, 2) == 2 and fleet.visit(edit twin, 2) == 2
 
-  var stranger = App { hardware: Hardware { ..desk, board: "other", disk: "other" } }
+  var stranger = App { hardware: laptop }
   expect fleet.visit(edit stranger, 2) fails :no_free_seat
   for _ in 0..3 {
     expect fleet.visit(edit first, 2) == 1 and fleet.visit(edit twin, 2) == 2
   }
 }
 
+test "a part is still free to replace after another copy has checked in once" {
+  var fleet = Fleet(), original = App { hardware: desk }
+  _ = fleet.visit(edit original)
+  expect fleet.visit_without_ticket(Hardware { ..desk, board: "other", network: "other" }) == 1
+
+  original.hardware = new_disk
+  expect fleet.visit(edit original, each(1, 2)) == 1
+}
+
+test "a computer gets its machine back from a clone that was lent it as vacant" {
+  var fleet = Fleet(), first = App { hardware: desk }, twin = App { hardware: new_disk }
+  for _ in 0..2 { _ = (fleet.visit(edit first), fleet.visit(edit twin)) }
+
+  var third = App { hardware: laptop }, clone = App { hardware: Hardware { ..laptop, gpu: "new" } }
+  _ = (fleet.visit(edit third), fleet.visit(edit clone), fleet.visit(edit third))
+  if each(false, true) { _ = fleet.visit(edit twin) }
+
+  // This could have been the twin, so its machine may be vacant.
+  expect fleet.visit_without_ticket(Hardware { ..desk, gpu: "new" }) == 1
+  expect fleet.visit(edit clone, 3) == 2
+  for _ in 0..3 {
+    expect fleet.visit(edit twin, 3) == 2
+    expect fleet.visit(edit clone, 3) fails :no_free_seat
+  }
+}
+
 test "the store's rule refuses a check-in by a machine that has no seat" {
   var fleet = Fleet()
-  laptop = Hardware { ..desk, board: "other", disk: "other" }
   for hardware in [desk, laptop] { _ = fleet.visit_without_ticket(hardware) }
 
   earlier = copy fleet
