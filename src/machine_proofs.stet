@@ -120,3 +120,33 @@ pub fn clones_are_told_apart(
   second_machine = fleet.check_in(second[1], tickets[3], seats, now)
   first_machine != second_machine
 }
+
+// The computer that activates a machine keeps it, and can replace a part for free, whatever other
+// copies do in between, unless one has its ticket or exactly its labels.
+pub fn computer_keeps_its_machine(
+  edit fleet: Fleet,
+  first: Report,
+  ticket: Text,
+  others: [(Report, Text)],
+  later: Report,
+  seats: Size,
+  now: Moment,
+) -> Bool {
+  proved require fleet.is_unused(ticket)
+  require later.ticket == ticket and are_similar(first.hardware, later.hardware)
+  require every other in others {
+    other.0.ticket != ticket and other.0.hardware != first.hardware and other.1 != ticket
+  }
+
+  claim succeeds and result
+
+  earlier_activations = fleet.activations
+  id = fleet.check_in(first, ticket, seats, now) catch _ { return true }
+  if fleet.activations == earlier_activations { return true }
+
+  for (report, new_ticket) in others {
+    _ = fleet.check_in(report, new_ticket, seats, now) catch _ {}
+  }
+
+  fleet.check_in(later, "next", seats, now) == id
+}
