@@ -1,4 +1,4 @@
-// The terms that machines.stet's claims use, and the proof that clones are told apart.
+// The terms that machines.stet's claims use, and the proofs about several check-ins.
 part of machines
 
 // Whether the computer with this hardware and ticket was the last to check in as that machine,
@@ -121,6 +121,13 @@ pub fn clones_are_told_apart(
   first_machine != second_machine
 }
 
+// Whether its machine has a seat, and every other copy there came later.
+spec fn Fleet.is_first_on_machine(self, own: Installation, seats: Size) -> Bool {
+  (any machine in @seated(seats) { machine.id == own.machine }) and every other in @installations {
+    other == own or other.machine != own.machine or own.arrival() < other.arrival()
+  }
+}
+
 // The computer that activates a machine keeps it, and can replace a part for free, whatever other
 // copies do in between, unless one has its ticket or exactly its labels.
 pub fn computer_keeps_its_machine(
@@ -144,7 +151,10 @@ pub fn computer_keeps_its_machine(
   id = fleet.check_in(first, ticket, seats, now) catch _ { return true }
   if fleet.activations == earlier_activations { return true }
 
+  spec own = fleet.installations[fleet.installations.size - 1]
   for (report, new_ticket) in others {
+    invariant fleet.is_sent_by(own, later) and fleet.is_first_on_machine(own, seats)
+
     _ = fleet.check_in(report, new_ticket, seats, now) catch _ {}
   }
 

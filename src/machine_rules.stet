@@ -26,7 +26,8 @@ fn Fleet.has_one_check_in(self, earlier: Fleet, seats: i128) -> Bool {
   }
 }
 
-// A machine can't be handed to a different computer, unless its own may have left it.
+// A machine can't be handed to a computer that's like none of its copies, unless its own may have
+// left it.
 fn Fleet.has_recognized(self, at: Size, earlier: Fleet) -> Bool {
   machine = @machines.get(at) else return false
   was = earlier.machines.get(at) else return false
@@ -34,7 +35,11 @@ fn Fleet.has_recognized(self, at: Size, earlier: Fleet) -> Bool {
     and @activations == earlier.activations
     and machine.id == was.id
     and machine.activated_at == was.activated_at
-    and (are_similar(was.hardware, machine.hardware) or was.may_be_vacant)
+    and (are_similar(was.hardware, machine.hardware)
+      or was.may_be_vacant
+      or earlier.installations.any(each => {
+        each.machine == was.id and are_similar(each.hardware, machine.hardware)
+      }))
 }
 
 fn Fleet.has_activated(self, at: Size, earlier: Fleet) -> Bool {

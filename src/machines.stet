@@ -43,7 +43,11 @@ pub data Installation {
   ticket: Text,
   first_turn: Int,
   last_turn: Int,
+  moved_turn: Int? = none,  // when it last went from one machine to another, if it ever did
 }
+
+// Returns the turn at which it came to the machine that it's on.
+fn Installation.arrival(self) -> Int { @moved_turn else @first_turn }
 
 pub type Fleet {
   pub readonly machines: List<Machine> = [],  // oldest first
@@ -52,7 +56,7 @@ pub type Fleet {
   turn: Int = 0,
 }
   claim every each in @installations {
-    each.first_turn <= each.last_turn <= @turn and each.machine <= @activations
+    each.first_turn <= each.arrival() <= each.last_turn <= @turn and each.machine <= @activations
   }
   claim every machine in @machines { machine.id <= @activations }
   // allow(slow-guard): a license has at most 100 machines
@@ -134,6 +138,25 @@ pub fn Fleet.check_in(edit self, report: Report, new_ticket: Str, seats: Size, n
     }
   }
 
+  // The copy that activates a machine is the first on it, and the first is never pushed off.
+  claim if succeeds and @activations > old @activations {
+    @installations.last() is some(own) and @is_first_on_machine(own, seats)
+  }
+
+  claim every own in old @installations {
+    if (old self).is_first_on_machine(own, seats)
+        and own.ticket != report.ticket
+        and own.hardware != report.hardware {
+      @is_first_on_machine(own, seats)
+    }
+  }
+
+  claim every own in old @installations {
+    if (old self).is_first_on_machine(own, seats) and (old self).is_sent_by(own, report) {
+      succeeds and result == own.machine
+    }
+  }
+
   // The rest is what `clones_are_told_apart` goes by.
   claim if succeeds {
     @turn == old @turn + 1
@@ -155,6 +178,7 @@ pub fn Fleet.check_in(edit self, report: Report, new_ticket: Str, seats: Size, n
   claim every own in old @installations {
     if succeeds and (old self).is_sent_by(own, report) {
       @installations.last()?.first_turn == own.first_turn
+        and (result != own.machine or @installations.last()?.moved_turn == own.moved_turn)
         and if (old self).is_occupied(result) {
           result == own.machine and not (old self).is_clone(own, report.hardware)
         }
@@ -211,6 +235,7 @@ pub fn Fleet.check_in(edit self, report: Report, new_ticket: Str, seats: Size, n
     ticket: new_ticket,
     first_turn: sender?.first_turn else @turn,
     last_turn: @turn,
+    moved_turn: if sender is some(was) and was.machine != id { @turn } else { sender?.moved_turn },
   })
 
   // No two machines share a number, so the loop only checked in the one at this place.
@@ -250,7 +275,7 @@ fn has_similar(machines: [Machine], id: Int, hardware: Hardware) -> Bool {
 fn Fleet.recognize(self, sender: Installation?, hardware: Hardware, seats: Size) -> Int? {
   seated = @seated(seats)
   if sender is some(known) {
-    if has_similar(seated, known.machine, hardware) and not @is_clone(known, hardware) {
+    if seated.any(machine => machine.id == known.machine) and not @is_clone(known, hardware) {
       return known.machine
     }
   } else {
@@ -269,9 +294,10 @@ fn Fleet.is_clone(self, sender: Installation, hardware: Hardware) -> Bool {
 }
 
 // Whether a check-in by this one would complete the pattern: the other, this, the other, this.
-// Going back to an old disk or backup once doesn't.
+// Going back to an old disk or backup once doesn't. Only their turns on this machine count, so it's
+// the one that came later that has to leave.
 fn Installation.takes_turns_with(self, other: Installation) -> Bool {
-  other.machine == @machine and other.first_turn < @last_turn < other.last_turn
+  other.machine == @machine and other.arrival() <= @arrival() and @last_turn < other.last_turn
 }
 
 // A tie goes to the one that was seen last.
