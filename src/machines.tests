@@ -155,6 +155,34 @@ test "a computer gets its machine back from a clone that was lent it as vacant" 
   }
 }
 
+test "a clone that has its own machine can go back to its old disk for free" {
+  var fleet = Fleet(), original = App { hardware: desk }
+  var clone = App { hardware: Hardware { ..desk, network: "other" } }
+  var reinstalled = App { hardware: Hardware { ..new_disk, network: "other" } }
+  _ = (fleet.visit(edit original), fleet.visit(edit clone), fleet.visit(edit reinstalled))
+  expect fleet.visit(edit original) == 1 and fleet.visit(edit reinstalled) == 2
+
+  if each(false, true) { clone.ticket = none }
+  for _ in 0..3 {
+    expect fleet.visit(edit clone) == 2 and fleet.visit(edit original) == 1
+  }
+}
+
+test "a twin that goes back to an old part doesn't make the other pay for a third machine" {
+  var fleet = Fleet(), first = App { hardware: desk }
+  _ = fleet.visit(edit first)
+
+  // The twin uses their ticket first, and loses the answer.
+  var twin = App { ..first, hardware: new_disk }
+  expect fleet.visit(edit twin) == 1 and fleet.visit(edit first) == 1
+  expect fleet.visit_without_ticket(Hardware { ..new_disk, board: "new" }) == 2
+
+  twin.ticket = none
+  for _ in 0..3 {
+    expect fleet.visit(edit twin) == 1 and fleet.visit(edit first) == 2
+  }
+}
+
 test "the store's rule refuses a check-in by a machine that has no seat" {
   var fleet = Fleet()
   for hardware in [desk, laptop] { _ = fleet.visit_without_ticket(hardware) }
