@@ -265,15 +265,36 @@ test "there are never more activations than computers" (steps: History) {
   expect fleet.activations <= apps.size
 }
 
-test "computers that all keep checking in end up as a machine each" (steps: History) {
-  var (fleet, apps) = live_through(steps)
+// Has every computer keep checking in, and returns the machines that they got the last time.
+fn Fleet.settle(edit self, edit apps: List<App>) -> Set<Int> {
   var seen = Set<Int>()
   for _ in 0..=2 * apps.size {
     seen = Set()
-    for edit app in apps { seen.add(fleet.visit(edit app)) }
+    for edit app in apps { seen.add(@visit(edit app)) }
   }
 
-  expect seen.size == apps.size
+  seen
+}
+
+test "computers that all keep checking in end up as a machine each" (steps: History) {
+  var (fleet, apps) = live_through(steps)
+  expect fleet.settle(edit apps).size == apps.size
+}
+
+test "once computers are told apart, one can go back to an earlier state for free" (
+  earlier: History,
+  since: History,
+  which: Index,
+) {
+  (_, backups) = live_through(earlier.first_items(20))
+  var (fleet, apps) = live_through(earlier.first_items(20) + since.first_items(20))
+  _ = fleet.settle(edit apps)
+
+  at = which % backups.size
+  if not are_similar(backups[at].hardware, apps[at].hardware) { return }
+  apps[at] = backups[at]
+  _ = fleet.settle(edit apps)
+  expect fleet.activations == apps.size
 }
 
 test "a clone that loses the answer to its activation doesn't go back to its original's machine" {
