@@ -26,6 +26,21 @@ spec fn Fleet.is_unfamiliar(self, report: Report) -> Bool {
   }
 }
 
+// Whether each copy with this ticket or these labels was last seen before the machine's last copy
+// was first seen.
+spec fn Fleet.predates(self, report: Report, machine: Machine) -> Bool {
+  every each in @installations {
+    every latest in @installations {
+      if latest.last_turn == machine.last_turn
+          and (each.ticket == report.ticket or each.hardware == report.hardware) {
+        each.last_turn < latest.first_turn
+      } else {
+        true
+      }
+    }
+  }
+}
+
 spec fn Fleet.is_stranger(self, hardware: Hardware) -> Bool {
   (every machine in @machines { not are_similar(machine.hardware, hardware) })
     and every each in @installations { not are_similar(each.hardware, hardware) }
@@ -76,9 +91,11 @@ spec fn Fleet.is_sent_by(self, own: Installation, report: Report) -> Bool {
     and every other in @installations { other == own or other.ticket != own.ticket }
 }
 
-spec fn Fleet.is_occupied(self, id: Int) -> Bool {
-  id <= @activations
-    and every machine in @machines { machine.id != id or not machine.may_be_vacant }
+// Whether that machine last checked in at that turn, and its computer can't have left it since.
+spec fn Fleet.is_occupied(self, id: Int, turn: Int) -> Bool {
+  id <= @activations and every machine in @machines {
+    machine.id != id or (machine.last_turn == turn and not machine.may_be_vacant)
+  }
 }
 
 // Whatever came before, two copies with different hardware that check in by turns are two machines
@@ -111,19 +128,26 @@ pub fn clones_are_told_apart(
   _ = fleet.check_in(second[0], tickets[1], seats, now)
   spec second_before = fleet.installations[fleet.installations.size - 1]
   prove fleet.is_sent_by(first_before, first[1])
+  prove fleet.is_seated(first_before.machine, seats)
+  prove if fleet.is_clone(first_before, first[1].hardware) {
+    first_before.takes_turns_with(second_before)
+  }
+
   first_machine = fleet.check_in(first[1], tickets[2], seats, now)
   spec first_after = fleet.installations[fleet.installations.size - 1]
   prove fleet.is_sent_by(second_before, second[1])
 
   // The second copy's last turn lies between two of the first's, so they're taking turns.
   prove first_after.first_turn < second_before.last_turn < first_after.last_turn
+  prove if first_machine == second_before.machine { second_before.takes_turns_with(first_after) }
+  prove fleet.installations.has(first_after) and second_before.overlaps(first_after)
   second_machine = fleet.check_in(second[1], tickets[3], seats, now)
   first_machine != second_machine
 }
 
 // Whether its machine has a seat, and every other copy there came later.
 spec fn Fleet.is_first_on_machine(self, own: Installation, seats: Size) -> Bool {
-  (any machine in @seated(seats) { machine.id == own.machine }) and every other in @installations {
+  @is_seated(own.machine, seats) and every other in @installations {
     other == own or other.machine != own.machine or own.arrival() < other.arrival()
   }
 }

@@ -32,7 +32,7 @@ pub data Machine {
   activated_at: Moment,
   last_seen_at: Moment,
 
-  // Since its last check-in, an unknown copy that could have been it was taken for another machine.
+  // Since its last check-in, a copy that could have been it was taken for another machine.
   may_be_vacant: Bool = false,
 }
 
@@ -43,7 +43,7 @@ pub data Installation {
   ticket: Text,
   first_turn: Int,
   last_turn: Int,
-  moved_turn: Int? = none,  // when it last went from one machine to another, if it ever did
+  moved_turn: Int? = none,  // when it last lost its place and was matched again, if it ever did
 }
 
 // Returns the turn at which it came to the machine that it's on.
@@ -76,6 +76,10 @@ pub fn Fleet.seated(self, seats: Size) -> [Machine] {
   @machines.first_items(seats)
 }
 
+fn Fleet.is_seated(self, id: Int, seats: Size) -> Bool {
+  @seated(seats).any(machine => machine.id == id)
+}
+
 // Returns the id of the machine that sent the report, and activates it if it's new. The sender has
 // to be given `new_ticket`.
 pub fn Fleet.check_in(edit self, report: Report, new_ticket: Str, seats: Size, now: Moment) -> Int {
@@ -97,6 +101,13 @@ pub fn Fleet.check_in(edit self, report: Report, new_ticket: Str, seats: Size, n
 
   // The other machines are left alone.
   claim if succeeds { @has_one_check_in(old self, seats) }
+
+  // One is only thought to be vacant after a check-in that's like it.
+  claim every at, was in old @machines {
+    if @machines[at].may_be_vacant {
+      was.may_be_vacant or are_similar(was.hardware, report.hardware)
+    }
+  }
 
   // Whoever is let in has a seat, and can be followed from here.
   claim if succeeds {
@@ -138,6 +149,14 @@ pub fn Fleet.check_in(edit self, report: Report, new_ticket: Str, seats: Size, n
     }
   }
 
+  // So is going back to labels or a ticket from before that machine's last copy was first seen.
+  claim every machine in (old self).seated(seats) {
+    if (old self).predates(report, machine)
+        and differ_in_at_most_one_part(machine.hardware, report.hardware) {
+      @activations == old @activations and not fails :no_free_seat
+    }
+  }
+
   // The copy that activates a machine is the first on it, and the first is never pushed off.
   claim if succeeds and @activations > old @activations {
     @installations.last() is some(own) and @is_first_on_machine(own, seats)
@@ -152,15 +171,17 @@ pub fn Fleet.check_in(edit self, report: Report, new_ticket: Str, seats: Size, n
   }
 
   claim every own in old @installations {
-    if (old self).is_first_on_machine(own, seats) and (old self).is_sent_by(own, report) {
-      succeeds and result == own.machine
+    if (old self).is_sent_by(own, report)
+        and (old self).is_seated(own.machine, seats)
+        and not (old self).is_clone(own, report.hardware) {
+      succeeds and result == own.machine and @installations.last()?.moved_turn == own.moved_turn
     }
   }
 
   // The rest is what `clones_are_told_apart` goes by.
   claim if succeeds {
     @turn == old @turn + 1
-      and @is_occupied(result)
+      and @is_occupied(result, @turn)
       and @installations.last() is some(own)
       and own.machine == result
       and own.hardware == report.hardware
@@ -178,10 +199,20 @@ pub fn Fleet.check_in(edit self, report: Report, new_ticket: Str, seats: Size, n
   claim every own in old @installations {
     if succeeds and (old self).is_sent_by(own, report) {
       @installations.last()?.first_turn == own.first_turn
-        and (result != own.machine or @installations.last()?.moved_turn == own.moved_turn)
-        and if (old self).is_occupied(result) {
-          result == own.machine and not (old self).is_clone(own, report.hardware)
-        }
+    }
+  }
+
+  // A copy that has run alongside a machine's last one can't join it, but only stay on it.
+  claim every own in old @installations {
+    every other in old @installations {
+      if succeeds
+          and (old self).is_sent_by(own, report)
+          and (old self).is_occupied(result, other.last_turn)
+          and own.overlaps(other) {
+        result == own.machine
+          and @installations.last()?.moved_turn == own.moved_turn
+          and not (old self).is_clone(own, report.hardware)
+      }
     }
   }
 
@@ -196,7 +227,16 @@ pub fn Fleet.check_in(edit self, report: Report, new_ticket: Str, seats: Size, n
     fail Refusal.too_many_installations
   }
 
-  id = @recognize(sender, report.hardware, seats) else @activate(report.hardware, seats, now)
+  kept = @kept_machine(sender, report.hardware, seats)
+  id = kept
+    else @recognize(sender, report.hardware, seats)
+    else @activate(report.hardware, seats, now)
+  prove every other in old @installations {
+    if kept is none and sender is some(known) and known.overlaps(other) {
+      not (old self).is_occupied(id, other.last_turn)
+    }
+  }
+
   @turn += 1
 
   spec unvisited = @machines
@@ -214,12 +254,14 @@ pub fn Fleet.check_in(edit self, report: Report, new_ticket: Str, seats: Size, n
           @machines[done].last_turn == @turn
         } else {
           @machines[done].is_untouched(unvisited[done])
+            and (@machines[done] == unvisited[done]
+              or are_similar(unvisited[done].hardware, report.hardware))
         }
     }
 
     if machine.id == id {
       machine.note_check_in(report, @turn, now)
-    } else if sender is none and are_similar(machine.hardware, report.hardware) {
+    } else if could_be(sender, report.hardware, machine, @installations) {
       machine.may_be_vacant = true
     }
   }
@@ -235,7 +277,7 @@ pub fn Fleet.check_in(edit self, report: Report, new_ticket: Str, seats: Size, n
     ticket: new_ticket,
     first_turn: sender?.first_turn else @turn,
     last_turn: @turn,
-    moved_turn: if sender is some(was) and was.machine != id { @turn } else { sender?.moved_turn },
+    moved_turn: if sender is not none and kept is none { @turn } else { sender?.moved_turn },
   })
 
   // No two machines share a number, so the loop only checked in the one at this place.
@@ -271,17 +313,37 @@ fn has_similar(machines: [Machine], id: Int, hardware: Hardware) -> Bool {
   machines.any(machine => machine.id == id and are_similar(machine.hardware, hardware))
 }
 
-// Returns the machine that the sender counts as, or none if it needs an activation of its own.
+// Returns the machine that the sender is on, unless it has to leave.
+fn Fleet.kept_machine(self, sender: Installation?, hardware: Hardware, seats: Size) -> Int? {
+  known = try sender
+  if not @is_seated(known.machine, seats) or @is_clone(known, hardware) { return none }
+  known.machine
+}
+
+// Whether the sender could be on the computer that last checked in as this machine. A known copy
+// can be too, as when an old disk goes back in, unless it has run alongside that computer's copy.
+fn could_be(
+  sender: Installation?,
+  hardware: Hardware,
+  machine: Machine,
+  installations: [Installation],
+) -> Bool {
+  if not are_similar(machine.hardware, hardware) { return false }
+  known = sender else return true
+  not installations.any(other => other.last_turn == machine.last_turn and known.overlaps(other))
+}
+
+// Returns the machine for a sender that has none to stay on, or none if it needs an activation.
 fn Fleet.recognize(self, sender: Installation?, hardware: Hardware, seats: Size) -> Int? {
-  seated = @seated(seats)
-  if sender is some(known) {
-    if seated.any(machine => machine.id == known.machine) and not @is_clone(known, hardware) {
-      return known.machine
+  claim every other in @installations {
+    if result is some(id) and sender is some(known) and known.overlaps(other) {
+      not @is_occupied(id, other.last_turn)
     }
-  } else {
-    similar = seated.filter(machine => are_similar(machine.hardware, hardware))
-    if closest(similar, hardware) is some(id) { return id }
   }
+
+  seated = @seated(seats)
+  candidates = seated.filter(machine => could_be(sender, hardware, machine, @installations))
+  if closest(candidates, hardware) is some(id) { return id }
 
   // Two computers may have been sharing a machine only because one was mistaken for its twin. If
   // so, the machine that it left is free. A computer that's like none before it can't be either.
@@ -298,6 +360,10 @@ fn Fleet.is_clone(self, sender: Installation, hardware: Hardware) -> Bool {
 // the one that came later that has to leave.
 fn Installation.takes_turns_with(self, other: Installation) -> Bool {
   other.machine == @machine and other.arrival() <= @arrival() and @last_turn < other.last_turn
+}
+
+fn Installation.overlaps(self, other: Installation) -> Bool {
+  other.first_turn <= @last_turn and @first_turn <= other.last_turn
 }
 
 // A tie goes to the one that was seen last.

@@ -147,10 +147,11 @@ test "a computer gets its machine back from a clone that was lent it as vacant" 
   if each(false, true) { _ = fleet.visit(edit twin) }
 
   // This could have been the twin, so its machine may be vacant.
-  expect fleet.visit_without_ticket(Hardware { ..desk, gpu: "new" }) == 1
+  first = App { hardware: Hardware { ..desk, gpu: "new" } }
+  expect fleet.visit(edit first, 3) == 1
   expect fleet.visit(edit clone, 3) == 2
   for _ in 0..3 {
-    expect fleet.visit(edit twin, 3) == 2
+    expect fleet.visit(edit twin, 3) == 2 and fleet.visit(edit first, 3) == 1
     expect fleet.visit(edit clone, 3) fails :no_free_seat
   }
 }
