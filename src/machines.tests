@@ -150,6 +150,7 @@ test "a computer gets its machine back from a clone that was lent it as vacant" 
   first = App { hardware: Hardware { ..desk, gpu: "new" } }
   expect fleet.visit(edit first, 3) == 1
   expect fleet.visit(edit clone, 3) == 2
+  if each(false, true) { twin.ticket = none }
   for _ in 0..3 {
     expect fleet.visit(edit twin, 3) == 2 and fleet.visit(edit first, 3) == 1
     expect fleet.visit(edit clone, 3) fails :no_free_seat
@@ -427,9 +428,7 @@ fn Event.without_loss(self) -> Event {
   }
 }
 
-test "different computers that keep checking in never share a seat, or outnumber the seats" (
-  events: Events,
-) {
+fn expect_no_shared_seat(events: [Event]) {
   var world = World.after(events)
   machines = world.settle()
   var running = List<Hardware>()
@@ -442,6 +441,28 @@ test "different computers that keep checking in never share a seat, or outnumber
   }
 
   expect running.size <= world.seats
+}
+
+test "different computers that keep checking in never share a seat, or outnumber the seats" (
+  events: Events,
+) {
+  expect_no_shared_seat(events)
+}
+
+test "clones with the same labels, which void each other's tickets, can't keep trading seats" {
+  expect_no_shared_seat([
+    :set_seats(2),
+    :clone(0, :network, :original),
+    :clone(1, :disk, :first),
+    :clone(0, :gpu, :original),
+    :clone(2, :gpu, :second),
+    :clone(1, :network, :first),
+    :refit(5, :memory, :second, :kept),
+    :clone(4, :board, :first),
+    :clone(1, :cpu, :original),
+    :clone(2, :network, :original),
+    :check_in(6, :kept),
+  ])
 }
 
 test "a lone computer that keeps its ticket is never charged for one part" (events: Events) {
