@@ -99,6 +99,13 @@ pub fn Fleet.check_in(edit self, report: Report, new_ticket: Str, seats: Size, n
     result == @activations and @activations == old @activations + 1
   }
 
+  // A copy never gets a fresh start just by losing its ticket.
+  claim every own in old @installations {
+    if succeeds and own.hardware == report.hardware {
+      @installations.last() is some(next) and next.first_turn < @turn
+    }
+  }
+
   // The other machines are left alone.
   claim if succeeds { @has_one_check_in(old self, seats) }
 
