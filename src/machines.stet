@@ -234,7 +234,7 @@ pub fn Fleet.check_in(edit self, report: Report, new_ticket: Str, seats: Size, n
     fail Refusal.too_many_installations
   }
 
-  kept = @kept_machine(sender, report.hardware, seats)
+  kept = @kept_machine(sender, report, seats)
   id = kept
     else @recognize(sender, report.hardware, seats)
     else @activate(report.hardware, seats, now)
@@ -311,20 +311,27 @@ fn Fleet.find_sender(self, report: Report) -> Installation? {
     each.ticket == report.ticket and are_similar(each.hardware, report.hardware)
   })
 
-  by_ticket else @installations.last_where(each => {
-    each.hardware == report.hardware and has_similar(@machines, each.machine, report.hardware)
-  })
-}
-
-fn has_similar(machines: [Machine], id: Int, hardware: Hardware) -> Bool {
-  machines.any(machine => machine.id == id and are_similar(machine.hardware, hardware))
+  by_ticket else @installations.last_where(each => each.hardware == report.hardware)
 }
 
 // Returns the machine that the sender is on, unless it has to leave.
-fn Fleet.kept_machine(self, sender: Installation?, hardware: Hardware, seats: Size) -> Int? {
+fn Fleet.kept_machine(self, sender: Installation?, report: Report, seats: Size) -> Int? {
   known = try sender
-  if not @is_seated(known.machine, seats) or @is_clone(known, hardware) { return none }
+  if not @is_seated(known.machine, seats) or @is_clone(known, report.hardware) { return none }
+  if known.ticket != report.ticket and @is_outgrown(known) { return none }
   known.machine
+}
+
+// Whether its machine has changed too much since, so that its labels may be those of old parts in a
+// second computer. A machine that was lent to another copy hasn't really changed.
+fn Fleet.is_outgrown(self, own: Installation) -> Bool {
+  was_lent = @installations.any(other => {
+    other.machine == own.machine and other.moved_turn is some(moved) and moved > own.last_turn
+  })
+
+  not was_lent and not @machines.any(machine => {
+    machine.id == own.machine and are_similar(machine.hardware, own.hardware)
+  })
 }
 
 // Whether the sender could be on the computer that last checked in as this machine. A known copy
