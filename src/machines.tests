@@ -185,6 +185,16 @@ test "a twin that goes back to an old part doesn't make the other pay for a thir
   }
 }
 
+test "a computer whose seat was refunded isn't lent an unrelated machine" {
+  var fleet = Fleet(), first = App { hardware: desk }, twin = App { hardware: new_disk }
+  for _ in 0..2 { _ = (fleet.visit(edit first), fleet.visit(edit twin)) }
+
+  var third = App { hardware: laptop }
+  expect fleet.visit(edit third) == 3
+  expect fleet.visit_without_ticket(Hardware { ..desk, gpu: "new" }) == 1
+  expect fleet.visit(edit third, 2) fails :no_free_seat
+}
+
 test "the store's rule refuses a check-in by a machine that has no seat" {
   var fleet = Fleet()
   for hardware in [desk, laptop] { _ = fleet.visit_without_ticket(hardware) }
