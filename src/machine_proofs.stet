@@ -41,9 +41,12 @@ spec fn Fleet.predates(self, report: Report, machine: Machine) -> Bool {
   }
 }
 
-spec fn Fleet.is_stranger(self, hardware: Hardware) -> Bool {
-  (every machine in @machines { not are_similar(machine.hardware, hardware) })
-    and every each in @installations { not are_similar(each.hardware, hardware) }
+spec fn Fleet.is_stranger(self, hardware: Hardware, seats: Size) -> Bool {
+  every machine in @seated(seats) {
+    not are_similar(machine.hardware, hardware) and every each in @installations {
+      each.machine != machine.id or not are_similar(each.hardware, hardware)
+    }
+  }
 }
 
 // Whether `id` is a machine with a seat that's at least as much like this hardware as `own` is.

@@ -94,8 +94,8 @@ pub fn Fleet.check_in(edit self, report: Report, new_ticket: Str, seats: Size, n
 
   claim if fails { self == old self }
 
-  // A computer that's like none before it never gets in on another's activation.
-  claim if succeeds and (old self).is_stranger(report.hardware) {
+  // A computer that's like none with a seat never gets in on another's activation.
+  claim if succeeds and (old self).is_stranger(report.hardware, seats) {
     result == @activations and @activations == old @activations + 1
   }
 
