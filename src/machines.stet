@@ -360,8 +360,12 @@ fn Fleet.recognize(self, sender: Installation?, hardware: Hardware, seats: Size)
   if closest(candidates, hardware) is some(id) { return id }
 
   // Two computers may have been sharing a machine only because one was mistaken for its twin. If
-  // so, the machine that it left is free. A computer that's like none before it can't be either.
-  if not @installations.any(each => are_similar(each.hardware, hardware)) { return none }
+  // so, the machine that it left is free. A computer that's like none with a seat is neither.
+  is_familiar = @installations.any(each => {
+    are_similar(each.hardware, hardware) and @is_seated(each.machine, seats)
+  })
+
+  if not is_familiar { return none }
   closest(seated.filter(machine => machine.may_be_vacant), hardware)
 }
 
