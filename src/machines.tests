@@ -114,6 +114,24 @@ test "at the limit on installations, known ones go on, and releasing the machine
   expect fleet.visit_without_ticket(desk) == 2
 }
 
+test "one machine's many installations don't shut out a license's other computers" {
+  var fleet = Fleet()
+  _ = fleet.visit_without_ticket(laptop)
+  for i in 0..499 {
+    _ = fleet.visit_without_ticket(Hardware { ..desk, network: "{i}" })
+  }
+
+  expect fleet.visit_without_ticket(Hardware { ..desk, board: "third", disk: "third" }) == 3
+  for i in 0..4 {
+    expect fleet.visit_without_ticket(Hardware { ..laptop, disk: "{i}" }) == 1
+  }
+
+  expect fleet.visit_without_ticket(Hardware {
+    ..laptop,
+    disk: "sixth",
+  }) fails :too_many_installations
+}
+
 test "a machine that's mistaken for its twin gets its own seat back" {
   var fleet = Fleet(), first = App { hardware: desk }, twin = App { hardware: new_disk }
   for _ in 0..2 { _ = (fleet.visit(edit first, 2), fleet.visit(edit twin, 2)) }
