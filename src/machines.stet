@@ -94,6 +94,16 @@ pub fn Fleet.check_in(edit self, report: Report, new_ticket: Str, seats: Size, n
 
   claim if fails { self == old self }
 
+  // Short of the hard limit, only a machine that has used up its own share turns a copy away.
+  claim if fails :too_many_installations and @installations.size < 1000 {
+    not @is_stranger(report.hardware, seats) and any machine in @seated(seats) {
+      @installations.count(each => each.machine == machine.id) >= 5
+        and (are_similar(machine.hardware, report.hardware) or machine.may_be_vacant)
+    }
+  }
+
+  claim @installations.size <= max(old @installations.size, 1000)
+
   // A computer that's like none with a seat never gets in on another's activation.
   claim if succeeds and (old self).is_stranger(report.hardware, seats) {
     result == @activations and @activations == old @activations + 1
