@@ -13,7 +13,12 @@ import ./refusals { Refusal }
 
 // A license that has this many refuses more. Forgetting the oldest instead would let a large enough
 // group of clones push each other out, and never be counted.
-const max_installations = 500
+const max_installations = 1000
+
+// Once a license has this many, the rest are kept for machines that have less than their share, so
+// that one machine can't crowd out the others.
+const open_installations = 500
+const installations_per_machine = 5
 
 // It helps a customer choose which machine to release, and plays no part in matching.
 pub type Name = Text where 1 <= it.char_count() <= 100
@@ -97,7 +102,7 @@ pub fn Fleet.check_in(edit self, report: Report, new_ticket: Str, seats: Size, n
   // Short of the hard limit, only a machine that has used up its own share turns a copy away.
   claim if fails :too_many_installations and @installations.size < 1000 {
     not @is_stranger(report.hardware, seats) and any machine in @seated(seats) {
-      @installations.count(each => each.machine == machine.id) >= 5
+      @count_installations(machine.id) >= 5
         and (are_similar(machine.hardware, report.hardware) or machine.may_be_vacant)
     }
   }
@@ -159,7 +164,7 @@ pub fn Fleet.check_in(edit self, report: Report, new_ticket: Str, seats: Size, n
     if (old self).is_unfamiliar(report)
         and differ_in_at_most_one_part(machine.hardware, report.hardware) {
       @activations == old @activations
-        and succeeds == (old @installations.size < 500)
+        and not fails :no_free_seat
         and if succeeds {
           (old self).has_match_as_close(result, machine, report.hardware, seats)
         }
@@ -240,14 +245,21 @@ pub fn Fleet.check_in(edit self, report: Report, new_ticket: Str, seats: Size, n
     if @is_sent_by(own, report) { sender == own }
   }
 
-  if sender is none and @installations.size >= max_installations {
-    fail Refusal.too_many_installations
+  kept = @kept_machine(sender, report, seats)
+  prove every held: Int, hardware: Hardware {
+    if sender is some(known) and @is_held_by(held, hardware, known.ticket, seats) { kept == held }
   }
 
-  kept = @kept_machine(sender, report, seats)
-  id = kept
-    else @recognize(sender, report.hardware, seats)
-    else @activate(report.hardware, seats, now)
+  matched = kept else @recognize(sender, report.hardware, seats)
+  prove every machine in @seated(seats) {
+    if sender is none and differ_in_at_most_one_part(machine.hardware, report.hardware) {
+      matched is some(found) and @has_match_as_close(found, machine, report.hardware, seats)
+    }
+  }
+
+  if sender is none and not @has_room_on(matched) { fail Refusal.too_many_installations }
+
+  id = matched else @activate(report.hardware, seats, now)
   prove every other in old @installations {
     if kept is none and sender is some(known) and known.overlaps(other) {
       not (old self).is_occupied(id, other.last_turn)
@@ -397,6 +409,16 @@ fn Installation.overlaps(self, other: Installation) -> Bool {
 // A tie goes to the one that was seen last.
 fn closest(machines: [Machine], hardware: Hardware) -> Int? {
   machines.max_by(machine => (similarity(machine.hardware, hardware), machine.last_turn))?.id
+}
+
+// Whether there's room for another installation on that machine, or on a new one.
+fn Fleet.has_room_on(self, machine: Int?) -> Bool {
+  has_its_share = machine is some(id) and @count_installations(id) >= installations_per_machine
+  @installations.size < if has_its_share { open_installations } else { max_installations }
+}
+
+fn Fleet.count_installations(self, id: Int) -> Int {
+  @installations.count(each => each.machine == id)
 }
 
 fn Fleet.activate(edit self, hardware: Hardware, seats: Size, now: Moment) -> Int {

@@ -57,7 +57,8 @@ fn main() {
   upgrade = json.object().put("order", order(1)).put("extra_seats", 1).finish()
   _ = shop.post_json<License>("/licenses/{id}/upgrades", upgrade)
   for computer in 0..100 {
-    for disk in 0..5 { _ = check_in(customer, computer, disk) }
+    disks = if computer == 0 { 500 } else { 5 }
+    for disk in 0..disks { _ = check_in(customer, computer, disk) }
   }
 
   for number in 2..200 {
