@@ -344,6 +344,16 @@ test "whatever a customer sends to any route, the answer names their newest rele
   })
 }
 
+test "a request with no route names the release, and a wrong method is told the right ones" {
+  with_server(() => {
+    ann = customer_with_old_release()
+    (lost, wrong) = (ann.get("/nowhere"), ann.delete("/license"))
+    expect lost.status() == 404 and lost.text_at("newest_release") == "1.0.0"
+    expect wrong.status() == 405 and wrong.text_at("newest_release") == "1.0.0"
+    expect wrong.header("allow") == "GET, HEAD"
+  })
+}
+
 test "a release that's sent again isn't given a stored answer, whose newest release is stale" {
   with_server(() => {
     publish("1.0.0")
