@@ -318,7 +318,7 @@ fn customer_with_old_release() -> TestClient {
 }
 
 // This finds each route by itself, including any that's added later.
-test "whatever a customer sends to any route, the answer names their newest release" {
+test "whatever a customer sends to any path, the answer names their newest release" {
   with_server(() => {
     ann = customer_with_old_release()
     reports = ["desk", "laptop"].map(name => json.encode(Report { hardware: computer(name) }))
@@ -334,13 +334,21 @@ test "whatever a customer sends to any route, the answer names their newest rele
             expect reply.json_at("newest_release") == newest
             statuses.add(reply.status())
           }
+
+          for any_method in ["GET", "POST", "PUT", "PATCH", "DELETE", "OPTIONS"] {
+            for ending in ["", "/", "/more", "/%FF"] {
+              reply = ann.call(any_method, path + ending, "")
+              expect reply.json_at("newest_release") == newest
+              statuses.add(reply.status())
+            }
+          }
         }
       }
 
       _ = refund("ann")
     }
 
-    expect statuses.keys().sorted() == [200, 400, 403, 404, 409, 413]
+    expect statuses.keys().sorted() == [200, 400, 403, 404, 405, 409, 413]
   })
 }
 
