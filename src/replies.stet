@@ -36,9 +36,10 @@ pub fn release(edit state: State, id: Str, machine: Int) -> Response {
 
 // Returns the library's usual response to a failure, with the newest release added.
 pub fn refuse(state: State, id: Str, request: Request, take failure: error.Error) -> Response {
-  license = state.licenses.get(id) else fail failure
+  license = state.licenses.get(id) else panic("a license is never removed")
   usual = http.coded_errors(request, failure)
-  var body = json.try_decode<json.Tree>(usual.bytes()?.utf8() else "") else fail failure
+  text = usual.bytes()?.utf8() else panic("a coded error has a body")
+  var body = json.try_decode<json.Tree>(text) else panic("a coded error is JSON")
   _ = body.put("newest_release", match license.ledger.newest_release(state.releases) {
     some(version) => :text("{version}")
     none => :null
