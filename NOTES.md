@@ -5,8 +5,18 @@
   look the same as two systems or two user accounts on one computer. So a virtual machine that's
   cloned along with all of its labels is one machine until a label differs.
 - **What if the first two rules disagree?** A computer that swaps a part out, in and out again, and
-  has lost its ticket each time, looks exactly like two copies that take turns. Here it counts as
+  has lost its ticket each time, looks exactly like two copies that take turns. So do two user
+  accounts on one computer, if they take turns and a part changes before each. Here those count as
   two, and the customer can release the spare machine.
+- **Should a copy that can't be followed count as a machine?** One that drops its ticket and has a
+  new label at every check-in looks like a reinstall on a new part. Two that pass one ticket between
+  them, as through a synced folder, look like a part that's swapped. Here neither is counted.
+  Counting them would take a limit on how often a part may change for free.
+- **Should old installations expire?** Here they don't. So a computer that keeps no ticket, and has
+  a new label at each start, is refused after 500 starts until its machine is released.
+- **May an unrelated clone borrow a machine that may be vacant?** Here it may, until that machine's
+  own computer checks in again. Lending only to similar computers would sometimes charge twins for
+  a third machine.
 - **Do parts count as replaced one at a time, if the check-ins between them were refused?** Here
   they don't, since a refusal saves nothing. So a machine that changes too much while it waits for a
   seat comes back as a new one, just as if it had been offline, and the customer can release the old
@@ -17,6 +27,14 @@
   since the renewal's releases have to stay usable. To end a license, refund its renewals too.
 - **Does a late renewal cover the releases of the gap before it?** Here it does, just as a first
   purchase covers the releases that came before it.
+- **Should a refund that arrives before its sale be remembered?** Here it gets 404, and the shop has
+  to send it again.
+- **Should the service distrust its clock?** Here it doesn't. A refund that's recorded while the
+  clock says 1970 moves the later years there for good, and their releases are lost. It could refuse
+  changes that are dated before its last one, but then a clock that once ran ahead would block it.
+- **How often may a key check in?** Here there's no limit but 100 calls at once. Each check-in saves
+  the whole license, so a hostile customer can cause about 100 MB of disk writes a second.
+  `calls_per_tenant_per_second` in src/main.stet's config would limit that.
 
 ## What must always hold
 1. Replacing one part of my computer never uses up another activation.
@@ -42,18 +60,23 @@
 - There's no limit on releasing machines. A released computer that checks in again is an unknown
   copy, and never gets its number back. If it resembles another machine, as a clone does, it shares
   that one until they've taken turns. Then, or if it resembles none, it needs a free seat.
-- When a clone is noticed and no seat is free, the copy that the service met later is refused. That
-  can be the original, if the clone used their shared ticket first. Releasing the machine gives its
-  seat to whichever checks in next.
-- If an unknown copy resembles several machines, it's taken for the closest. Until the others check
-  in again, a copy that turns out to need a machine of its own gets one of theirs.
+- When a clone is noticed and no seat is free, the copy that came to the machine later is refused.
+  That can be the original, if the clone used their shared ticket first. Releasing the machine gives
+  its seat to whichever checks in next.
+- If an unknown copy resembles several machines, it's taken for the closest, and the others may be
+  vacant. So may a machine that a known copy resembles, unless that copy has run alongside the
+  machine's last one. A copy that needs a machine of its own borrows such a machine, and has to
+  leave if its computer comes back.
+- Without a ticket, labels that a machine has since changed too much from are another computer.
 - A refund that's sent again changes nothing, and a refunded order can't be used again.
 - An order is 1 to 100 letters, digits, hyphens or underscores, and a machine's name is 1 to 100
-  characters. A check-in with no name keeps the old one.
-- A license has at most 100 seats, 200 purchases and 500 installations. A check-in that has neither
-  a known ticket nor known labels adds an installation, and releasing a machine removes its own.
-- Every answer that a route gives to a valid key names a release, unless the server fails with a
-  5xx. One for a wrong key doesn't, nor one for a path or a method that has no route, nor /healthz.
+  characters. A machine has the last name that any copy on it sent, even a clone that has since
+  left.
+- A license has at most 100 seats, 200 purchases and 1,000 installations, and past 500 it only takes
+  more for a machine that has fewer than five. A check-in that has neither a known ticket nor known
+  labels adds an installation, and releasing a machine removes its own.
+- Every answer to a valid key names a release, except for a 5xx, /healthz, and a request that isn't
+  valid HTTP or is for another host.
 - The developer is told a license's newest release, except in a refused sale, a 404, or a refusal of
   a request that's malformed or too large.
 - A customer's requests ignore an `idempotency-key`, so their answers are never stale. If the

@@ -316,6 +316,7 @@ test "once computers are told apart, one can go back to an earlier state for fre
   since: History,
   which: Index,
 ) {
+  // Together, these are no longer than one History.
   (_, backups) = live_through(earlier.first_items(20))
   var (fleet, apps) = live_through(earlier.first_items(20) + since.first_items(20))
   _ = fleet.settle(edit apps)
