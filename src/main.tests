@@ -304,6 +304,39 @@ test "after an upgrade is refunded, the newest machine waits for a seat" {
   })
 }
 
+test "a refund that comes before its sale is remembered, and the sale gives no key" {
+  with_release(() => {
+    early = refund("A-1")
+    expect early.status() == 202 and early.text_at("order") == "A-1"
+    expect early.text_at("refunded_at").starts_with("2027-03-01T09:0")
+
+    kill()
+    move_clock(day * 4000)
+    start([])
+    repeated = refund("A-1")
+    expect repeated.status() == 202 and repeated.body == early.body
+
+    sale = try_to_sell("A-1", 1)
+    expect sale.status() == 409 and sale.text_at("error") == "order_refunded"
+    expect not sale.contains("lic_")
+    expect shop().get("/licenses/A-1").status() == 404
+  })
+}
+
+test "a renewal or an upgrade whose refund came first changes nothing" {
+  with_release(() => {
+    bo = sell("B-1", 2)
+    before = bo.get("/license").body
+    for order in ["B-2", "B-3"] { expect refund(order).status() == 202 }
+    for reply in [renew("B-1", "B-2"), upgrade("B-1", "B-3", 1)] {
+      expect reply.status() == 409 and reply.text_at("error") == "order_refunded"
+      expect reply.text_at("newest_release") == "1.0.0"
+    }
+
+    expect bo.get("/license").body == before
+  })
+}
+
 // ## The newest release
 
 // Ann's year covers 1.0.0, and a renewal that covered 2.0.0 has been refunded.
