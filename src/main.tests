@@ -337,6 +337,65 @@ test "a renewal or an upgrade whose refund came first changes nothing" {
   })
 }
 
+type Notice = sale | renewal | upgrade | refund
+type Notices = List<(Notice, Small)> where it.size <= 10
+
+// A renewal or an upgrade is for Ann's license.
+fn Notice.send(self, order: Str) -> Reply {
+  match self {
+    :sale => try_to_sell(order, 1)
+    :renewal => renew("ann", order)
+    :upgrade => upgrade("ann", order, 1)
+    :refund => refund(order)
+  }
+}
+
+// Whether it's an unrefunded purchase of its own license or of Ann's.
+fn is_standing(order: Str) -> Bool {
+  [order, "ann"].any(id => {
+    license = shop().get("/licenses/{id}")
+    license.status() != 404 and any at in 0..license.int_at("purchases.size") {
+      license.text_at("purchases.{at}.order") == order
+        and license.json_at("purchases.{at}.refunded_at") == "null"
+    }
+  })
+}
+
+test "in whatever order notices come, an order stands just if it was paid and never refunded" (
+  notices: Notices,
+) {
+  with_release(() => {
+    _ = sell("ann", 1)
+    var paid = Set<Text>(), refunded = Set<Text>()
+    for (notice, number) in notices {
+      order = "order-{number}"
+      reply = notice.send(order)
+      if notice is :refund {
+        expect reply.status() == if paid.has(order) { 200 } else { 202 }
+        refunded.add(order)
+      } else if paid.has(order) or refunded.has(order) {
+        code = if paid.has(order) { "order_recorded" } else { "order_refunded" }
+        expect reply.status() == 409 and reply.text_at("error") == code
+      } else {
+        expect reply.status() == 201
+        paid.add(order)
+      }
+
+      expect is_standing(order) == not refunded.has(order)
+    }
+  })
+}
+
+test "a purchase that's sent along with its refund doesn't stand, whatever fails" {
+  purchase = each(Notice.sale, Notice.renewal, Notice.upgrade)
+  with_release(() => {
+    _ = sell("ann", 1)
+    (_, refunded) = simulate(() => tasks.all(() => purchase.send("new"), () => refund("new")))
+    if refunded.end is not :status(200 | 202) { expect refund("new").status() is 200 | 202 }
+    expect purchase.send("new").status() == 409 and not is_standing("new")
+  })
+}
+
 // ## The newest release
 
 // Ann's year covers 1.0.0, and a renewal that covered 2.0.0 has been refunded.
