@@ -27,8 +27,6 @@
   since the renewal's releases have to stay usable. To end a license, refund its renewals too.
 - **Does a late renewal cover the releases of the gap before it?** Here it does, just as a first
   purchase covers the releases that came before it.
-- **Should a refund that arrives before its sale be remembered?** Here it gets 404, and the shop has
-  to send it again.
 - **Should the service distrust its clock?** Here it doesn't. A refund that's recorded while the
   clock says 1970 moves the later years there for good, and their releases are lost. It could refuse
   changes that are dated before its last one, but then a clock that once ran ahead would block it.
@@ -42,7 +40,8 @@
 3. A license never runs on more computers than were paid for.
 4. A release that was published during an update period that I paid for stays usable, unless that
    purchase is refunded.
-5. A refunded purchase covers no release, a refunded upgrade adds no seat, and no order counts twice.
+5. A refunded order gives no release and no seat, whether its refund or its sale came first, and no
+   order counts twice.
 6. Every answer names the newest release that I may run.
 7. Nobody but the developer and whoever has my key can see or change my license.
 

@@ -3,7 +3,7 @@ import codec
 import error
 import json { Json }
 import server/auth
-import server/http { Created, Reply, Request, Response, Staff }
+import server/http { Accepted, Created, Reply, Request, Response, Staff }
 import server/verbs { Verbs }
 import ./access
 import ./answers
@@ -11,7 +11,7 @@ import ./licenses
 import ./purchases { Ledger, Order, Seats }
 import ./refusals { Refusal }
 import ./releases { Release, Version }
-import ./state { database, License, State }
+import ./state { database, EarlyRefund, License, State }
 
 pub fn add_routes(edit router: http.Router<Text>) {
   claim before http.Router.adds(_, route, _) { route.entry is :staff }
@@ -48,6 +48,10 @@ fn sell(caller: Staff<Text>, request: Request, sale: Sale) -> Response {
     access.require_developer(tx.user_id)
     if state.license_for_order(sale.order) is not none {
       fail error.conflict("That order has already been recorded.", code: "order_recorded")
+    }
+
+    if state.early_refunds.has(sale.order) {
+      fail error.conflict("That order has already been refunded.", code: "order_refunded")
     }
 
     license = License(codec.hex(key.hash), Ledger(sale.order, sale.seats, tx.now))
@@ -104,8 +108,10 @@ fn add_purchase(
   add: fn(edit Ledger) fails Refusal,
 ) -> Response {
   is_recorded = state.license_for_order(order) is not none
+  is_refunded = state.early_refunds.has(order)
   licenses.change(edit state, id, (license, catalog) => {
     if is_recorded { fail Refusal.order_recorded }
+    if is_refunded { fail Refusal.order_refunded }
     add(edit license.ledger)
     Created(answers.describe(id, license, catalog)).respond()
   })
@@ -116,10 +122,20 @@ fn refund(caller: Staff<Text>, request: Request, order: Str) -> Response {
   database.write(request, caller, (state, tx) => {
     access.require_developer(tx.user_id)
     tx.allow_when_full()
-    id = error.found(state.license_for_order(order))
+    id = state.license_for_order(order)
+      else return refund_early(edit state, error.found(Order.of(order)), tx.now)
     licenses.change(edit state, id, (license, catalog) => {
       license.ledger.refund(order, tx.now)
       http.json_of(200, answers.describe(id, license, catalog))
     })
   })
+}
+
+data EarlyRefundAnswer is Json { order: Text, refunded_at: Moment }
+
+// A shop's notices can come out of order, so this keeps the order from being recorded later.
+fn refund_early(edit state: State, order: Order, now: Moment) -> Response {
+  early = state.early_refunds.get(order) else EarlyRefund { refunded_at: now }
+  state.early_refunds.put(order, early)
+  Accepted(EarlyRefundAnswer { order, refunded_at: early.refunded_at }).respond()
 }

@@ -285,7 +285,28 @@ test "a refund takes back its own purchase's releases, and in the end the licens
     refused = check_in(ann, computer("desk"))
     expect refused.status() == 403 and refused.text_at("error") == "license_refunded"
     expect refused.json_at("newest_release") == "null"
-    expect refund("unknown").status() == 404
+  })
+}
+
+test "an order that was sold and then refunded is still recorded" {
+  with_release(() => {
+    _ = sell("C-1", 1)
+    expect refund("C-1").status() == 200
+    again = try_to_sell("C-1", 1)
+    expect again.status() == 409
+    expect again.body
+      == `{"error":"order_recorded","message":"That order has already been recorded."}`
+  })
+}
+
+test "a refund of text that can't be an order isn't found" {
+  with_release(() => {
+    expect refund("x".repeat(100)).status() == 202
+    for text in ["x".repeat(101), "a%20b", "a.b", "%C3%A9"] {
+      reply = refund(text)
+      expect reply.status() == 404
+      expect reply.body == `{"error":"not_found","message":"it wasn't found"}`
+    }
   })
 }
 
@@ -334,6 +355,18 @@ test "a renewal or an upgrade whose refund came first changes nothing" {
     }
 
     expect bo.get("/license").body == before
+  })
+}
+
+test "an order that was refunded early is refused just where a recorded one is" {
+  (order, code) = each(("bo", "order_recorded"), ("early", "order_refunded"))
+  with_release(() => {
+    _ = (sell("full", 100), sell("bo", 1), refund("bo"), refund("early"))
+    for reply in [upgrade("full", order, 1), renew("bo", order), upgrade("bo", order, 1)] {
+      expect reply.text_at("error") == code
+    }
+
+    expect renew("nobody", order).status() == 404 and try_to_sell(order, 0).status() == 400
   })
 }
 

@@ -5,6 +5,7 @@ pub table Refusal        | status: u16 | message: Str {
   too_many_installations | 409         | "Too many copies have checked in. Release a machine, and try again."
   license_refunded       | 403         | "This license has been refunded."
   order_recorded         | 409         | "That order has already been recorded."
+  order_refunded         | 409         | "That order has already been refunded."
   too_many_seats         | 409         | "A license can't have that many seats."
   too_many_purchases     | 409         | "A license can't have any more purchases."
 }

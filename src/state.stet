@@ -27,11 +27,17 @@ pub LicenseIndexes is store.Indexes<Text, License> {
   }
 }
 
+// A refund that arrived before its order was recorded.
+pub data EarlyRefund { refunded_at: Moment }
+
 pub type State {
   pub releases: Catalog = store.Table(),
 
   // A license's id is the order that it was first bought with.
   pub licenses: store.Table<Text, License, store.InMemory, LicenseIndexes> = store.Table(),
+
+  // These are kept by order. No license has any of those orders, or ever will.
+  pub early_refunds: store.Table<Text, EarlyRefund> = store.Table(),
 }
 
 pub State is store.Tables
@@ -53,7 +59,7 @@ pub State is saved_state.Stored {
 
   fn rules(before: State, after: State, edit tx: Tx) {
     // A new table won't compile until it's listed here.
-    State { releases, licenses } = after
+    State { releases, licenses, early_refunds } = after
 
     releases_stay = releases.all_old_rows(before.releases, _ => false)
     kept_releases = tx.keeps_rule("a release is never removed or given another date", releases_stay)
@@ -69,9 +75,22 @@ pub State is saved_state.Stored {
     kept_publishing = tx.keeps_rule("a release is the developer's, and dated now", published_fairly)
     proved require kept_publishing
 
+    fair_refunds = early_refunds.all_changes(before.early_refunds, (order, was, refund) => {
+      is_developer
+        and was is none
+        and refund?.refunded_at == tx.now
+        and after.license_for_order(order) is none
+    })
+
+    kept_refunds = tx.keeps_rule(
+      "an early refund is the developer's, dated now, of an unrecorded order, and final",
+      fair_refunds,
+    )
+    proved require kept_refunds
+
     // Each `all_changes` takes time in proportion to a license's size, so related rules share one.
     fair_purchases = licenses.all_changes(before.licenses, (_, was, license) => {
-      has_fair_purchases(was, license else return false, tx.now)
+      has_fair_purchases(was, license else return false, after, tx.now)
     })
 
     kept_purchases = tx.keeps_rule(
@@ -107,12 +126,19 @@ pub State is saved_state.Stored {
 }
 
 // The index on orders keeps one from counting for two licenses.
-fn has_fair_purchases(old_license: License?, license: License, now: Moment) -> Bool {
+fn has_fair_purchases(old_license: License?, license: License, state: State, now: Moment) -> Bool {
   ledger = license.ledger
-  was = old_license else return ledger.adds_fairly(0, now)
+  was = old_license else return has_fair_additions(ledger, 0, state, now)
   ledger.honors(was.ledger, now)
     and ledger.refunds_at_most_one_order(was.ledger)
-    and ledger.adds_fairly(was.ledger.purchases.size, now)
+    and has_fair_additions(ledger, was.ledger.purchases.size, state, now)
+}
+
+// Whether each purchase after the first `count` is fair, and wasn't refunded before it came.
+fn has_fair_additions(ledger: Ledger, count: Size, state: State, now: Moment) -> Bool {
+  ledger.adds_fairly(count, now) and every at in count..ledger.purchases.size {
+    not state.early_refunds.has(ledger.purchases[at].order)
+  }
 }
 
 fn has_fair_machines(old_license: License?, license: License) -> Bool {

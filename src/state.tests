@@ -28,12 +28,13 @@ fn with_machines(names: [Str]) -> Fleet {
   fleet
 }
 
-// Returns the name of the rule that this edit breaks, if any. The State has one release, and one
-// license with three seats, two machines and a renewal.
+// Returns the name of the rule that this edit breaks, if any. The State has one release, one early
+// refund, and one license with three seats, two machines and a renewal.
 fn broken_by(make_edit: fn(edit State), user: Str = "developer") -> Text? {
   var before = State {}, ledger = Ledger("ann", 3, now)
   ledger.renew("again", now) catch _ { panic("there's room") }
   before.releases.insert(first_version, Release { published_at: now })
+  before.early_refunds.insert("early", EarlyRefund { refunded_at: now })
   before.licenses.insert("ann", License {
     key_hash: "a",
     ledger,
@@ -94,6 +95,23 @@ test "a new purchase is a new order, and gives what was bought" {
 
   backdated = License { key_hash: "b", ledger: Ledger("bo", 1, now - 1h), fleet: Fleet() }
   expect broken_by(state => state.licenses.insert("bo", backdated)) == purchases_rule
+}
+
+test "an early refund is the developer's, dated now, of an unrecorded order, and final" {
+  rule = "an early refund is the developer's, dated now, of an unrecorded order, and final"
+  (refund, misdated) = (EarlyRefund { refunded_at: now }, EarlyRefund { refunded_at: now + 1h })
+  expect broken_by(state => state.early_refunds.put("new", refund)) is none
+  expect broken_by(state => state.early_refunds.put("new", refund), "license:ann") == rule
+  expect broken_by(state => state.early_refunds.put(each("ann", "again"), refund)) == rule
+  expect broken_by(state => state.early_refunds.put(each("new", "early"), misdated)) == rule
+  expect broken_by(state => state.early_refunds.remove("early")) == rule
+}
+
+test "an order that was refunded early buys nothing" {
+  sold = License("b", Ledger("early", 1, now))
+  expect broken_by(state => state.licenses.insert("early", sold)) == purchases_rule
+  expect broken_by_license(license => license.ledger.renew("early", now)) == purchases_rule
+  expect broken_by_license(license => license.ledger.upgrade("early", 1, now)) == purchases_rule
 }
 
 test "a machine is only added if there's a seat for it" {
