@@ -429,6 +429,50 @@ test "a purchase that's sent along with its refund doesn't stand, whatever fails
   })
 }
 
+// ## A wrong clock
+
+fn set_date(date: Str) {
+  move_clock((time.parse("{date}T12:00:00Z") else panic("that's a date")) - Clock.now())
+}
+
+// Returns a customer whose first year began on 2027-01-10, and whose renewal follows it.
+fn customer_with_renewal() -> TestClient {
+  set_date("2027-01-01")
+  publish("1.0.0")
+  set_date("2027-01-10")
+  customer = sell("D-1", 1)
+  set_date("2027-06-01")
+  expect renew("D-1", "D-2").text_at("updates_until").starts_with("2029-01-10")
+  customer
+}
+
+test "a refund on a clock that's behind leaves the renewal its releases" {
+  with_server(() => {
+    customer = customer_with_renewal()
+    set_date("2028-09-01")
+    publish("2.0.0")
+    set_date("1970-01-02")
+    refunded = refund("D-1")
+    set_date("2028-09-02")
+    for license in [refunded, customer.get("/license")] {
+      expect license.json_at("newest_release") == `"2.0.0"`
+      expect license.text_at("purchases.0.refunded_at").starts_with("2028-09-01")
+      expect license.text_at("updates_until").starts_with("2029-01-10")
+    }
+  })
+}
+
+test "a refund on a clock that's behind is dated no earlier than the license's last payment" {
+  with_server(() => {
+    _ = customer_with_renewal()
+    set_date("1970-01-02")
+    license = refund("D-1")
+    expect license.json_at("newest_release") == `"1.0.0"`
+    expect license.text_at("purchases.0.refunded_at").starts_with("2027-06-01")
+    expect license.text_at("updates_until").starts_with("2028-06-01")
+  })
+}
+
 // ## The newest release
 
 // Ann's year covers 1.0.0, and a renewal that covered 2.0.0 has been refunded.
