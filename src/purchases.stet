@@ -232,8 +232,8 @@ pub fn Ledger.refund(edit self, order: Str, now: Moment) {
   prove @is_withdrawn() or not (old self).is_withdrawn()
 }
 
-// Whatever a change does, a release that's out and was covered stays covered, unless its purchase
-// has been refunded. `honors` only speaks of periods.
+// Whatever a change does and the clock says, a release that was covered stays covered, unless its
+// purchase has been refunded. `honors` only speaks of periods.
 pub proof fn releases_stay_usable(
   earlier: Ledger,
   later: Ledger,
@@ -244,7 +244,6 @@ pub proof fn releases_stay_usable(
 ) {
   require later.honors(earlier, now)
   require at < earlier.purchases.size and earlier.purchases[at].covers(catalog, version)
-  require catalog.row(version) is some(release) and release.published_at <= now
   require later.purchases[at].refunded_at is none
 
   claim later.newest_release(catalog) is some(newest) and version <= newest
