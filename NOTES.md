@@ -27,9 +27,6 @@
   since the renewal's releases have to stay usable. To end a license, refund its renewals too.
 - **Does a late renewal cover the releases of the gap before it?** Here it does, just as a first
   purchase covers the releases that came before it.
-- **Should the service distrust its clock?** Here it doesn't. A refund that's recorded while the
-  clock says 1970 moves the later years there for good, and their releases are lost. It could refuse
-  changes that are dated before its last one, but then a clock that once ran ahead would block it.
 - **How often may a key check in?** Here there's no limit but 100 calls at once. Each check-in saves
   the whole license, so a hostile customer can cause about 100 MB of disk writes a second.
   `calls_per_tenant_per_second` in src/main.stet's config would limit that.
@@ -39,7 +36,8 @@
 2. Two diverging copies that both keep checking in count as two machines.
 3. A license never runs on more computers than were paid for.
 4. A release that was published during an update period that I paid for stays usable, unless that
-   purchase is refunded.
+   purchase is refunded. Refunding one purchase never takes away a release that another covers,
+   whatever the clock says.
 5. A refunded order gives no release and no seat, whether its refund or its sale came first, and no
    order counts twice.
 6. Every answer names the newest release that I may run.
@@ -50,8 +48,8 @@
   ends on February 28. A release at that very moment is outside it. Dates come from the server's
   clock.
 - An early renewal starts when the paid time ends, and a late one starts when it's recorded.
-- When a year is refunded, later renewals that haven't begun move up to close the gap, but never
-  into the past.
+- When a year is refunded, later renewals that haven't begun by its `refunded_at` move up to close
+  the gap, but never to before that moment.
 - A license with no unrefunded update period has no seats, and can't be renewed or upgraded.
 - If a refund leaves more machines than seats, the oldest keep theirs. The others show
   `has_seat: false`, and are refused until a machine is released or a seat is bought.

@@ -125,7 +125,7 @@ fn refund(caller: Staff<Text>, request: Request, order: Str) -> Response {
     id = state.license_for_order(order)
       else return refund_early(edit state, error.found(Order.of(order)), tx.now)
     licenses.change(edit state, id, (license, catalog) => {
-      license.ledger.refund(order, tx.now)
+      license.ledger.refund(order, catalog, tx.now)
       http.json_of(200, answers.describe(id, license, catalog))
     })
   })

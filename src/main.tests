@@ -592,6 +592,7 @@ type Small = Int where 0 <= it < 4
 type Action =
   | publish(Small)
   | pass_time
+  | set_clock_back
   | renew(Who)
   | upgrade(Who, Small)
   | refund(Who, Small)
@@ -609,6 +610,7 @@ data ModelMachine { id: Int, computer: Int }
 data ModelLicense {
   client: TestClient,
   orders: List<Text>,
+  last_paid: Date,
   years: List<ModelYear>,
   upgrades: Map<Text, Int> = Map(),
   machines: List<ModelMachine> = [],
@@ -624,10 +626,13 @@ fn ModelLicense.seats(self) -> Int {
   if @years.is_empty() { 0 } else { 1 + @upgrades.values().sum() }
 }
 
-fn Model.newest_release(self, who: Who) -> Text {
+fn Model.covered(self, who: Who) -> List<(Int, Date)> {
   years = @licenses[Int(who)].years
-  covered = @releases.filter(((_, date)) => years.any(year => date < year.ends()))
-  minor = covered.map(((minor, _)) => minor).max() else return "null"
+  @releases.filter(((_, date)) => years.any(year => date < year.ends()))
+}
+
+fn Model.newest_release(self, who: Who) -> Text {
+  minor = @covered(who).map(((minor, _)) => minor).max() else return "null"
   json.quote("1.{minor}.0")
 }
 
@@ -641,10 +646,11 @@ fn Model.act(edit self, action: Action, number: Int) -> (Who, Reply, Int)? {
       publish("1.{minor}.0")
       @releases.push((minor, @today))
     }
-    :pass_time => {
-      // No multiple of this is a whole number of years, so the time of day never decides anything.
-      move_clock(day * 300)
-      @today = @today.plus_days(300) else panic("that's far off")
+    :pass_time | :set_clock_back => {
+      // No multiple of 300 is a whole number of years, so the time of day never decides anything.
+      days = if action is :pass_time { 300 } else { -600 }
+      move_clock(day * days)
+      @today = @today.plus_days(days) else panic("that's far off")
     }
     :crash => {
       kill()
@@ -654,12 +660,13 @@ fn Model.act(edit self, action: Action, number: Int) -> (Who, Reply, Int)? {
     :upgrade(who, extra) => return (
       who,
       upgrade(who.name, order, extra + 1),
-      @licenses[Int(who)].upgrade(order, extra + 1),
+      @licenses[Int(who)].upgrade(order, extra + 1, @today),
     )
     :refund(who, index) => {
+      published = @covered(who).map(((_, date)) => date)
       edit license = @licenses[Int(who)]
       refunded = license.orders[index % license.orders.size]
-      license.refund(refunded, @today)
+      license.refund(refunded, @today, published)
       return (who, refund(refunded), 200)
     }
     :check_in(who, which) => {
@@ -691,22 +698,28 @@ fn ModelLicense.renew(edit self, order: Str, today: Date) -> Int {
   last = @years.last() else return 403
   @years.push(ModelYear { order, starts: max(last.ends(), today) })
   @orders.push(order)
+  @last_paid = max(@last_paid, today)
   201
 }
 
-fn ModelLicense.upgrade(edit self, order: Str, extra_seats: Int) -> Int {
+fn ModelLicense.upgrade(edit self, order: Str, extra_seats: Int, today: Date) -> Int {
   if @years.is_empty() { return 403 }
   @upgrades[order] = extra_seats
   @orders.push(order)
+  @last_paid = max(@last_paid, today)
   201
 }
 
-fn ModelLicense.refund(edit self, order: Str, today: Date) {
+fn ModelLicense.refund(edit self, order: Str, today: Date, published: [Date]) {
+  var made = max(today, @last_paid)
+  for date in published { made = max(made, date) }
+
   _ = @upgrades.swap_remove(order)
-  @years.retain(year => year.order != order)
-  var paid_until = today
-  for edit year in @years {
-    if year.starts > today { year.starts = paid_until }
+  gap = @years.find_where(year => year.order == order) else return
+  _ = @years.remove(gap)
+  var paid_until = made
+  for at, edit year in @years {
+    if at >= gap and year.starts > made { year.starts = paid_until }
     paid_until = max(paid_until, year.ends())
   }
 }
@@ -754,6 +767,7 @@ test "the server agrees with a plain model of two licenses" (actions: Actions) {
       licenses: Who.all.map(who => ModelLicense {
         client: sell(who.name, 1),
         orders: [who.name],
+        last_paid: today,
         years: [ModelYear { order: who.name, starts: today }],
       }),
     }

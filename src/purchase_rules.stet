@@ -1,5 +1,6 @@
 // The terms that the claims and the store's rules about purchases use. These don't call the code
-// in purchases.stet, or a slip there would change the rule along with it.
+// in purchases.stet, or a slip there would change the rule along with it. The exception is
+// `refund_time`, whose claims say exactly what it returns.
 part of purchases
 
 // Whether it ends on the same date and time of the next year, or on February 28 for the 29th.
@@ -25,26 +26,31 @@ fn Purchase.paid_extra_seats(self) -> i128 {
   if @refunded_at is none { @extra_seats } else { 0 }
 }
 
-// Whether this is a fair successor to `earlier` at the time `now`, which the store asks of every
-// change. No purchase is dropped or edited, and no refund is undone or given another date.
-pub fn Ledger.honors(self, earlier: Ledger, now: Moment) -> Bool {
+// Whether this is a fair successor to `earlier` when the clock says `now`, which the store asks of
+// every change. No purchase is dropped or edited, and no refund is undone or given another date.
+pub fn Ledger.honors(self, earlier: Ledger, catalog: Catalog, now: Moment) -> Bool {
+  if self == earlier { return true }  // so that a check-in doesn't read every release
+
+  refunded_at = earlier.refund_time(catalog, now)
   @base_seats == earlier.base_seats
     and @purchases.size >= earlier.purchases.size
-    and every at in 0..earlier.purchases.size { is_honored(@purchases, earlier.purchases, at, now) }
+    and every at in 0..earlier.purchases.size {
+      is_honored(@purchases, earlier.purchases, at, refunded_at)
+    }
 }
 
-fn is_honored(purchases: [Purchase], earlier: [Purchase], at: Size, now: Moment) -> Bool {
+fn is_honored(purchases: [Purchase], earlier: [Purchase], at: Size, refunded_at: Moment) -> Bool {
   purchase = purchases.get(at) else return false
   was = earlier.get(at) else return false
   if purchase == was { return true }
   if was.refunded_at is not none { return false }
-  if purchase == (Purchase { ..was, refunded_at: now }) { return true }
+  if purchase == (Purchase { ..was, refunded_at }) { return true }
 
   // A period moves only if it hasn't begun, and a year before it has just been refunded.
   purchase == Purchase { ..was, updates: purchase.updates }
     and was.updates is some(period)
-    and period.starts > now
-    and has_next_year(purchases, at, now)
+    and period.starts > refunded_at
+    and has_next_year(purchases, at, refunded_at)
     and any before in 0..at {
       is_newly_refunded(purchases[before], earlier[before]) and earlier[before].updates is not none
     }

@@ -167,10 +167,32 @@ fn Ledger.add(edit self, take purchase: Purchase) {
   @purchases.push(purchase)
 }
 
-// A period that has begun stays as it is. A later one that hasn't is moved up, as if it were bought
-// now. Otherwise a customer could buy ten renewals, have nine refunded, and keep the tenth year's
-// end.
-pub fn Ledger.refund(edit self, order: Str, now: Moment) {
+// Returns when a refund counts as made, if the clock says `now`. One that's behind would otherwise
+// move the other purchases' years into the past, and away from their releases.
+fn Ledger.refund_time(self, catalog: Catalog, now: Moment) -> Moment {
+  // It's the latest of the clock, the payments and the publication of each release that's covered.
+  claim now <= result and every purchase in @purchases { purchase.paid_at <= result }
+  claim every version: Version {
+    if @covers(catalog, version) and catalog.row(version) is some(release) {
+      release.published_at <= result
+    }
+  }
+
+  claim result == now
+    or (any purchase in @purchases { purchase.paid_at == result })
+    or any version: Version {
+      @covers(catalog, version) and catalog.row(version)?.published_at == result
+    }
+
+  latest = max(now, @purchases.map(purchase => purchase.paid_at).max() else now)
+  until = @updates_until() else return latest
+  max(latest, releases.last_publication_before(catalog, until) else latest)
+}
+
+// A period that has begun by the time of the refund stays as it is. A later one that hasn't is
+// moved up, as if it were bought then. Otherwise a customer could buy ten renewals, have nine
+// refunded, and keep the tenth year's end.
+pub fn Ledger.refund(edit self, order: Str, catalog: Catalog, now: Moment) {
   // That order is refunded, and no other is.
   claim @purchases.size == old @purchases.size
   claim every at, was in old @purchases {
@@ -183,16 +205,17 @@ pub fn Ledger.refund(edit self, order: Str, now: Moment) {
       == (old self).seats_paid_for()
         - (old @purchases).sum(was => if was.order == order { was.paid_extra_seats() } else { 0 })
 
-  claim @honors(old self, now)
+  claim @honors(old self, catalog, now)
 
   // Sending it again changes nothing.
   claim if (old @purchases).all(was => was.order != order or was.refunded_at is not none) {
     self == old self
   }
 
-  var paid_until = now, has_gap = false
+  refunded_at = @refund_time(catalog, now)
+  var paid_until = refunded_at, has_gap = false
   for at, edit purchase in @purchases {
-    invariant runs_out_at(@purchases[..at], paid_until, now)
+    invariant runs_out_at(@purchases[..at], paid_until, refunded_at)
     invariant if has_gap {
       any before in 0..at {
         is_newly_refunded(@purchases[before], (old @purchases)[before])
@@ -200,7 +223,7 @@ pub fn Ledger.refund(edit self, order: Str, now: Moment) {
       }
     }
 
-    invariant every done in 0..at { is_honored(@purchases, old @purchases, done, now) }
+    invariant every done in 0..at { is_honored(@purchases, old @purchases, done, refunded_at) }
     invariant every done in 0..at {
       (@purchases[done].updates is none) == ((old @purchases)[done].updates is none)
     }
@@ -214,12 +237,12 @@ pub fn Ledger.refund(edit self, order: Str, now: Moment) {
         })
 
     if purchase.order == order and purchase.refunded_at is none {
-      purchase.refunded_at = now
+      purchase.refunded_at = refunded_at
       if purchase.updates is not none { has_gap = true }
     }
 
     var period = purchase.paid_period() else continue
-    if has_gap and period.starts > now { period = year_from(paid_until) }
+    if has_gap and period.starts > refunded_at { period = year_from(paid_until) }
     purchase.updates = period
     paid_until = max(paid_until, period.ends)
   }
@@ -242,9 +265,10 @@ pub proof fn releases_stay_usable(
   version: Version,
   at: Size,
 ) {
-  require later.honors(earlier, now)
+  require later.honors(earlier, catalog, now)
   require at < earlier.purchases.size and earlier.purchases[at].covers(catalog, version)
   require later.purchases[at].refunded_at is none
 
+  claim later.purchases[at].covers(catalog, version)
   claim later.newest_release(catalog) is some(newest) and version <= newest
 }

@@ -40,7 +40,7 @@ fn three_years() -> Ledger {
 
 fn ends_after_refund(order: Str, timestamp: Str) -> Moment? {
   var ledger = three_years()
-  ledger.refund(order, at(timestamp))
+  ledger.refund(order, Catalog(), at(timestamp))
   ledger.updates_until()
 }
 
@@ -57,9 +57,9 @@ expect ends_after_refund("third", "2029-06-01T00:00:00Z") == at("2029-01-10T00:0
 test "a license is withdrawn once no update period is left, even with an upgrade" {
   var ledger = three_years()
   ledger.upgrade("more", 3, bought)
-  for order in ["first", "third"] { ledger.refund(order, bought) }
+  for order in ["first", "third"] { ledger.refund(order, Catalog(), bought) }
   expect ledger.seats() == 5
-  ledger.refund("second", bought)
+  ledger.refund("second", Catalog(), bought)
   expect ledger.seats() == 0 and ledger.is_withdrawn()
   expect ledger.renew("again", bought) fails :license_refunded
   expect ledger.upgrade("again", 1, bought) fails :license_refunded
@@ -67,11 +67,11 @@ test "a license is withdrawn once no update period is left, even with an upgrade
 
 test "a ledger isn't honored if a purchase is dropped or a refund is undone" {
   var refunded = three_years()
-  refunded.refund("second", bought)
-  expect refunded.honors(three_years(), bought)
-  expect not refunded.honors(three_years(), at("2029-06-01T00:00:00Z"))
-  expect not three_years().honors(refunded, bought)
-  expect not Ledger("first", 2, bought).honors(three_years(), bought)
+  refunded.refund("second", Catalog(), bought)
+  expect refunded.honors(three_years(), Catalog(), bought)
+  expect not refunded.honors(three_years(), Catalog(), at("2029-06-01T00:00:00Z"))
+  expect not three_years().honors(refunded, Catalog(), bought)
+  expect not Ledger("first", 2, bought).honors(three_years(), Catalog(), bought)
 }
 
 test "a ledger isn't honored if a prepaid year is cut short or moved, or a purchase is edited" {
@@ -92,7 +92,7 @@ test "a ledger isn't honored if a prepaid year is cut short or moved, or a purch
     Purchase { ..prepaid, refunded_at: bought },
   )
 
-  expect not Ledger { base_seats: 2, purchases }.honors(earlier, now)
+  expect not Ledger { base_seats: 2, purchases }.honors(earlier, Catalog(), now)
 }
 
 test "after a refund, a prepaid year may only move to where the paid time ends" {
@@ -107,20 +107,41 @@ test "after a refund, a prepaid year may only move to where the paid time ends" 
   )
 
   purchases[2].updates = Period { starts: at("{starts}T00:00:00Z"), ends: at("{ends}T00:00:00Z") }
-  expect Ledger { base_seats: 2, purchases }.honors(three_years(), now) == is_fair
+  expect Ledger { base_seats: 2, purchases }.honors(three_years(), Catalog(), now) == is_fair
 }
 
 test "a repeated refund, or one of an upgrade, moves no period even if the clock was set back" {
   var ledger = three_years()
   ledger.upgrade("more", 1, bought)
-  ledger.refund("second", at("2028-06-01T00:00:00Z"))
-  ledger.refund(each("second", "more"), at("2028-05-01T00:00:00Z"))
+  ledger.refund("second", Catalog(), at("2028-06-01T00:00:00Z"))
+  ledger.refund(each("second", "more"), Catalog(), at("2028-05-01T00:00:00Z"))
   expect ledger.updates_until() == at("2029-06-01T00:00:00Z")
+}
+
+test "a refund is dated by the last release that was covered, and not by the highest" {
+  var catalog = Catalog()
+  for (major, date) in [(u32(2), "2027-06-01"), (1, "2029-06-01"), (3, "2030-01-10")] {
+    release = releases.Release { published_at: at("{date}T00:00:00Z") }
+    catalog.insert(Version { major, minor: 0, patch: 0 }, release)
+  }
+
+  var ledger = three_years()
+  ledger.refund(each("first", "second", "third"), catalog, Moment.epoch())
+  expect ledger.purchases.filter_map(each => each.refunded_at) == [at("2029-06-01T00:00:00Z")]
+}
+
+test "a refund is dated by the latest payment, even one that was refunded or isn't the last" {
+  latest = at("2027-09-01T00:00:00Z")
+  var ledger = Ledger("first", 2, bought)
+  ledger.upgrade("latest", 1, latest)
+  ledger.upgrade("last", 1, bought)
+  for order in ["latest", "first", "last"] { ledger.refund(order, Catalog(), Moment.epoch()) }
+  expect ledger.purchases.all(each => each.refunded_at == latest)
 }
 
 test "a ledger refuses an order that it has, even one that was refunded" {
   var ledger = three_years()
-  ledger.refund("second", bought)
+  ledger.refund("second", Catalog(), bought)
   order = each("first", "second")
   expect ledger.renew(order, bought) fails :order_recorded
   expect ledger.upgrade(order, 1, bought) fails :order_recorded
@@ -188,7 +209,7 @@ test "whatever is bought and refunded, the time and seats left are those paid fo
       }
       :refund(index) => {
         refunded = orders[index % orders.size]
-        ledger.refund(refunded, now)
+        ledger.refund(refunded, Catalog(), now)
         _ = (years.swap_remove(refunded), extra_seats.swap_remove(refunded))
       }
     }

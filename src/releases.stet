@@ -44,6 +44,11 @@ pub fn newest_before(catalog: Catalog, deadline: Moment) -> Version? {
   none
 }
 
+// Returns when the last release before `deadline` was published. It needn't be the highest version.
+pub fn last_publication_before(catalog: Catalog, deadline: Moment) -> Moment? {
+  catalog.all().values().map(release => release.published_at).filter(at => at < deadline).max()
+}
+
 pub spec fn came_out_before(catalog: Catalog, version: Version, deadline: Moment) -> Bool {
   catalog.row(version) is some(release) and release.published_at < deadline
 }

@@ -129,7 +129,7 @@ pub State is saved_state.Stored {
 fn has_fair_purchases(old_license: License?, license: License, state: State, now: Moment) -> Bool {
   ledger = license.ledger
   was = old_license else return has_fair_additions(ledger, 0, state, now)
-  ledger.honors(was.ledger, now)
+  ledger.honors(was.ledger, state.releases, now)
     and ledger.refunds_at_most_one_order(was.ledger)
     and has_fair_additions(ledger, was.ledger.purchases.size, state, now)
 }

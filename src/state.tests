@@ -72,8 +72,9 @@ test "a release is dated when it's published" {
 }
 
 test "a purchase is only ever taken back by a refund, which is final" {
-  expect broken_by_license(license => license.ledger.refund("ann", now)) is none
-  expect broken_by_license(license => license.ledger.refund("ann", now - 1h)) == purchases_rule
+  expect broken_by_license(license => license.ledger.refund("ann", Catalog(), now)) is none
+  expect broken_by_license(license => license.ledger.refund("ann", Catalog(), now + 1h))
+    == purchases_rule
   expect broken_by(state => state.licenses.remove("ann")) == purchases_rule
 
   var other = each(Ledger("ann", 3, now + 1h), Ledger("ann", 2, now), Ledger("bo", 3, now))
@@ -82,9 +83,22 @@ test "a purchase is only ever taken back by a refund, which is final" {
   expect broken_by_license(license => license.ledger = Ledger("ann", 3, now)) == purchases_rule
 }
 
+test "a refund isn't dated before a release that the license covers" {
+  var before = State {}
+  before.releases.insert(first_version, Release { published_at: now + 1h })
+  before.licenses.insert("ann", License("a", Ledger("ann", 1, now)))
+
+  (catalog, rule) =
+    each<(Catalog, Text?)>((copy before.releases, none), (Catalog(), some(purchases_rule)))
+  var after = copy before, tx = saved_state.fake_tx("developer", now)
+  _ = after.licenses.update("ann", license => license.ledger.refund("ann", catalog, now))
+  saved_state.run_rules(before, after, edit tx)
+  expect tx.broken_rule.map(broken => "{broken.text()}") == rule
+}
+
 test "a refund takes back one order" {
   rule = broken_by_license(
-    license => for order in ["again", "ann"] { license.ledger.refund(order, now) }
+    license => for order in ["again", "ann"] { license.ledger.refund(order, Catalog(), now) }
   )
   expect rule == purchases_rule
 }
@@ -142,7 +156,7 @@ test "machines change by one check-in or one release at a time" {
 
 test "a change touches one license" {
   rule = broken_by(state => {
-    _ = state.licenses.update("ann", license => license.ledger.refund("again", now))
+    _ = state.licenses.update("ann", license => license.ledger.refund("again", Catalog(), now))
     state.licenses.insert("bo", License("b", Ledger("bo", 1, now)))
   })
 
@@ -153,7 +167,8 @@ test "a customer changes only their own machines, and the developer everything e
   user = each("developer", "license:ann", "license:bo", "license:developer", "ann", "")
   unless_developer = if user == "developer" { none } else { some(rights_rule) }
   expect broken_by_license(license => license.replace_key("new"), user) == unless_developer
-  expect broken_by_license(license => license.ledger.refund("ann", now), user) == unless_developer
+  expect broken_by_license(license => license.ledger.refund("ann", Catalog(), now), user)
+    == unless_developer
   expect broken_by_license(license => license.ledger.renew("new", now), user) == unless_developer
 
   sold = License("b", Ledger("bo", 1, now))
