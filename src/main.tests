@@ -582,6 +582,44 @@ test "a request whose key is replaced on its way changes nothing, and learns not
   })
 }
 
+// ## Calling too fast
+
+test "a flood from one key is refused, changes nothing, and holds nobody else back" {
+  with_release(() => {
+    (flooder, other) = (sell("F-1", 1), sell("G-1", 1))
+    var reply = check_in(flooder, computer("desk")), ticket = "", shown = ""
+    for _ in 0..500 {
+      if reply.status() != 200 { break }
+      ticket = reply.text_at("ticket")
+      shown = shop().get("/licenses/F-1").body
+      reply = check_in(flooder, computer("desk"), ticket)
+    }
+
+    expect reply.status() == 429 and reply.header("retry-after") == "1"
+    expect reply.text_at("error") == "too_many" and reply.text_at("newest_release") == "1.0.0"
+    expect check_in(other, computer("desk")).status() == 200
+    expect shop().get("/licenses/F-1").body == shown
+
+    wait(1s)
+    expect check_in(flooder, computer("desk"), ticket).int_at("machine") == 1
+  })
+}
+
+test "100 computers can start one after another, or all at once" {
+  is_at_once = each(false, true)
+  with_release(() => {
+    office = sell("E-1", 100)
+    statuses = if is_at_once {
+      tasks.map_index(100, i => check_in(office, computer("{i}")).status())
+    } else {
+      List.filled_by(100, i => check_in(office, computer("{i}")).status())
+    }
+
+    expect statuses.all(status => status == 200)
+    expect shop().get("/licenses/E-1").int_at("machines.size") == 100
+  })
+}
+
 // ## A plain model
 // The proofs stop short of the routes' inputs and the JSON that they send, so this compares those
 // with the rules as NOTES.md gives them. Its computers have no part in common.
