@@ -7,7 +7,7 @@ import server/access_test { Customer }
 import server/request_search
 import server/scenarios {
   Reply, TestClient, anonymous, as_user, checkpoint, count_writes_containing, day, fill_in_path,
-  kill, move_clock, served_routes, start, wait,
+  kill, move_clock, served_routes, start, stored_rows, wait,
 }
 import server/two_worlds
 import ./hardware { Hardware }
@@ -617,6 +617,70 @@ test "100 computers can start one after another, or all at once" {
 
     expect statuses.all(status => status == 200)
     expect shop().get("/licenses/E-1").int_at("machines.size") == 100
+  })
+}
+
+type Rate = Int where 1 <= it <= 4
+type Pause = Int where 0 <= it <= 8       // in seconds
+type ClockMove = Int where -1 <= it <= 1  // in years
+type Floods = List<(Pause, ClockMove)> where it.size <= 3
+
+// Calls every route in turn, including any that's added later, on several connections at once.
+// Returns how many of the calls weren't turned away.
+fn count_admitted(customer: TestClient, calls: Int) -> Int {
+  routes = served_routes().filter(((_, pattern)) => pattern != "/healthz")
+  report = json.encode(Report { hardware: computer("desk") })
+  replies = tasks.map_index(calls, max_tasks: 8, i => {
+    (method, pattern) = routes[i % routes.size]
+    customer.call(method, fill_in_path(pattern, ["1"])[0], report)
+  })
+
+  refusals = replies.filter(reply => reply.status() == 429)
+  for reply in refusals {
+    expect reply.header("retry-after") == "1" and reply.text_at("newest_release") == "1.0.0"
+  }
+
+  calls - refusals.size
+}
+
+test "on all routes together, a key gets its rate and saves up five seconds, whatever the clock" (
+  rate: Rate,
+  floods: Floods,
+) {
+  with_server(() => {
+    start(["CALLS_PER_SECOND={rate}"])
+    ann = customer_with_old_release()
+    var since = Clock.monotonic()
+    expect count_admitted(ann, 5 * rate) == 5 * rate
+    for (pause, years) in floods {
+      wait(1s * pause)
+      move_clock(day * 365 * years)
+      began = Clock.monotonic()
+      admitted = count_admitted(ann, 7 * rate)
+
+      // The allowance also grows during this flood and the one before it.
+      flood_ms = (Clock.monotonic() - since).ms() - 1000 * pause
+      expect 0 <= admitted - rate * min(pause, 5) <= (rate * flood_ms).ceil_div(1000)
+      since = began
+    }
+  })
+}
+
+test "a call that comes too fast saves nothing, and the key's replacement starts afresh" {
+  with_release(() => {
+    start(["CALLS_PER_SECOND=1"])
+    ann = sell("ann", 2)
+    for _ in 0..5 { expect check_in(ann, computer("desk")).status() == 200 }
+
+    rows = stored_rows()
+    expect check_in(ann, computer("laptop")).status() == 429
+    expect ann.delete("/license/machines/1").status() == 429
+    expect count_admitted(ann, served_routes().size) == 0
+    expect stored_rows() == rows
+
+    rekeyed = with_bearer("ann", shop().post("/licenses/ann/key", "").text_at("key"))
+    expect ann.get("/license").status() == 401
+    expect count_admitted(rekeyed, 6) == 5
   })
 }
 
