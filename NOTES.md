@@ -27,9 +27,6 @@
   since the renewal's releases have to stay usable. To end a license, refund its renewals too.
 - **Does a late renewal cover the releases of the gap before it?** Here it does, just as a first
   purchase covers the releases that came before it.
-- **How often may a key check in?** Here there's no limit but 100 calls at once. Each check-in saves
-  the whole license, so a hostile customer can cause about 100 MB of disk writes a second.
-  `calls_per_tenant_per_second` in src/main.stet's config would limit that.
 
 ## What must always hold
 1. Replacing one part of my computer never uses up another activation.
@@ -42,6 +39,7 @@
    order counts twice.
 6. Every answer names the newest release that I may run.
 7. Nobody but the developer and whoever has my key can see or change my license.
+8. A call that's turned away for coming too fast changes nothing, and still names my newest release.
 
 ## Other rules
 - A year of updates ends on the same date and time a year later, in UTC, and one from February 29
@@ -72,6 +70,10 @@
 - A license has at most 100 seats, 200 purchases and 1,000 installations, and past 500 it only takes
   more for a machine that has fewer than five. A check-in that has neither a known ticket nor known
   labels adds an installation, and releasing a machine removes its own.
+- Any call with a valid key counts toward its rate, even to a wrong path, except for /healthz and
+  one that's over the rate. A key that replaces another starts with a whole burst.
+- Whatever the rate, a license or the developer may have 100 calls open at once, and more get 429.
+- An empty `CALLS_PER_SECOND` counts as not set.
 - Every answer to a valid key names a release, except for a 5xx, /healthz, and a request that isn't
   valid HTTP or is for another host.
 - The developer is told a license's newest release, except in a refused sale, a 404, or a refusal of

@@ -6,9 +6,9 @@ import server/config
 import server/http
 import server/saved_state
 import ./access
+import ./arrivals
 import ./customer
 import ./developer
-import ./failures
 import ./machines { Fleet }
 import ./privacy
 import ./purchases { Ledger }
@@ -36,6 +36,7 @@ fn main() {
   host = settings.host("HOST") else "127.0.0.1"
   port = settings.port("PORT") else 8080
   developer_token = access.developer_token()
+  calls_per_second = settings.int("CALLS_PER_SECOND", min: 1) else 20
   http_config = http.Config {
     max_body: 65_536,
     staff_role: access.developer_role,
@@ -54,7 +55,7 @@ fn main() {
         http.coded_errors,
         add_routes,
         store: database.upkeep(),
-        order: failures.NamingRelease {},
+        order: arrivals.Reception { calls_per_second },
       )
     })
   }

@@ -7,7 +7,7 @@ import server/access_test { Customer }
 import server/request_search
 import server/scenarios {
   Reply, TestClient, anonymous, as_user, checkpoint, count_writes_containing, day, fill_in_path,
-  kill, move_clock, served_routes, start, stored_rows, wait,
+  kill, move_clock, run_command, served_routes, start, stored_rows, wait,
 }
 import server/two_worlds
 import ./hardware { Hardware }
@@ -16,6 +16,9 @@ import ./machines { Report }
 with scenarios
 
 const developer_token = "the-developers-long-token"
+
+// This is for tests that search every route, which would otherwise mostly get 429.
+const ample_rate = "CALLS_PER_SECOND=1000000"
 
 fn with_server(scene: fn()) {
   scenarios.run(main, settings: ["DEVELOPER_TOKEN={developer_token}"], scene)
@@ -489,6 +492,7 @@ fn customer_with_old_release() -> TestClient {
 // This finds each route by itself, including any that's added later.
 test "whatever a customer sends to any path, the answer names their newest release" {
   with_server(() => {
+    start([ample_rate])
     ann = customer_with_old_release()
     reports = ["desk", "laptop"].map(name => json.encode(Report { hardware: computer(name) }))
     bodies = reports + ["", "not JSON", `{"hardware":{}}`, "x".repeat(70_000)]
@@ -682,6 +686,42 @@ test "a call that comes too fast saves nothing, and the key's replacement starts
     expect ann.get("/license").status() == 401
     expect count_admitted(rekeyed, 6) == 5
   })
+}
+
+test "unless it's set, the rate is 20 a second, and the developer has no limit" {
+  with_release(() => {
+    start(each<List<Text>>([], ["CALLS_PER_SECOND="]))
+    ann = sell("ann", 1)
+    began = Clock.monotonic()
+    burst = count_admitted(ann, 110)
+    wait(3s)
+    refill = count_admitted(ann, 70)
+    expect burst >= 100 and refill >= 60
+    expect burst + refill <= 100 + 20 * (Clock.monotonic() - began).ms() / 1000
+    expect count_admitted(shop(), 150) == 150
+  })
+}
+
+test "CALLS_PER_SECOND may be any whole number from 1" {
+  setting = each(1000, Int.max_value())
+  with_release(() => {
+    start(["CALLS_PER_SECOND={setting}"])
+    ann = sell("ann", 1)
+    for _ in 0..2000 { expect ann.get("/license").status() == 200 }
+  })
+}
+
+test "a bad CALLS_PER_SECOND stops the service from starting, and is named" {
+  setting = "CALLS_PER_SECOND=" + each("0", "-1", "2.5", "many")
+  scenarios.run(
+    main,
+    autostart: false,
+    settings: ["DEVELOPER_TOKEN={developer_token}", setting],
+    () => {
+      ended = run_command("")
+      expect ended.exit_code == 2 and ended.stderr.contains("CALLS_PER_SECOND")
+    },
+  )
 }
 
 // ## A plain model
@@ -911,6 +951,13 @@ fn with_release(scene: fn()) {
   })
 }
 
+fn with_ample_rate(scene: fn()) {
+  scenarios.run(main, settings: ["DEVELOPER_TOKEN={developer_token}", ample_rate], () => {
+    publish("1.0.0")
+    scene()
+  })
+}
+
 fn set_up_customer(name: Str) -> Customer {
   customer = sell(name, 2)
   _ = (renew(name, "{name}-renewal"), upgrade(name, "{name}-upgrade", 1), refund("{name}-upgrade"))
@@ -927,11 +974,11 @@ fn set_up_customer(name: Str) -> Customer {
 // This and the next test find each route by themselves, including any that's added later.
 test "each route keeps customers apart" {
   set_time_limit(5m)
-  access_test.run(with_release, set_up_customer)
+  access_test.run(with_ample_rate, set_up_customer)
 }
 
 test "no sequence of requests breaks a rule" (seed: request_search.Seed) {
-  request_search.run(with_release, seed, set_up_customer)
+  request_search.run(with_ample_rate, seed, set_up_customer)
 }
 
 // ## Privacy
@@ -947,7 +994,7 @@ fn use_license(bo: TestClient) {
 test "nobody else can tell what happens to a license, or that one was sold" {
   set_time_limit(120s)
   secret = each("check-in", "release", "renewal", "upgrade", "refund", "key", "sale")
-  two_worlds.run(with_release, worlds => {
+  two_worlds.run(with_ample_rate, worlds => {
     (ann, bo) = (sell("ann", 2), sell("bo", 1))
     _ = check_in(ann, computer("laptop"))
 

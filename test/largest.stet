@@ -19,7 +19,10 @@ fn start() -> exec.Child {
   options = exec.Start {
     output: :pipe,
     error: :discard,
-    settings: [exec.EnvVar { name: "DEVELOPER_TOKEN", value: developer_token }],
+    settings: [
+      exec.EnvVar { name: "DEVELOPER_TOKEN", value: developer_token },
+      exec.EnvVar { name: "CALLS_PER_SECOND", value: "1000" },
+    ],
     overrides: exec.any_environment(),
   }
 
@@ -78,6 +81,7 @@ fn main() {
   Console.print("a check-in on the largest license takes {(Clock.monotonic() - began) / 100}")
 
   _ = shop.post("/orders/{order(2)}/refund", :empty)
+  early_refund = shop.post("/orders/{order(200)}/refund", :empty).body
   _ = customer.request("/license/machines/1", web.Request { method: "DELETE" })
   rekeyed = client(shop.post_json<Sold>("/licenses/{id}/key", "\{}").key)
   before = shop.get("/licenses/{id}").body
@@ -85,6 +89,10 @@ fn main() {
   _ = exec.stop(server, :kill, 0s)
   server = start()
   if rekeyed.get("/license").body != before { panic("the crash changed the license") }
+  if shop.post("/orders/{order(200)}/refund", :empty).body != early_refund {
+    panic("the crash changed an early refund")
+  }
+
   license = json.decode<License>(before)
   if license.newest_release != "1.0.1999" or license.seats != 100 or license.machines.size != 99 {
     panic("the license is wrong")
