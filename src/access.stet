@@ -33,8 +33,9 @@ pub fn sign_in(request: http.SignInRequest, token: Key) -> auth.SignIn<Text> {
   if proof is not none { return auth.by_proof(proof, developer_role) }
 
   auth.by_hash(request.bearer(), hash => {
-    (id, _) =
-      database.state().licenses.find(it => it.key_hash, codec.hex(hash)) else return :unknown
+    // `find` would copy the whole license, even for a call that's about to be turned away.
+    [id] = database.state().licenses.all_with_key(it => it.key_hash, codec.hex(hash)).keys()
+      else return :unknown
     :found("{customer_prefix}{id}", customer_role)
   })
 }

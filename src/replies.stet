@@ -34,13 +34,15 @@ pub fn release(edit state: State, id: Str, machine: Int) -> Response {
   })
 }
 
-// Returns the library's usual response to a failure, with the newest release added.
+// Returns the library's usual response to a failure, with the newest release added. Each call of a
+// flood ends here, so this doesn't copy the license.
 pub fn refuse(state: State, id: Str, request: Request, take failure: error.Error) -> Response {
-  license = state.licenses.get(id) else panic("a license is never removed")
+  newest_release = state.licenses.read(id, license => license.ledger.newest_release(state.releases))
+    else panic("a license is never removed")
   usual = http.coded_errors(request, failure)
   text = usual.bytes()?.utf8() else panic("a coded error has a body")
   var body = json.try_decode<json.Tree>(text) else panic("a coded error is JSON")
-  _ = body.put("newest_release", match license.ledger.newest_release(state.releases) {
+  _ = body.put("newest_release", match newest_release {
     some(version) => :text("{version}")
     none => :null
   })
