@@ -1,33 +1,5 @@
 # Notes
 
-## Open questions
-- **Do two copies with exactly the same labels count as "diverging"?** Here they don't, since they
-  look the same as two systems or two user accounts on one computer. So a virtual machine that's
-  cloned along with all of its labels is one machine until a label differs.
-- **What if the first two rules disagree?** A computer that swaps a part out, in and out again, and
-  has lost its ticket each time, looks exactly like two copies that take turns. So do two user
-  accounts on one computer, if they take turns and a part changes before each. Here those count as
-  two, and the customer can release the spare machine.
-- **Should a copy that can't be followed count as a machine?** One that drops its ticket and has a
-  new label at every check-in looks like a reinstall on a new part. Two that pass one ticket between
-  them, as through a synced folder, look like a part that's swapped. Here neither is counted.
-  Counting them would take a limit on how often a part may change for free.
-- **Should old installations expire?** Here they don't. So a computer that keeps no ticket, and has
-  a new label at each start, is refused after 500 starts until its machine is released.
-- **May an unrelated clone borrow a machine that may be vacant?** Here it may, until that machine's
-  own computer checks in again. Lending only to similar computers would sometimes charge twins for
-  a third machine.
-- **Do parts count as replaced one at a time, if the check-ins between them were refused?** Here
-  they don't, since a refusal saves nothing. So a machine that changes too much while it waits for a
-  seat comes back as a new one, just as if it had been offline, and the customer can release the old
-  one.
-- **What does an upgrade buy?** Here it's more computers. It adds no update time, and there are no
-  editions.
-- **What's left if the first purchase is refunded and a renewal isn't?** Here the license goes on,
-  since the renewal's releases have to stay usable. To end a license, refund its renewals too.
-- **Does a late renewal cover the releases of the gap before it?** Here it does, just as a first
-  purchase covers the releases that came before it.
-
 ## What must always hold
 1. Replacing one part of my computer never uses up another activation.
 2. Two diverging copies that both keep checking in count as two machines.
@@ -41,11 +13,17 @@
 7. Nobody but the developer and whoever has my key can see or change my license.
 8. A call that's turned away for coming too fast changes nothing, and still names my newest release.
 
+README.md gives the limits of the first two, under "Where recognition falls short".
+
 ## Other rules
 - A year of updates ends on the same date and time a year later, in UTC, and one from February 29
   ends on February 28. A release at that very moment is outside it. Dates come from the server's
   clock.
-- An early renewal starts when the paid time ends, and a late one starts when it's recorded.
+- An early renewal starts when the paid time ends, and a late one starts when it's recorded. It
+  covers the releases of the gap before it, just as a first purchase covers the earlier ones.
+- An upgrade buys more computers. It adds no update time, and there are no editions.
+- If the first purchase is refunded and a renewal isn't, the license goes on, and the renewal gives
+  it the seats that it was sold with. To end a license, refund its renewals too.
 - When a year is refunded, later renewals that haven't begun by its `refunded_at` move up to close
   the gap, but never to before that moment.
 - A license with no unrefunded update period has no seats, and can't be renewed or upgraded.
@@ -60,8 +38,8 @@
   its seat to whichever checks in next.
 - If an unknown copy resembles several machines, it's taken for the closest, and the others may be
   vacant. So may a machine that a known copy resembles, unless that copy has run alongside the
-  machine's last one. A copy that needs a machine of its own borrows such a machine, and has to
-  leave if its computer comes back.
+  machine's last one. A copy that needs a machine of its own borrows such a machine, even if it's
+  a clone of an unrelated one, and has to leave if that machine's computer comes back.
 - Without a ticket, labels that a machine has since changed too much from are another computer.
 - A refund that's sent again changes nothing, and a refunded order can't be used again.
 - An order is 1 to 100 letters, digits, hyphens or underscores, and a machine's name is 1 to 100
