@@ -509,7 +509,7 @@ test "a lone computer that keeps its ticket is never charged for one part" (even
   }
 }
 
-// See the open questions in NOTES.md.
+// See "Where recognition falls short" in README.md.
 test "parts that are replaced while a machine is refused all count at its next check-in" {
   world = World.after([
     :set_seats(0),
