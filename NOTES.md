@@ -1,5 +1,10 @@
 # Notes
 
+## Open questions
+- May a clone borrow a machine whose computer is offline with a pass? Today it may, since asking
+  never affects which machine a computer is. It gets no pass unless it resembles that computer, but
+  it runs while it's online, so two computers can use that seat until the pass expires.
+
 ## What must always hold
 1. Replacing one part of my computer never uses up another activation.
 2. Two diverging copies that both keep checking in count as two machines.
@@ -12,8 +17,17 @@
 6. Every answer names the newest release that I may run.
 7. Nobody but the developer and whoever has my key can see or change my license.
 8. A call that's turned away for coming too fast changes nothing, and still names my newest release.
+9. Going offline never gains a seat. Machines that have a seat, together with any others that have
+   an unexpired pass, released or not, never outnumber the seats, unless a refund took seats away or
+   the developer ended a hold.
+10. Every pass that's sent is already saved, and says only what its accepted check-in was entitled
+    to.
+11. Any two unexpired passes of one machine resemble each other.
+12. Asking for a pass never affects which machine a computer is, or whether it's accepted.
+13. `PASS_KEY` is never stored or shown.
 
-README.md gives the limits of the first two, under "Where recognition falls short".
+README.md gives the limits of the first two under "Where recognition falls short", and what a pass
+means for the others under "Where passes fall short".
 
 ## Other rules
 - A year of updates ends on the same date and time a year later, in UTC, and one from February 29
@@ -27,20 +41,29 @@ README.md gives the limits of the first two, under "Where recognition falls shor
 - When a year is refunded, later renewals that haven't begun by its `refunded_at` move up to close
   the gap, but never to before that moment.
 - A license with no unrefunded update period has no seats, and can't be renewed or upgraded.
-- If a refund leaves more machines than seats, the oldest keep theirs. The others show
-  `has_seat: false`, and are refused until a machine is released or a seat is bought.
+- If a refund leaves more machines and holds than seats, the oldest keep theirs. The other machines
+  show `has_seat: false`, and are refused until an older one is released without a hold, an older
+  hold ends, or a seat is bought.
 - Machines can still be activated after the updates have ended.
 - There's no limit on releasing machines. A released computer that checks in again is an unknown
   copy, and never gets its number back. If it resembles another machine, as a clone does, it shares
   that one until they've taken turns. Then, or if it resembles none, it needs a free seat.
 - When a clone is noticed and no seat is free, the copy that came to the machine later is refused.
   That can be the original, if the clone used their shared ticket first. Releasing the machine gives
-  its seat to whichever checks in next.
+  its seat to whichever checks in next, once any hold has ended.
 - If an unknown copy resembles several machines, it's taken for the closest, and the others may be
   vacant. So may a machine that a known copy resembles, unless that copy has run alongside the
   machine's last one. A copy that needs a machine of its own borrows such a machine, even if it's
   a clone of an unrelated one, and has to leave if that machine's computer comes back.
 - Without a ticket, labels that a machine has since changed too much from are another computer.
+- `offline_days: null` gets 400, like any other value that isn't 1 to 30.
+- An answer has `pass` and `no_pass` only if its check-in asked, and then one of them is null.
+- A pass's `hardware` leaves out a part that was sent as null.
+- A pass counts from when it's saved, even if its answer is lost. A shorter one never cuts an earlier
+  one short.
+- `held_until` is the earliest end of any hold, even one that has no seat, so a seat may not be free
+  by then.
+- Ending a hold that isn't there, or has ended by itself, gets 404 `no_such_hold`.
 - A refund that's sent again changes nothing, and a refunded order can't be used again.
 - An order is 1 to 100 letters, digits, hyphens or underscores, and a machine's name is 1 to 100
   characters. A machine has the last name that any copy on it sent, even a clone that has since
@@ -54,7 +77,7 @@ README.md gives the limits of the first two, under "Where recognition falls shor
 - An empty `CALLS_PER_SECOND` counts as not set.
 - Every answer to a valid key names a release, except for a 5xx, /healthz, and a request that isn't
   valid HTTP or is for another host.
-- The developer is told a license's newest release, except in a refused sale, a 404, or a refusal of
-  a request that's malformed or too large.
+- The developer is told a license's newest release, except in a refused sale, a 404 other than
+  `no_such_hold`, or a refusal of a request that's malformed or too large.
 - A customer's requests ignore an `idempotency-key`, so their answers are never stale. If the
   developer repeats one, they get the first answer as it was, or 409 if that had a license key.
