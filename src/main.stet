@@ -12,6 +12,7 @@ import ./developer
 import ./machines { Fleet }
 import ./privacy
 import ./purchases { Ledger }
+import ./signing
 import ./state { database, License }
 
 // The store's rules can't tell which route made a change, so these say which may take something
@@ -36,6 +37,7 @@ fn main() {
   host = settings.host("HOST") else "127.0.0.1"
   port = settings.port("PORT") else 8080
   developer_token = access.developer_token()
+  _ = signing.pass_key()
   calls_per_second = settings.int("CALLS_PER_SECOND", min: 1) else 20
   http_config = http.Config {
     max_body: 65_536,

@@ -1,6 +1,7 @@
 // These tests run the real server on a simulated network, disk and clock, which starts on
 // 2027-03-01.
 import json
+import keys { FakeKeys, KeyChecks, Keys, PrivateKeyKind }
 import tasks
 import time { Date }
 import server/access_test { Customer }
@@ -13,16 +14,16 @@ import server/two_worlds
 import ./hardware { Hardware }
 import ./machines { Report }
 
-with scenarios
-
 const developer_token = "the-developers-long-token"
+
+// A scene can only be given a private key through these, so they hold the developer's token too.
+with scenarios
+with Keys, KeyChecks = FakeKeys.with_keys([("DEVELOPER_TOKEN", developer_token.bytes)])
 
 // This is for tests that search every route, which would otherwise mostly get 429.
 const ample_rate = "CALLS_PER_SECOND=1000000"
 
-fn with_server(scene: fn()) {
-  scenarios.run(main, settings: ["DEVELOPER_TOKEN={developer_token}"], scene)
-}
+fn with_server(scene: fn()) { scenarios.run(main, scene) }
 
 fn with_bearer(name: Str, token: Str) -> TestClient {
   as_user(name).with_header("authorization", "Bearer {token}")
@@ -713,15 +714,21 @@ test "CALLS_PER_SECOND may be any whole number from 1" {
 
 test "a bad CALLS_PER_SECOND stops the service from starting, and is named" {
   setting = "CALLS_PER_SECOND=" + each("0", "-1", "2.5", "many")
-  scenarios.run(
-    main,
-    autostart: false,
-    settings: ["DEVELOPER_TOKEN={developer_token}", setting],
-    () => {
-      ended = run_command("")
-      expect ended.exit_code == 2 and ended.stderr.contains("CALLS_PER_SECOND")
-    },
-  )
+  scenarios.run(main, autostart: false, settings: [setting], () => {
+    ended = run_command("")
+    expect ended.exit_code == 2 and ended.stderr.contains("CALLS_PER_SECOND")
+  })
+}
+
+// ## Passes
+
+// test/passes.sh tries other bad values on the built program.
+test "a PASS_KEY of another kind stops the service from starting, and is named" {
+  Keys.put_private_key("PASS_KEY", each(PrivateKeyKind.rsa, PrivateKeyKind.p256))
+  scenarios.run(main, autostart: false, () => {
+    ended = run_command("")
+    expect ended.exit_code == 2 and ended.stderr.contains("PASS_KEY")
+  })
 }
 
 // ## A plain model
@@ -952,7 +959,7 @@ fn with_release(scene: fn()) {
 }
 
 fn with_ample_rate(scene: fn()) {
-  scenarios.run(main, settings: ["DEVELOPER_TOKEN={developer_token}", ample_rate], () => {
+  scenarios.run(main, settings: [ample_rate], () => {
     publish("1.0.0")
     scene()
   })
