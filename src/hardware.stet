@@ -68,6 +68,10 @@ pub fn are_similar(a: Hardware, b: Hardware) -> Bool {
   similarity(a, b) >= 60
 }
 
+pub proof fn similarity_is_mutual(a: Hardware, b: Hardware) {
+  claim are_similar(a, b) == are_similar(b, a)
+}
+
 pub spec fn differ_in_at_most_one_part(a: Hardware, b: Hardware) -> Bool {
   differences(a.board, b.board)
       + differences(a.disk, b.disk)
