@@ -2,6 +2,8 @@
 // to a stored row isn't sent by accident.
 import json { Json }
 import server/http
+import ./hardware { Hardware }
+import ./passes { NoPass }
 import ./purchases { Kind }
 import ./releases { Catalog, Version }
 import ./state { License }
@@ -23,6 +25,7 @@ pub data MachineAnswer {
   has_seat: Bool,
   activated_at: Moment,
   last_seen_at: Moment,
+  offline_until: Moment?,
 }
 
 pub MachineAnswer is Json { writes_null = true }
@@ -40,7 +43,7 @@ pub data PurchaseAnswer {
 
 pub PurchaseAnswer is Json { writes_null = true }
 
-pub fn describe(id: Str, license: License, catalog: Catalog) -> LicenseAnswer {
+pub fn describe(id: Str, license: License, catalog: Catalog, now: Moment) -> LicenseAnswer {
   claim license.ledger.has_newest(catalog, result.newest_release)
   claim result.seats == license.ledger.seats_paid_for()
   claim result.machines.size == license.fleet.machines.size
@@ -61,6 +64,7 @@ pub fn describe(id: Str, license: License, catalog: Catalog) -> LicenseAnswer {
       has_seat: seated.any(each => each.id == machine.id),
       activated_at: machine.activated_at,
       last_seen_at: machine.last_seen_at,
+      offline_until: license.passes.offline_until(machine.id, now),
     }),
     purchases: ledger.purchases.map(purchase => PurchaseAnswer {
       order: purchase.order,
@@ -82,9 +86,25 @@ pub data CheckInAnswer {
   updates_until: Moment?,
   seats: Int,
   machine_count: Int,
+
+  // These are left out unless a pass was asked for.
+  pass: Text?? = none,
+  no_pass: NoPass?? = none,
 }
 
 pub CheckInAnswer is Json { writes_null = true }
+
+// What a pass says. The app relies on exactly these fields.
+pub data PassTerms {
+  license: Text,
+  machine: Int,
+  hardware: Hardware,
+  newest_release: Version?,
+  issued_at: Moment,
+  expires_at: Moment,
+}
+
+pub PassTerms is Json { writes_null = true }
 
 pub fn admit(machine: Int, ticket: Str, license: License, catalog: Catalog) -> CheckInAnswer {
   claim license.ledger.has_newest(catalog, result.newest_release)

@@ -1,12 +1,13 @@
 // The routes that a customer and their installations call, with the license key.
 import codec
+import settings
 import server/http { Later, Request, Response, SignedIn }
 import server/rules
 import server/verbs { Verbs }
 import ./access
 import ./answers
-import ./machines { Report }
-import ./replies
+import ./replies { CheckIn }
+import ./signing { Signer }
 import ./state { database }
 
 pub fn add_routes(edit router: http.Router<Text>) {
@@ -17,22 +18,37 @@ pub fn add_routes(edit router: http.Router<Text>) {
 
 fn show(caller: SignedIn<Text>, request: Request) -> answers.LicenseAnswer {
   id = access.own_license(caller.id)
-  database.read(request, state => replies.show(state, id))
+  now = Clock.now()
+  database.read(request, state => replies.show(state, id, now))
 }
 
 // A check-in is safe to repeat, so it ignores an idempotency key. With one, two copies could be
 // sent a stored answer, and never be counted.
-fn check_in(caller: SignedIn<Text>, request: Request, body: Later<Report>) -> Response {
+fn check_in(caller: SignedIn<Text>, body: Later<CheckIn>) -> Response {
   // An id from the store would show how many the other licenses had been given.
   ticket = codec.hex(Random.bytes(16))
-  database.write(request, rules.caller(caller).ignore_idempotency_key(), (state, tx) => {
-    replies.check_in(edit state, access.own_license(tx.user_id), body, ticket, tx.now)
+  signer = settings.Given<Signer>.get()
+  offers_passes = signer.has_key()
+
+  // Unlike `write`, this can return a pass, which is only signed once it has been saved.
+  outcome = database.change(caller, (state, tx) => {
+    id = access.own_license(tx.user_id)
+    replies.check_in(edit state, id, body, ticket, offers_passes, tx.now)
   })
+
+  match take outcome {
+    :refused(response) => response
+    :made(admission) => {
+      var answer = admission.answer
+      if admission.pass is some(terms) { answer.pass = some(signer.sign(terms)) }
+      http.json_of(200, answer)
+    }
+  }
 }
 
 // This is safe to repeat too, and a stored answer could name a release that's no longer the newest.
 fn release(caller: SignedIn<Text>, request: Request, machine: Int) -> Response {
   database.write(request, rules.caller(caller).ignore_idempotency_key(), (state, tx) => {
-    replies.release(edit state, access.own_license(tx.user_id), machine)
+    replies.release(edit state, access.own_license(tx.user_id), machine, tx.now)
   })
 }

@@ -56,13 +56,16 @@ fn sell(caller: Staff<Text>, request: Request, sale: Sale) -> Response {
 
     license = License(codec.hex(key.hash), Ledger(sale.order, sale.seats, tx.now))
     state.licenses.insert(sale.order, license)
-    Created(answers.describe(sale.order, license, state.releases)).respond().with_token("key", key)
+    Created(answers.describe(sale.order, license, state.releases, tx.now))
+      .respond()
+      .with_token("key", key)
   })
 }
 
 fn show(_: Staff<Text>, request: Request, id: Str) -> answers.LicenseAnswer {
+  now = Clock.now()
   database.read(request, state => {
-    answers.describe(id, error.found(state.licenses.get(id)), state.releases)
+    answers.describe(id, error.found(state.licenses.get(id)), state.releases, now)
   })
 }
 
@@ -74,7 +77,7 @@ fn replace_key(caller: Staff<Text>, request: Request, id: Str) -> Response {
     var license = error.found(state.licenses.get(id))
     license.replace_key(codec.hex(key.hash))
     state.licenses.put(id, license)
-    http.json_of(200, answers.describe(id, license, state.releases)).with_token("key", key)
+    http.json_of(200, answers.describe(id, license, state.releases, tx.now)).with_token("key", key)
   })
 }
 
@@ -83,7 +86,13 @@ data Renewal is Json { order: Order }
 fn renew(caller: Staff<Text>, request: Request, id: Str, renewal: Renewal) -> Response {
   database.write(request, caller, (state, tx) => {
     access.require_developer(tx.user_id)
-    add_purchase(edit state, id, renewal.order, ledger => ledger.renew(renewal.order, tx.now))
+    add_purchase(
+      edit state,
+      id,
+      renewal.order,
+      tx.now,
+      ledger => ledger.renew(renewal.order, tx.now),
+    )
   })
 }
 
@@ -96,6 +105,7 @@ fn upgrade(caller: Staff<Text>, request: Request, id: Str, new: Upgrade) -> Resp
       edit state,
       id,
       new.order,
+      tx.now,
       ledger => ledger.upgrade(new.order, new.extra_seats, tx.now),
     )
   })
@@ -105,6 +115,7 @@ fn add_purchase(
   edit state: State,
   id: Str,
   order: Str,
+  now: Moment,
   add: fn(edit Ledger) fails Refusal,
 ) -> Response {
   is_recorded = state.license_for_order(order) is not none
@@ -113,7 +124,7 @@ fn add_purchase(
     if is_recorded { fail Refusal.order_recorded }
     if is_refunded { fail Refusal.order_refunded }
     add(edit license.ledger)
-    Created(answers.describe(id, license, catalog)).respond()
+    Created(answers.describe(id, license, catalog, now)).respond()
   })
 }
 
@@ -126,7 +137,7 @@ fn refund(caller: Staff<Text>, request: Request, order: Str) -> Response {
       else return refund_early(edit state, error.found(Order.of(order)), tx.now)
     licenses.change(edit state, id, (license, catalog) => {
       license.ledger.refund(order, catalog, tx.now)
-      http.json_of(200, answers.describe(id, license, catalog))
+      http.json_of(200, answers.describe(id, license, catalog, tx.now))
     })
   })
 }

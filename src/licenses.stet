@@ -6,27 +6,40 @@ import ./refusals { Refusal }
 import ./releases { Catalog }
 import ./state { License, State }
 
-// Saves what `make_change` does to the license, and returns its response. If it's refused or its
+pub type Outcome<T> = made(T) | refused(Response)
+
+// Saves what `make_change` does to the license, and returns its result. If it's refused or its
 // input is bad, nothing is saved, and the response says why, and still names the newest release
 // that the customer may run.
-pub fn change(
+pub fn try_change<T: Owned>(
   edit state: State,
   id: Str,
-  make_change: fn(edit License, Catalog) -> Response fails Refusal | error.Error,
-) -> Response {
+  make_change: fn(edit License, Catalog) -> T fails Refusal | error.Error,
+) -> Outcome<T> {
   stored = error.found(state.licenses.get(id))
   var license = copy stored
-  response = make_change(edit license, state.releases) catch e {
+  made = make_change(edit license, state.releases) catch e {
     newest_release = stored.ledger.newest_release(state.releases)
-    return match e {
+    return :refused(match e {
       Refusal(refusal) =>
         answers.refuse(refusal.status, refusal.name, refusal.message, newest_release)
       error.Error(failure) if failure.status == 400 =>
         answers.refuse(400, "bad_request", failure.public_message(), newest_release)
       error.Error(failure) => fail failure
-    }
+    })
   }
 
   state.licenses.put(id, license)
-  response
+  :made(made)
+}
+
+// The same, for a change whose result is its response.
+pub fn change(
+  edit state: State,
+  id: Str,
+  make_change: fn(edit License, Catalog) -> Response fails Refusal | error.Error,
+) -> Response {
+  match try_change(edit state, id, make_change) {
+    :made(response) | :refused(response) => response
+  }
 }

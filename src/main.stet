@@ -37,7 +37,7 @@ fn main() {
   host = settings.host("HOST") else "127.0.0.1"
   port = settings.port("PORT") else 8080
   developer_token = access.developer_token()
-  _ = signing.pass_key()
+  signer = signing.from_settings()
   calls_per_second = settings.int("CALLS_PER_SECOND", min: 1) else 20
   http_config = http.Config {
     max_body: 65_536,
@@ -47,7 +47,7 @@ fn main() {
 
   // Check the settings first, since opening the data may upgrade it, and that can't be undone.
   http_config.validate(host)
-  with saved_state.Store = database.open() {
+  with saved_state.Store = database.open(), settings.Given = settings.give(signer) {
     cores.each(config.core_count(port), _ => {
       http.serve(
         host,

@@ -1,7 +1,8 @@
 // These tests run the real server on a simulated network, disk and clock, which starts on
 // 2027-03-01.
+import codec
 import json
-import keys { FakeKeys, KeyChecks, Keys, PrivateKeyKind }
+import keys { FakeKeys, KeyChecks, Keys, PrivateKeyKind, fake_signature }
 import tasks
 import time { Date }
 import server/access_test { Customer }
@@ -11,6 +12,7 @@ import server/scenarios {
   kill, move_clock, run_command, served_routes, start, stored_rows, wait,
 }
 import server/two_worlds
+import ./answers { PassTerms }
 import ./hardware { Hardware }
 import ./machines { Report }
 
@@ -722,6 +724,174 @@ test "a bad CALLS_PER_SECOND stops the service from starting, and is named" {
 
 // ## Passes
 
+// A copy of the app, which sends its latest ticket.
+data App { client: TestClient, hardware: Hardware, ticket: Text? = none }
+
+// `days` is the JSON for `offline_days`.
+fn App.send(edit self, days: Str?) -> Reply {
+  var body = json.encode(Report { hardware: @hardware, ticket: @ticket })
+  if days is some(value) {
+    body = body.trim_suffix("}") + `,"offline_days":` + value + "}"
+  }
+
+  reply = @client.post("/license/check-ins", body)
+  if reply.end is :status(200) { @ticket = reply.text_at("ticket") }
+  reply
+}
+
+fn App.check_in(edit self) -> Reply { @send(none) }
+fn App.ask(edit self, days: Int) -> Reply { @send("{days}") }
+
+// Gives the scene two computers of the license A-1, which was sold with one seat on 2027-01-10.
+fn with_computers(has_key: Bool = true, scene: fn(edit App, edit App)) {
+  if has_key { Keys.put_private_key("PASS_KEY", :ed25519) }
+  with_server(() => {
+    set_date("2027-01-10")
+    publish("1.0.0")
+    client = sell("A-1", 1)
+    var x = App { client, hardware: computer("X") }, y = App { client, hardware: computer("Y") }
+    scene(edit x, edit y)
+  })
+}
+
+// Checks the reply's pass, and returns what it says. test/passes.sh checks a real signature.
+fn pass_in(reply: Reply) -> PassTerms {
+  expect reply.status() == 200 and reply.json_at("no_pass") == "null"
+  [object, signature] = reply.text_at("pass").split('.').map(piece => {
+    codec.from_base64_exact(piece, codec.base64_url_safe) else panic("it isn't base64url")
+  }) else panic("a pass has two pieces")
+
+  expect signature == fake_signature("PASS_KEY", :ed25519, object)
+  expect json.parse(object).root().entries().count() == 6
+  json.decode_strict<PassTerms>(object)
+}
+
+fn expect_no_pass(reply: Reply, reason: Str) {
+  expect reply.status() == 200 and reply.int_at("machine") == 1
+  expect reply.json_at("pass") == "null" and reply.text_at("no_pass") == reason
+}
+
+fn has_field(reply: Reply, name: Str) -> Bool { reply.body.contains(json.quote(name) + ":") }
+
+fn is_noon_on(moment: Moment, date: Str) -> Bool { "{moment}".starts_with("{date}T12:00:0") }
+
+// Moves the clock to the moment at which the pass expires.
+fn reach_expiry(pass: PassTerms) { move_clock(pass.expires_at - Clock.now()) }
+
+test "a pass says what its check-in was entitled to, and a shorter one doesn't undo it" {
+  with_computers(scene: (x, _) => {
+    long = pass_in(x.ask(14))
+    expect long.license == "A-1" and long.machine == 1 and long.hardware == x.hardware
+    expect json.encode(long.newest_release) == `"1.0.0"`
+    expect is_noon_on(long.issued_at, "2027-01-10") and long.expires_at == long.issued_at + 14 * day
+    expect is_noon_on(pass_in(x.ask(1)).expires_at, "2027-01-11")
+    for license in [
+      x.client.get("/license"),
+      shop().get("/licenses/A-1"),
+      renew("A-1", "A-2"),
+      upgrade("A-1", "A-3", 1),
+      refund("A-1"),
+      shop().post("/licenses/A-1/key", ""),
+    ] {
+      expect license.text_at("machines.0.offline_until") == "{long.expires_at}"
+    }
+
+    reach_expiry(long)
+    expect shop().get("/licenses/A-1").json_at("machines.0.offline_until") == "null"
+  })
+}
+
+test "offline_days is a whole number from 1 to 30" {
+  with_computers(scene: (x, _) => {
+    for days in ["0", "31", "1.5", `"7"`, "-1", "null", "true", "[7]", "9".repeat(30)] {
+      refused = x.send(days)
+      expect refused.status() == 400 and refused.text_at("newest_release") == "1.0.0"
+      expect refused.text_at("message").contains("offline_days")
+    }
+
+    expect x.client.get("/license").int_at("machines.size") == 0
+  })
+}
+
+test "a check-in that doesn't ask gets no pass, and may still send a null ticket and name" {
+  with_computers(scene: (x, _) => {
+    body = `{"ticket":null,"name":null,"hardware":` + json.encode(x.hardware) + "}"
+    reply = x.client.post("/license/check-ins", body)
+    expect reply.status() == 200
+      and not has_field(reply, "pass")
+      and not has_field(reply, "no_pass")
+    expect x.client.get("/license").json_at("machines.0.offline_until") == "null"
+  })
+}
+
+test "labels that are unlike an unexpired pass's get none until it has expired" {
+  with_computers(scene: (x, _) => {
+    first = pass_in(x.ask(10))
+    set_date("2027-01-11")
+    x.hardware.board = "new"
+    expect is_noon_on(pass_in(x.ask(30)).expires_at, "2027-02-10")
+
+    set_date("2027-01-12")
+    x.hardware.disk = "new"
+    expect_no_pass(x.ask(30), "unlike_hardware")
+
+    expect is_noon_on(first.expires_at, "2027-01-20")
+    reach_expiry(first)
+    expect pass_in(x.ask(30)).hardware == x.hardware
+  })
+}
+
+test "a machine's passes may have ten sets of labels, even across a crash" {
+  with_computers(scene: (x, _) => {
+    for i in 0..10 {
+      x.hardware.network = "{i}"
+      expect pass_in(x.ask(30)).machine == 1
+    }
+
+    kill()
+    start([])
+    x.hardware.network = "eleventh"
+    expect_no_pass(x.ask(30), "too_many_passes")
+    x.hardware.network = "0"
+    expect pass_in(x.ask(30)).machine == 1
+  })
+}
+
+test "a pass is given after the updates have ended, but not after a refund" {
+  with_computers(scene: (x, _) => {
+    set_date("2028-02-01")
+    publish("2.0.0")
+    set_date("2028-02-20")
+    pass = pass_in(x.ask(10))
+    expect json.encode(pass.newest_release) == `"1.0.0"`
+      and is_noon_on(pass.expires_at, "2028-03-01")
+
+    _ = refund("A-1")
+    refused = x.ask(10)
+    expect refused.status() == 403 and refused.text_at("error") == "license_refunded"
+    expect not has_field(refused, "pass")
+  })
+}
+
+test "a pass has only the parts that were sent, and a null release if none is covered" {
+  Keys.put_private_key("PASS_KEY", :ed25519)
+  with_server(() => {
+    hardware = Hardware { board: `"quoted"`, disk: "é\n", cpu: "c", gpu: "g" }
+    var app = App { client: sell("ann", 1), hardware }
+    pass = pass_in(app.ask(30))
+    expect pass.hardware == hardware and pass.newest_release is none
+  })
+}
+
+test "without PASS_KEY, passes aren't offered, and a release frees its seat at once" {
+  with_computers(has_key: false, (x, y) => {
+    expect_no_pass(x.ask(7), "not_offered")
+    expect x.client.get("/license").json_at("machines.0.offline_until") == "null"
+    expect x.client.delete("/license/machines/1").status() == 200
+    expect y.check_in().int_at("machine") == 2
+  })
+}
+
 // test/passes.sh tries other bad values on the built program.
 test "a PASS_KEY of another kind stops the service from starting, and is named" {
   Keys.put_private_key("PASS_KEY", each(PrivateKeyKind.rsa, PrivateKeyKind.p256))
@@ -959,6 +1129,7 @@ fn with_release(scene: fn()) {
 }
 
 fn with_ample_rate(scene: fn()) {
+  Keys.put_private_key("PASS_KEY", :ed25519)
   scenarios.run(main, settings: [ample_rate], () => {
     publish("1.0.0")
     scene()
@@ -971,6 +1142,8 @@ fn set_up_customer(name: Str) -> Customer {
   ticket = check_in(customer, computer(name)).text_at("ticket")
   report = Report { hardware: computer(name), ticket, name: "{name}'s desk" }
   expect customer.post("/license/check-ins", json.encode(report)).status() == 200
+  var app = App { client: customer, hardware: computer(name) }
+  expect pass_in(app.ask(30)).license == name
   Customer {
     people: [customer],
     staff: [shop()],

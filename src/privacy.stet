@@ -1,33 +1,31 @@
 // Proves that a customer learns nothing about another license. Nothing calls this code.
 import error
 import server/http { Later, Request, Response }
-import ./machines { Report }
-import ./replies
+import ./licenses
+import ./replies { Admission, CheckIn }
 import ./state { License, State }
 
 // Each way in which a customer is answered. Add a case for each new function of replies.stet.
 pub type Call =
-  | show
-  | check_in(body: Later<Report>, ticket: Text, now: Moment)
-  | release(machine: Int)
+  | show(now: Moment)
+  | check_in(body: Later<CheckIn>, ticket: Text, offers_passes: Bool, now: Moment)
+  | release(machine: Int, now: Moment)
   | refuse(request: Request, failure: error.Error)
 
-type Outcome = replied(Response) | failed(error.Error)
+type Outcome = replied(Response) | checked_in(licenses.Outcome<Admission>) | failed(error.Error)
 
 fn outcome_of(edit state: State, id: Str, call: Call) -> (Outcome, License?) {
-  response = reply_to(edit state, id, call) catch failure {
-    return (:failed(failure), state.licenses.get(id))
-  }
-
-  (:replied(response), state.licenses.get(id))
+  outcome = reply_to(edit state, id, call) catch failure { :failed(failure) }
+  (outcome, state.licenses.get(id))
 }
 
-fn reply_to(edit state: State, id: Str, call: Call) -> Response {
+fn reply_to(edit state: State, id: Str, call: Call) -> Outcome {
   match call {
-    :show => http.json_of(200, replies.show(state, id))
-    :check_in(body, ticket, now) => replies.check_in(edit state, id, body, ticket, now)
-    :release(machine) => replies.release(edit state, id, machine)
-    :refuse(request, failure) => replies.refuse(state, id, request, failure)
+    :show(now) => :replied(http.json_of(200, replies.show(state, id, now)))
+    :check_in(body, ticket, offers_passes, now) =>
+      :checked_in(replies.check_in(edit state, id, body, ticket, offers_passes, now))
+    :release(machine, now) => :replied(replies.release(edit state, id, machine, now))
+    :refuse(request, failure) => :replied(replies.refuse(state, id, request, failure))
   }
 }
 

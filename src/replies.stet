@@ -1,36 +1,85 @@
 // What a customer's request does and is told, as a function of the stored data and their license's
 // id. privacy.stet proves that none of it depends on another license, so put any new logic here.
 import error
-import json
+import format { Flat }
+import json { Json }
 import server/http { Later, Request, Response }
-import ./answers
+import ./answers { CheckInAnswer, PassTerms }
 import ./licenses
 import ./machines { Report }
+import ./passes { Days, NoPass, Pass }
 import ./refusals { Refusal }
-import ./state { State }
+import ./releases { Catalog }
+import ./state { License, State }
 
-pub fn show(state: State, id: Str) -> answers.LicenseAnswer {
-  answers.describe(id, error.found(state.licenses.get(id)), state.releases)
+pub fn show(state: State, id: Str, now: Moment) -> answers.LicenseAnswer {
+  answers.describe(id, error.found(state.licenses.get(id)), state.releases, now)
 }
+
+// Recognition is only given the report, so asking for a pass can't affect it.
+pub data CheckIn { report: Flat<Report>, offline_days: Days?? = none }
+  where offline_days is not some(none), "offline_days can't be null"
+
+pub CheckIn is Json
+
+// An accepted check-in's answer, and the pass to sign and add to it once the change is saved.
+pub data Admission { answer: CheckInAnswer, pass: PassTerms? = none }
 
 pub fn check_in(
   edit state: State,
   id: Str,
-  body: Later<Report>,
+  body: Later<CheckIn>,
   ticket: Str,
+  offers_passes: Bool,
   now: Moment,
-) -> Response {
-  licenses.change(edit state, id, (license, catalog) => {
+) -> licenses.Outcome<Admission> {
+  licenses.try_change(edit state, id, (license, catalog) => {
     if license.ledger.is_withdrawn() { fail Refusal.license_refunded }
-    machine = license.fleet.check_in(body.read(), ticket, license.ledger.seats(), now)
-    http.json_of(200, answers.admit(machine, ticket, license, catalog))
+    admit(edit license, id, catalog, body.read(), ticket, offers_passes, now)
   })
 }
 
-pub fn release(edit state: State, id: Str, machine: Int) -> Response {
+fn admit(
+  edit license: License,
+  id: Str,
+  catalog: Catalog,
+  asked: CheckIn,
+  ticket: Str,
+  offers_passes: Bool,
+  now: Moment,
+) -> Admission {
+  report = asked.report.value
+  machine = license.fleet.check_in(report, ticket, license.ledger.seats(), now)
+  var answer = answers.admit(machine, ticket, license, catalog)
+  some(some(days)) = asked.offline_days else return Admission { answer }
+
+  pass = Pass { hardware: report.hardware, expires_at: now + 24h * days }
+  reason: NoPass? = if offers_passes {
+    license.passes.add(machine, pass, now)
+  } else {
+    :not_offered
+  }
+
+  answer.pass = some(none)
+  answer.no_pass = some(reason)
+  if reason is not none { return Admission { answer } }
+
+  terms = PassTerms {
+    license: id,
+    machine,
+    hardware: pass.hardware,
+    newest_release: answer.newest_release,
+    issued_at: now,
+    expires_at: pass.expires_at,
+  }
+
+  Admission { answer, pass: terms }
+}
+
+pub fn release(edit state: State, id: Str, machine: Int, now: Moment) -> Response {
   licenses.change(edit state, id, (license, catalog) => {
     license.fleet.release(machine)
-    http.json_of(200, answers.describe(id, license, catalog))
+    http.json_of(200, answers.describe(id, license, catalog, now))
   })
 }
 

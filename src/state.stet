@@ -5,11 +5,18 @@ import server/saved_state { Tx }
 import server/store
 import ./access
 import ./machines { Fleet }
+import ./passes { Passes }
 import ./purchases { Ledger }
 import ./releases { Catalog }
 
 // A license key is shown once, and only its hash is kept.
-pub type License { pub readonly key_hash: Text, pub ledger: Ledger, pub fleet: Fleet }
+pub type License {
+  pub readonly key_hash: Text,
+  pub ledger: Ledger,
+  pub fleet: Fleet,
+  pub passes: Passes = Passes(),
+}
+
 pub License is store.Row
 
 pub fn License.new(key_hash: Str, take ledger: Ledger) -> License {
