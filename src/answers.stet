@@ -14,6 +14,7 @@ pub data LicenseAnswer {
   updates_until: Moment?,
   seats: Int,
   machines: List<MachineAnswer>,
+  holds: List<HoldAnswer>,
   purchases: List<PurchaseAnswer>,
 }
 
@@ -29,6 +30,9 @@ pub data MachineAnswer {
 }
 
 pub MachineAnswer is Json { writes_null = true }
+
+pub data HoldAnswer { machine: Int, name: Text?, offline_until: Moment }
+pub HoldAnswer is Json { writes_null = true }
 
 pub data PurchaseAnswer {
   order: Text,
@@ -48,11 +52,12 @@ pub fn describe(id: Str, license: License, catalog: Catalog, now: Moment) -> Lic
   claim result.seats == license.ledger.seats_paid_for()
   claim result.machines.size == license.fleet.machines.size
   claim every at, machine in result.machines {
-    machine.id == license.fleet.machines[at].id and machine.has_seat == (at < result.seats)
+    machine.id == license.fleet.machines[at].id
+      and machine.has_seat == (at + license.holds.count_ahead_of(machine.id, now) < result.seats)
   }
 
   ledger = license.ledger
-  seated = license.fleet.seated(ledger.seats())
+  seated = license.fleet.seated(license.usable_seats(now))
   LicenseAnswer {
     id,
     newest_release: ledger.newest_release(catalog),
@@ -65,6 +70,11 @@ pub fn describe(id: Str, license: License, catalog: Catalog, now: Moment) -> Lic
       activated_at: machine.activated_at,
       last_seen_at: machine.last_seen_at,
       offline_until: license.passes.offline_until(machine.id, now),
+    }),
+    holds: license.holds.in_force(now).map(hold => HoldAnswer {
+      machine: hold.machine,
+      name: hold.name,
+      offline_until: hold.offline_until,
     }),
     purchases: ledger.purchases.map(purchase => PurchaseAnswer {
       order: purchase.order,
@@ -120,9 +130,16 @@ pub fn admit(machine: Int, ticket: Str, license: License, catalog: Catalog) -> C
   }
 }
 
-data RefusalAnswer { error: Text, message: Text, newest_release: Version? }
+data RefusalAnswer { error: Text, message: Text, newest_release: Version?, held_until: Moment?? }
 RefusalAnswer is Json { writes_null = true }
 
-pub fn refuse(status: u16, code: Str, message: Str, newest_release: Version?) -> http.Response {
-  http.json(status, json.encode(RefusalAnswer { error: code, message, newest_release }))
+// `held_until` is left out unless it's given.
+pub fn refuse(
+  status: u16,
+  code: Str,
+  message: Str,
+  newest_release: Version?,
+  held_until: Moment?? = none,
+) -> http.Response {
+  http.json(status, json.encode(RefusalAnswer { error: code, message, newest_release, held_until }))
 }

@@ -120,7 +120,7 @@ fn add_purchase(
 ) -> Response {
   is_recorded = state.license_for_order(order) is not none
   is_refunded = state.early_refunds.has(order)
-  licenses.change(edit state, id, (license, catalog) => {
+  licenses.change(edit state, id, now, (license, catalog) => {
     if is_recorded { fail Refusal.order_recorded }
     if is_refunded { fail Refusal.order_refunded }
     add(edit license.ledger)
@@ -135,7 +135,7 @@ fn refund(caller: Staff<Text>, request: Request, order: Str) -> Response {
     tx.allow_when_full()
     id = state.license_for_order(order)
       else return refund_early(edit state, error.found(Order.of(order)), tx.now)
-    licenses.change(edit state, id, (license, catalog) => {
+    licenses.change(edit state, id, tx.now, (license, catalog) => {
       license.ledger.refund(order, catalog, tx.now)
       http.json_of(200, answers.describe(id, license, catalog, tx.now))
     })

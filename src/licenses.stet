@@ -14,6 +14,7 @@ pub type Outcome<T> = made(T) | refused(Response)
 pub fn try_change<T: Owned>(
   edit state: State,
   id: Str,
+  now: Moment,
   make_change: fn(edit License, Catalog) -> T fails Refusal | error.Error,
 ) -> Outcome<T> {
   stored = error.found(state.licenses.get(id))
@@ -21,8 +22,15 @@ pub fn try_change<T: Owned>(
   made = make_change(edit license, state.releases) catch e {
     newest_release = stored.ledger.newest_release(state.releases)
     return :refused(match e {
-      Refusal(refusal) =>
-        answers.refuse(refusal.status, refusal.name, refusal.message, newest_release)
+      Refusal(refusal) => {
+        held_until: Moment?? = if refusal is :no_free_seat {
+          some(stored.holds.earliest_end(now))
+        } else {
+          none
+        }
+
+        answers.refuse(refusal.status, refusal.name, refusal.message, newest_release, held_until)
+      }
       error.Error(failure) if failure.status == 400 =>
         answers.refuse(400, "bad_request", failure.public_message(), newest_release)
       error.Error(failure) => fail failure
@@ -37,9 +45,10 @@ pub fn try_change<T: Owned>(
 pub fn change(
   edit state: State,
   id: Str,
+  now: Moment,
   make_change: fn(edit License, Catalog) -> Response fails Refusal | error.Error,
 ) -> Response {
-  match try_change(edit state, id, make_change) {
+  match try_change(edit state, id, now, make_change) {
     :made(response) | :refused(response) => response
   }
 }

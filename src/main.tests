@@ -9,7 +9,7 @@ import server/access_test { Customer }
 import server/request_search
 import server/scenarios {
   Reply, TestClient, anonymous, as_user, checkpoint, count_writes_containing, day, fill_in_path,
-  kill, move_clock, run_command, served_routes, start, stored_rows, wait,
+  kill, move_clock, power_loss, run_command, served_routes, start, stored_rows, wait,
 }
 import server/two_worlds
 import ./answers { PassTerms }
@@ -887,8 +887,93 @@ test "without PASS_KEY, passes aren't offered, and a release frees its seat at o
   with_computers(has_key: false, (x, y) => {
     expect_no_pass(x.ask(7), "not_offered")
     expect x.client.get("/license").json_at("machines.0.offline_until") == "null"
-    expect x.client.delete("/license/machines/1").status() == 200
+    expect x.client.delete("/license/machines/1").json_at("holds") == "[]"
     expect y.check_in().int_at("machine") == 2
+  })
+}
+
+// ## Holds
+
+fn expect_no_seat(reply: Reply, held_until: Moment?) {
+  expect reply.status() == 409 and reply.text_at("error") == "no_free_seat"
+  expect reply.json_at("held_until") == json.encode(held_until) and not has_field(reply, "pass")
+}
+
+// test/passes.sh restarts without PASS_KEY, which a scene can't take away.
+test "a released machine's pass holds its seat until it expires, even if the power fails" {
+  with_computers(scene: (x, y) => {
+    _ = x.client.post("/license/check-ins", json.encode(Report { hardware: x.hardware, name: "X" }))
+    pass = pass_in(x.ask(14))
+    expect is_noon_on(pass.expires_at, "2027-01-24")
+    power_loss()
+    start([])
+    released = x.client.delete("/license/machines/1")
+    expect released.json_at("machines") == "[]"
+    expect released.json_at("holds")
+      == `[{"machine":1,"name":"X","offline_until":` + json.encode(pass.expires_at) + "}]"
+    expect x.client.delete("/license/machines/1").text_at("error") == "no_such_machine"
+
+    power_loss()
+    start([])
+    expect_no_seat(y.check_in(), pass.expires_at)
+    expect_no_seat(x.check_in(), pass.expires_at)
+
+    reach_expiry(pass)
+    expect x.client.get("/license").json_at("holds") == "[]"
+    expect y.check_in().int_at("machine") == 2
+  })
+}
+
+test "after a refund, a hold keeps its machine's place among the oldest" {
+  with_computers(scene: (x, y) => {
+    _ = upgrade("A-1", "A-2", 1)
+    pass = pass_in(x.ask(30))
+    expect y.check_in().int_at("machine") == 2
+    _ = refund("A-2")
+    expect_no_seat(y.ask(7), none)
+
+    expect x.client.delete("/license/machines/1").json_at("machines.0.has_seat") == "false"
+    expect is_noon_on(pass.expires_at, "2027-02-09")
+    expect_no_seat(y.ask(7), pass.expires_at)
+
+    reach_expiry(pass)
+    expect pass_in(y.ask(7)).machine == 2
+  })
+}
+
+test "a newer machine's hold takes no seat from an older machine, and isn't counted as one" {
+  with_computers(scene: (x, y) => {
+    _ = upgrade("A-1", "A-2", 1)
+    (_, shorter) = (pass_in(x.ask(30)), pass_in(y.ask(10)))
+    _ = refund("A-2")
+    expect y.client.delete("/license/machines/2").json_at("machines.0.has_seat") == "true"
+    expect x.check_in().int_at("machine_count") == 1
+
+    _ = x.client.delete("/license/machines/1")
+    expect_no_seat(y.check_in(), shorter.expires_at)
+    license = refund("A-1")
+    expect [0, 1].map(at => license.int_at("holds.{at}.machine")) == [1, 2]
+    expect not has_field(y.check_in(), "held_until")
+  })
+}
+
+test "a clock that was ahead doesn't end a hold, unless its seat was taken meanwhile" {
+  is_taken = each(false, true)
+  with_computers(scene: (x, y) => {
+    _ = upgrade("A-1", "A-2", 1)
+    pass = pass_in(x.ask(14))
+    _ = (y.check_in(), x.client.delete("/license/machines/1"))
+
+    set_date("2027-06-01")
+    expect y.check_in().status() == 200
+    if is_taken { expect x.check_in().int_at("machine") == 3 }
+
+    set_date("2027-01-11")
+    if is_taken {
+      expect x.check_in().int_at("machine") == 3
+    } else {
+      expect_no_seat(x.check_in(), pass.expires_at)
+    }
   })
 }
 

@@ -86,3 +86,5 @@ pub fn Passes.add(edit self, machine: Int, take new: Pass, now: Moment) -> NoPas
   @by_machine[machine] = own
   none
 }
+
+pub fn Passes.forget(edit self, machine: Int) { _ = @by_machine.swap_remove(machine) }

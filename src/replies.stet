@@ -33,7 +33,7 @@ pub fn check_in(
   offers_passes: Bool,
   now: Moment,
 ) -> licenses.Outcome<Admission> {
-  licenses.try_change(edit state, id, (license, catalog) => {
+  licenses.try_change(edit state, id, now, (license, catalog) => {
     if license.ledger.is_withdrawn() { fail Refusal.license_refunded }
     admit(edit license, id, catalog, body.read(), ticket, offers_passes, now)
   })
@@ -49,7 +49,7 @@ fn admit(
   now: Moment,
 ) -> Admission {
   report = asked.report.value
-  machine = license.fleet.check_in(report, ticket, license.ledger.seats(), now)
+  machine = license.check_in(report, ticket, now)
   var answer = answers.admit(machine, ticket, license, catalog)
   some(some(days)) = asked.offline_days else return Admission { answer }
 
@@ -77,8 +77,8 @@ fn admit(
 }
 
 pub fn release(edit state: State, id: Str, machine: Int, now: Moment) -> Response {
-  licenses.change(edit state, id, (license, catalog) => {
-    license.fleet.release(machine)
+  licenses.change(edit state, id, now, (license, catalog) => {
+    license.release(machine, now)
     http.json_of(200, answers.describe(id, license, catalog, now))
   })
 }

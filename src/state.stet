@@ -4,7 +4,8 @@ import error
 import server/saved_state { Tx }
 import server/store
 import ./access
-import ./machines { Fleet }
+import ./holds { Hold, Holds }
+import ./machines { Fleet, Report }
 import ./passes { Passes }
 import ./purchases { Ledger }
 import ./releases { Catalog }
@@ -15,6 +16,7 @@ pub type License {
   pub ledger: Ledger,
   pub fleet: Fleet,
   pub passes: Passes = Passes(),
+  pub holds: Holds = Holds(),
 }
 
 pub License is store.Row
@@ -24,6 +26,30 @@ pub fn License.new(key_hash: Str, take ledger: Ledger) -> License {
 }
 
 pub fn License.replace_key(edit self, key_hash: Str) { @key_hash = key_hash }
+
+// Returns how many seats the machines may use, which is those that no hold takes.
+pub fn License.usable_seats(self, now: Moment) -> Size {
+  @holds.seats_left(@fleet, @ledger.seats(), now)
+}
+
+pub fn License.check_in(edit self, report: Report, new_ticket: Str, now: Moment) -> Int {
+  machine = @fleet.check_in(report, new_ticket, @usable_seats(now), now)
+
+  // A hold that has ended is kept until its seat may be in use. So a clock that was ahead for a
+  // while doesn't end it for good, and one that's set back doesn't take the seat back.
+  if @fleet.machines.size + @holds.all.size > @ledger.seats() { @holds.forget_ended(now) }
+  machine
+}
+
+pub fn License.release(edit self, id: Int, now: Moment) {
+  name = @fleet.machines.first_where(machine => machine.id == id)?.name
+  @fleet.release(id)
+  if @passes.offline_until(id, now) is some(offline_until) {
+    @holds.add(Hold { machine: id, name, offline_until })
+  }
+
+  @passes.forget(id)
+}
 
 pub data LicenseIndexes { key_hash: store.Index<Text>, order: store.Index<Text> }
 

@@ -1,12 +1,14 @@
 #!/usr/bin/env bash
 # Tries real keys on the built server, since the scenes only have fake ones. It starts in an empty
-# folder, with the program's path in PROGRAM and a free port in PORT.
+# folder, with the program's path in PROGRAM and its address in URL.
 set -euo pipefail
 
-if ! command -v openssl >/dev/null; then
-  echo "it needs openssl" >"$SKIP_FILE"
-  exit 0
-fi
+for tool in openssl curl jq; do
+  if ! command -v $tool >/dev/null; then
+    echo "it needs $tool" >"$SKIP_FILE"
+    exit 0
+  fi
+done
 
 export DEVELOPER_TOKEN=the-developers-long-token
 
@@ -29,3 +31,39 @@ for bad in rsa x25519 public locked cut text; do
   [ $status = 2 ] && grep -q PASS_KEY log || fail "the $bad key wasn't refused by name"
   [ ! -e data ] || fail "the $bad key was only refused once the data was open"
 done
+
+server=
+trap '[ -z "$server" ] || kill $server' EXIT
+
+# Kills the server if it's running, and starts it with this PASS_KEY.
+restart() {
+  if [ -n "$server" ]; then
+    kill -9 $server
+    wait $server 2>/dev/null || true
+  fi
+
+  PASS_KEY=$1 "$PROGRAM" >>log 2>&1 &
+  server=$!
+  curl -fs --retry 30 --retry-connrefused --retry-delay 1 "$URL/healthz" >/dev/null
+}
+
+call() { curl -s "$URL$2" -H "Authorization: Bearer $1" "${@:3}"; }
+expect() { jq -e "$1" >/dev/null || fail "this isn't true: $1"; }
+
+# Checks in as the computer whose labels are all $1, and asks for a pass.
+ask() {
+  call "$key" /license/check-ins --json \
+    "$(jq -n --arg l "$1" '{hardware: {board: $l, disk: $l, cpu: $l, gpu: $l}, offline_days: 14}')"
+}
+
+restart "$(cat good.pem)"
+key=$(call $DEVELOPER_TOKEN /licenses --json '{"order": "A-1", "seats": 1}' | jq -r .key)
+ask X | expect '.pass != null'
+until=$(call "$key" /license | jq '.machines[0].offline_until | strings')
+
+# The pass and its hold both outlast the key, and an empty one counts as not set.
+restart ""
+ask X | expect '.machine == 1 and .pass == null and .no_pass == "not_offered"'
+call "$key" /license/machines/1 -X DELETE | expect ".holds[0].offline_until == $until"
+restart ""
+ask Y | expect ".error == \"no_free_seat\" and .held_until == $until"

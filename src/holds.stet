@@ -1,0 +1,52 @@
+// The seats that are kept for machines which were released while they had an unexpired pass. A hold
+// isn't a machine, so nobody can be recognized as it or borrow it.
+import server/store
+import ./machines { Fleet, Name }
+
+pub data Hold { machine: Int, name: Name?, offline_until: Moment }
+
+pub fn Hold.is_in_force(self, now: Moment) -> Bool { now < @offline_until }
+
+// Some of these may have ended.
+pub type Holds { pub readonly all: List<Hold> = [] }
+pub Holds is store.Row
+
+pub fn Holds.new() -> Holds { Holds {} }
+
+// Returns the holds that haven't ended, oldest machine first.
+pub fn Holds.in_force(self, now: Moment) -> List<Hold> {
+  @all.filter(hold => hold.is_in_force(now)).sorted_by(hold => hold.machine)
+}
+
+pub fn Holds.earliest_end(self, now: Moment) -> Moment? {
+  @all.filter(hold => hold.is_in_force(now)).map(hold => hold.offline_until).min()
+}
+
+// Returns how many of the seats are left for machines. Machines and holds stand in one line, oldest
+// first, so a hold that's too far back in it takes none.
+pub fn Holds.seats_left(self, fleet: Fleet, seats: Size, now: Moment) -> Size {
+  // A machine has a seat just if fewer older machines and holds are ahead of it than there are
+  // seats.
+  claim every at, machine in fleet.machines {
+    (at < result) == (at + @count_ahead_of(machine.id, now) < seats)
+  }
+
+  // A new machine would be last in line.
+  claim (fleet.machines.size < result)
+    == (fleet.machines.size + @all.count(hold => now < hold.offline_until) < seats)
+  claim result <= seats
+
+  for at, machine in fleet.machines {
+    if at + @count_ahead_of(machine.id, now) >= seats { return at }
+  }
+
+  max(fleet.machines.size, seats - @all.count(hold => hold.is_in_force(now)))
+}
+
+pub fn Holds.count_ahead_of(self, machine: Int, now: Moment) -> Size {
+  @all.count(hold => now < hold.offline_until and hold.machine < machine)
+}
+
+pub fn Holds.add(edit self, take hold: Hold) { @all.push(hold) }
+
+pub fn Holds.forget_ended(edit self, now: Moment) { @all.retain(hold => hold.is_in_force(now)) }
