@@ -20,6 +20,7 @@ pub fn add_routes(edit router: http.Router<Text>) {
   router.write("POST /licenses", sell)
   router.read("GET /licenses/:id", show)
   router.write("POST /licenses/:id/key", replace_key)
+  router.write("DELETE /licenses/:id/holds/:machine", end_hold)
   router.write("POST /licenses/:id/renewals", renew)
   router.write("POST /licenses/:id/upgrades", upgrade)
   router.write("POST /orders/:order/refund", refund)
@@ -78,6 +79,17 @@ fn replace_key(caller: Staff<Text>, request: Request, id: Str) -> Response {
     license.replace_key(codec.hex(key.hash))
     state.licenses.put(id, license)
     http.json_of(200, answers.describe(id, license, state.releases, tx.now)).with_token("key", key)
+  })
+}
+
+// This is for a computer that died or was stolen. Its pass still works, if it's ever used again.
+fn end_hold(caller: Staff<Text>, request: Request, id: Str, machine: Int) -> Response {
+  database.write(request, caller, (state, tx) => {
+    access.require_developer(tx.user_id)
+    licenses.change(edit state, id, tx.now, (license, catalog) => {
+      license.holds.end(machine, tx.now)
+      http.json_of(200, answers.describe(id, license, catalog, tx.now))
+    })
   })
 }
 

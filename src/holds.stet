@@ -2,6 +2,7 @@
 // isn't a machine, so nobody can be recognized as it or borrow it.
 import server/store
 import ./machines { Fleet, Name }
+import ./refusals { Refusal }
 
 pub data Hold { machine: Int, name: Name?, offline_until: Moment }
 
@@ -48,5 +49,14 @@ pub fn Holds.count_ahead_of(self, machine: Int, now: Moment) -> Size {
 }
 
 pub fn Holds.add(edit self, take hold: Hold) { @all.push(hold) }
+
+// Ends that machine's hold early.
+pub fn Holds.end(edit self, machine: Int, now: Moment) {
+  if not @all.any(hold => hold.machine == machine and hold.is_in_force(now)) {
+    fail Refusal.no_such_hold
+  }
+
+  @all.retain(hold => hold.machine != machine)
+}
 
 pub fn Holds.forget_ended(edit self, now: Moment) { @all.retain(hold => hold.is_in_force(now)) }

@@ -9,6 +9,7 @@ import ./access
 import ./arrivals
 import ./customer
 import ./developer
+import ./holds { Holds }
 import ./machines { Fleet }
 import ./privacy
 import ./purchases { Ledger }
@@ -19,6 +20,7 @@ import ./state { database, License }
 // away.
 claim never uses Ledger.refund except [developer.refund]
 claim never uses Fleet.release except [customer.release]
+claim never uses Holds.end except [developer.end_hold]
 claim never uses License.replace_key except [developer.replace_key]
 claim never uses License.new except [developer.sell]
 

@@ -957,6 +957,40 @@ test "a newer machine's hold takes no seat from an older machine, and isn't coun
   })
 }
 
+test "a hold outlasts a replaced key, and only the developer can end it" {
+  with_computers(scene: (x, y) => {
+    pass = pass_in(x.ask(30))
+    expect shop().delete("/licenses/A-1/holds/1").status() == 404
+    _ = x.client.delete("/license/machines/1")
+    y.client = with_bearer("A-1", shop().post("/licenses/A-1/key", "").text_at("key"))
+    expect is_noon_on(pass.expires_at, "2027-02-09")
+    expect_no_seat(y.check_in(), pass.expires_at)
+
+    refused = y.client.delete("/licenses/A-1/holds/1")
+    expect refused.status() == 403 and refused.body == y.client.get("/licenses/A-1").body
+    expect anonymous().delete("/licenses/A-1/holds/1").status() == 401
+    for path in ["/licenses/A-1/holds/2", "/licenses/A-1/holds/abc", "/licenses/B-1/holds/1"] {
+      expect shop().delete(path).status() == 404
+    }
+
+    ended = shop().delete("/licenses/A-1/holds/1")
+    expect ended.status() == 200 and ended.body == shop().get("/licenses/A-1").body
+    expect ended.json_at("holds") == "[]"
+    repeated = shop().delete("/licenses/A-1/holds/1")
+    expect repeated.status() == 404 and repeated.text_at("error") == "no_such_hold"
+    expect y.check_in().int_at("machine") == 2
+  })
+}
+
+test "a hold that has ended by itself can't be ended" {
+  with_computers(scene: (x, _) => {
+    pass = pass_in(x.ask(1))
+    _ = x.client.delete("/license/machines/1")
+    reach_expiry(pass)
+    expect shop().delete("/licenses/A-1/holds/1").status() == 404
+  })
+}
+
 test "a clock that was ahead doesn't end a hold, unless its seat was taken meanwhile" {
   is_taken = each(false, true)
   with_computers(scene: (x, y) => {

@@ -2,6 +2,7 @@
 pub table Refusal        | status: u16 | message: Str {
   no_free_seat           | 409         | "Every seat is in use. Release a machine, or upgrade."
   no_such_machine        | 404         | "This license has no such machine."
+  no_such_hold           | 404         | "This license has no such hold."
   too_many_installations | 409         | "Too many copies have checked in. Release a machine, and try again."
   license_refunded       | 403         | "This license has been refunded."
   order_recorded         | 409         | "That order has already been recorded."
