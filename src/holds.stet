@@ -9,18 +9,18 @@ pub data Hold { machine: Int, name: Name?, offline_until: Moment }
 pub fn Hold.is_in_force(self, now: Moment) -> Bool { now < @offline_until }
 
 // Some of these may have ended.
-pub type Holds { pub readonly all: List<Hold> = [] }
+pub type Holds { pub readonly recorded: List<Hold> = [] }
 pub Holds is store.Row
 
 pub fn Holds.new() -> Holds { Holds {} }
 
 // Returns the holds that haven't ended, oldest machine first.
 pub fn Holds.in_force(self, now: Moment) -> List<Hold> {
-  @all.filter(hold => hold.is_in_force(now)).sorted_by(hold => hold.machine)
+  @recorded.filter(hold => hold.is_in_force(now)).sorted_by(hold => hold.machine)
 }
 
 pub fn Holds.earliest_end(self, now: Moment) -> Moment? {
-  @all.filter(hold => hold.is_in_force(now)).map(hold => hold.offline_until).min()
+  @recorded.filter(hold => hold.is_in_force(now)).map(hold => hold.offline_until).min()
 }
 
 // Returns how many of the seats are left for machines. Machines and holds stand in one line, oldest
@@ -34,29 +34,31 @@ pub fn Holds.seats_left(self, fleet: Fleet, seats: Size, now: Moment) -> Size {
 
   // A new machine would be last in line.
   claim (fleet.machines.size < result)
-    == (fleet.machines.size + @all.count(hold => now < hold.offline_until) < seats)
+    == (fleet.machines.size + @recorded.count(hold => now < hold.offline_until) < seats)
   claim result <= seats
 
   for at, machine in fleet.machines {
     if at + @count_ahead_of(machine.id, now) >= seats { return at }
   }
 
-  max(fleet.machines.size, seats - @all.count(hold => hold.is_in_force(now)))
+  max(fleet.machines.size, seats - @recorded.count(hold => hold.is_in_force(now)))
 }
 
 pub fn Holds.count_ahead_of(self, machine: Int, now: Moment) -> Size {
-  @all.count(hold => now < hold.offline_until and hold.machine < machine)
+  @recorded.count(hold => now < hold.offline_until and hold.machine < machine)
 }
 
-pub fn Holds.add(edit self, take hold: Hold) { @all.push(hold) }
+pub fn Holds.add(edit self, take hold: Hold) { @recorded.push(hold) }
 
 // Ends that machine's hold early.
 pub fn Holds.end(edit self, machine: Int, now: Moment) {
-  if not @all.any(hold => hold.machine == machine and hold.is_in_force(now)) {
+  if not @recorded.any(hold => hold.machine == machine and hold.is_in_force(now)) {
     fail Refusal.no_such_hold
   }
 
-  @all.retain(hold => hold.machine != machine)
+  @recorded.retain(hold => hold.machine != machine)
 }
 
-pub fn Holds.forget_ended(edit self, now: Moment) { @all.retain(hold => hold.is_in_force(now)) }
+pub fn Holds.forget_ended(edit self, now: Moment) {
+  @recorded.retain(hold => hold.is_in_force(now))
+}

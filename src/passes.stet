@@ -30,6 +30,7 @@ pub type Passes { pub readonly by_machine: Map<Int, List<Pass>> = Map() }
   }
 
 pub Passes is store.Row
+pub Passes is Equal
 
 pub fn Passes.new() -> Passes { Passes {} }
 

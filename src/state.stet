@@ -1,12 +1,14 @@
 // The stored data, and the rules that every change has to follow. Rows are kept in memory, and each
 // change is synced to a log on disk before its response is sent.
+part offline_rules
+
 import error
 import server/saved_state { Tx }
 import server/store
 import ./access
 import ./holds { Hold, Holds }
 import ./machines { Fleet, Report }
-import ./passes { Passes }
+import ./passes { Pass, Passes }
 import ./purchases { Ledger }
 import ./releases { Catalog }
 
@@ -29,6 +31,8 @@ pub fn License.replace_key(edit self, key_hash: Str) { @key_hash = key_hash }
 
 // Returns how many seats the machines may use, which is those that no hold takes.
 pub fn License.usable_seats(self, now: Moment) -> Size {
+  claim result <= @ledger.seats_paid_for()
+
   @holds.seats_left(@fleet, @ledger.seats(), now)
 }
 
@@ -37,7 +41,7 @@ pub fn License.check_in(edit self, report: Report, new_ticket: Str, now: Moment)
 
   // A hold that has ended is kept until its seat may be in use. So a clock that was ahead for a
   // while doesn't end it for good, and one that's set back doesn't take the seat back.
-  if @fleet.machines.size + @holds.all.size > @ledger.seats() { @holds.forget_ended(now) }
+  if @fleet.machines.size + @holds.recorded.size > @ledger.seats() { @holds.forget_ended(now) }
   machine
 }
 
@@ -133,12 +137,23 @@ pub State is saved_state.Stored {
     proved require kept_purchases
 
     fair_machines = licenses.all_changes(before.licenses, (_, was, license) => {
-      has_fair_machines(was, license else return false)
+      has_fair_machines(was, license else return false, tx.now)
     })
 
     kept_machines =
       tx.keeps_rule("machines change by one release, or one check-in with a seat", fair_machines)
     proved require kept_machines
+
+    fair_offline = licenses.all_changes(before.licenses, (_, was, changed) => {
+      license = changed else return false
+      has_fair_passes(was, license, tx.now) and has_fair_holds(was, license, tx.now)
+    })
+
+    kept_offline = tx.keeps_rule(
+      "a pass is for a machine with a seat, and counts until it expires, as a hold once released",
+      fair_offline,
+    )
+    proved require kept_offline
 
     by_right = licenses.all_changes(before.licenses, (id, was, license) => {
       if is_developer {
@@ -146,7 +161,7 @@ pub State is saved_state.Stored {
           and licenses.all_changes(before.licenses, (other, _, _) => other == id)
       } else {
         access.license_of(tx.user_id) == id
-          and is_customers_change(was else return false, license else return false)
+          and is_customers_change(was else return false, license else return false, tx.now)
       }
     })
 
@@ -174,19 +189,22 @@ fn has_fair_additions(ledger: Ledger, count: Size, state: State, now: Moment) ->
   }
 }
 
-fn has_fair_machines(old_license: License?, license: License) -> Bool {
+fn has_fair_machines(old_license: License?, license: License, now: Moment) -> Bool {
   was = old_license else return license.fleet == Fleet()
   seats = license.ledger.seats_paid_for()
   machine_count = license.fleet.machines.size
   (machine_count <= seats or machine_count <= was.fleet.machines.size)
-    and license.fleet.follows(was.fleet, seats)
+    and (license.seats_wanted() <= seats or license.seats_wanted() <= was.seats_wanted())
+    and license.fleet.follows(was.fleet, was.usable_seats(now))
 }
 
 fn is_developers_change(old_license: License?, license: License) -> Bool {
   was = old_license else return true
-  license.fleet == was.fleet
+  license.fleet == was.fleet and license.passes == was.passes
 }
 
-fn is_customers_change(was: License, license: License) -> Bool {
-  license.key_hash == was.key_hash and license.ledger == was.ledger
+fn is_customers_change(was: License, license: License, now: Moment) -> Bool {
+  license.key_hash == was.key_hash
+    and license.ledger == was.ledger
+    and keeps_holds(was, license, now)
 }
