@@ -9,7 +9,8 @@ import server/access_test { Customer }
 import server/request_search
 import server/scenarios {
   Reply, TestClient, anonymous, as_user, checkpoint, count_writes_containing, day, fill_in_path,
-  kill, move_clock, power_loss, run_command, served_routes, start, stored_rows, wait,
+  kill, move_clock, power_loss, run_command, served_routes, set_disk_fault, start, stored_rows,
+  wait,
 }
 import server/two_worlds
 import ./answers { PassTerms }
@@ -742,6 +743,9 @@ fn App.send(edit self, days: Str?) -> Reply {
 fn App.check_in(edit self) -> Reply { @send(none) }
 fn App.ask(edit self, days: Int) -> Reply { @send("{days}") }
 
+// This forgets the new ticket, so several tasks can call it.
+fn App.ask_once(take self, days: Int) -> Reply { @ask(days) }
+
 // Gives the scene two computers of the license A-1, which was sold with one seat on 2027-01-10.
 fn with_computers(has_key: Bool = true, scene: fn(edit App, edit App)) {
   if has_key { Keys.put_private_key("PASS_KEY", :ed25519) }
@@ -1221,7 +1225,203 @@ test "the server agrees with a plain model of two licenses" (actions: Actions) {
   })
 }
 
+// ## A plain model of going offline
+// It has one license, whose computers have no part in common, and it counts in days.
+
+type FewDays = Int where 0 <= it <= 4
+
+type Outing =
+  | check_in(Small, FewDays)  // It asks for a pass unless that's 0.
+  | release(Small)
+  | end_hold(Small)
+  | next_day
+  | upgrade
+  | refund_upgrade
+  | crash
+
+type Outings = List<Outing> where it.size <= 30
+
+// A released machine has no computer, and is a hold until its day comes.
+data Place { id: Int, computer: Int?, offline_until: Int = 0 }
+
+data Line {
+  places: List<Place> = [],  // oldest first
+  activations: Int = 0,
+  today: Int = 0,
+  upgrades: List<Text>,
+  is_excused: Bool = false,      // A refund took seats away, or a hold was ended.
+  passes: List<PassTerms> = [],  // every one that was sent
+}
+
+fn Line.seats(self) -> Int { 1 + @upgrades.size }
+
+// Returns the model's day for a time in the reply, or none if that's null.
+fn Line.day_at(self, reply: Reply, path: Str) -> Int? {
+  moment = try json.decode<Moment?>(reply.json_at(path))
+  @today + (moment - Clock.now() + 1h).seconds().floor_div(86_400)
+}
+
+fn Line.check_in(edit self, client: TestClient, which: Int, days: Int) {
+  var app = App { client, hardware: computer("{which}") }
+  reply = if days == 0 { app.check_in() } else { app.ask(days) }
+  at = @places.find_where(place => place.computer == which) else @places.size
+  if at >= @seats() {
+    ends = @places.filter(place => place.computer is none).map(place => place.offline_until)
+    expect reply.text_at("error") == "no_free_seat" and not has_field(reply, "pass")
+    expect @day_at(reply, "held_until") == ends.min()
+    return
+  }
+
+  if at == @places.size {
+    @activations += 1
+    @places.push(Place { id: @activations, computer: which })
+  }
+
+  expect reply.int_at("machine") == @places[at].id
+  expect reply.int_at("machine_count") == @places.count(place => place.computer is not none)
+  if days == 0 { return }
+  @passes.push(pass_in(reply))
+  @places[at].offline_until = max(@places[at].offline_until, @today + days)
+}
+
+// Returns the place that a release or an ending is sent for, which may not allow it.
+fn Line.pick(self, index: Int) -> Size? {
+  if @places.is_empty() { none } else { index % @places.size }
+}
+
+fn Line.act(edit self, client: TestClient, outing: Outing, order: Str) {
+  match outing {
+    :check_in(which, days) => @check_in(client, which, days)
+    :release(index) => {
+      edit place = @places[@pick(index) else return]
+      status = if place.computer is none { 404 } else { 200 }
+      expect client.delete("/license/machines/{place.id}").status() == status
+      place.computer = none
+    }
+    :end_hold(index) => {
+      at = @pick(index) else return
+      is_hold = @places[at].computer is none
+      reply = shop().delete("/licenses/A-1/holds/{@places[at].id}")
+      expect reply.status() == if is_hold { 200 } else { 404 }
+      if not is_hold { return }
+      _ = @places.remove(at)
+      @is_excused = true
+    }
+    :next_day => {
+      move_clock(day)
+      @today += 1
+    }
+    :upgrade => {
+      expect upgrade("A-1", order, 1).status() == 201
+      @upgrades.push(order)
+    }
+    :refund_upgrade => {
+      expect refund(@upgrades.pop() else return).status() == 200
+      @is_excused = true
+    }
+    :crash => {
+      kill()
+      start([])
+    }
+  }
+
+  today = @today
+  @places.retain(place => place.computer is not none or today < place.offline_until)
+}
+
+fn Line.compare(self, shown: Reply) {
+  var machines = 0, holds = 0
+  for at, place in @places {
+    offline_until = if @today < place.offline_until { some(place.offline_until) } else { none }
+    if place.computer is none {
+      expect shown.int_at("holds.{holds}.machine") == place.id
+      expect @day_at(shown, "holds.{holds}.offline_until") == offline_until
+      holds += 1
+    } else {
+      expect shown.int_at("machines.{machines}.id") == place.id
+      expect shown.json_at("machines.{machines}.has_seat") == "{at < @seats()}"
+      expect @day_at(shown, "machines.{machines}.offline_until") == offline_until
+      machines += 1
+    }
+  }
+
+  expect shown.int_at("machines.size") == machines and shown.int_at("holds.size") == holds
+}
+
+// Returns how many machines may run the app, going only by what the server has sent.
+fn count_running(shown: Reply, passes: [PassTerms]) -> Int {
+  now = Clock.now()
+  var running = Set.of(passes.filter(pass => now < pass.expires_at).map(pass => pass.machine))
+  for at in 0..shown.int_at("machines.size") {
+    if shown.json_at("machines.{at}.has_seat") == "true" {
+      running.add(shown.int_at("machines.{at}.id"))
+    }
+  }
+
+  running.size
+}
+
+test "the server agrees with a plain model of holds, and going offline never gains a seat" (
+  outings: Outings,
+  head_start: Small,
+) {
+  with_computers(scene: (x, _) => {
+    // Drawn outings would seldom fill a license with passes by themselves.
+    var opening = List.filled(head_start, Outing.upgrade)
+    for which in 0..=head_start { opening.push(:check_in(which, 1 + which % 2)) }
+
+    var line = Line { upgrades: [] }
+    for number, outing in opening + outings {
+      line.act(x.client, outing, "order-{number}")
+      shown = shop().get("/licenses/A-1")
+      line.compare(shown)
+      expect line.is_excused or count_running(shown, line.passes) <= shown.int_at("seats")
+    }
+  })
+}
+
 // ## Failures and strangers
+
+test "whatever fails, a pass that was sent has been saved, and keeps its seat from another" {
+  with_computers(scene: (x, y) => {
+    _ = x.check_in()
+    (asked, _, _) = simulate(() => {
+      tasks.all(
+        () => x.ask_once(7),
+        () => x.client.delete("/license/machines/1"),
+        () => check_in(y.client, y.hardware),
+      )
+    })
+
+    if asked.end is not :status(200) { return }
+    pass = pass_in(asked)
+    power_loss()
+    start([])
+    _ = x.client.delete("/license/machines/{pass.machine}")
+    expect_no_seat(y.check_in(), pass.expires_at)
+  })
+}
+
+test "a pass that can't be saved isn't sent" {
+  with_computers(scene: (x, _) => {
+    set_disk_fault(:full)
+    refused = x.ask(7)
+    expect refused.status() == 507 and not has_field(refused, "pass")
+  })
+}
+
+test "of two unlike copies that ask at once as one machine, one gets a pass" {
+  with_computers(scene: (x, _) => {
+    // Each copy has a ticket of its own, and then replaces a different part.
+    var first = copy x, second = App { ..x, hardware: Hardware { ..x.hardware, network: "new" } }
+    _ = (first.check_in(), second.check_in())
+    first.hardware.disk = "new"
+    second.hardware.board = "new"
+    replies = simulate(only: [], () => tasks.all(() => first.ask_once(7), () => second.ask_once(7)))
+    given = [replies.0, replies.1].count(reply => reply.body.contains(`"pass":"`))
+    expect given == 1
+  })
+}
 
 test "whatever fails, what was acknowledged is kept, and a retry costs nothing more" {
   with_server(() => {
@@ -1286,22 +1486,26 @@ test "no sequence of requests breaks a rule" (seed: request_search.Seed) {
 fn use_license(bo: TestClient) {
   ticket = check_in(bo, computer("desk")).text_at("ticket")
   expect check_in(bo, computer("desk"), ticket).status() == 200
+  var desk = App { client: bo, hardware: computer("desk") }
+  expect pass_in(desk.ask(7)).machine == 1
   expect check_in(bo, computer("laptop")).status() == 409
   expect bo.delete("/license/machines/2").status() == 404
 }
 
 test "nobody else can tell what happens to a license, or that one was sold" {
   set_time_limit(120s)
-  secret = each("check-in", "release", "renewal", "upgrade", "refund", "key", "sale")
+  secret = each("check-in", "pass", "release", "renewal", "upgrade", "refund", "key", "sale")
   two_worlds.run(with_ample_rate, worlds => {
     (ann, bo) = (sell("ann", 2), sell("bo", 1))
-    _ = check_in(ann, computer("laptop"))
+    var laptop = App { client: ann, hardware: computer("laptop") }
+    _ = laptop.ask(7)
 
     // While the clock is behind, an id from the store counts everyone's changes.
     move_clock(-1h)
     owner = if secret == "sale" { shop() } else { ann }
     _ = worlds.secretly(owner, outsiders: [bo, anonymous()], () => match secret {
       "check-in" => check_in(ann, computer("desk"))
+      "pass" => laptop.ask(30)
       "release" => ann.delete("/license/machines/1")
       "renewal" => renew("ann", "again")
       "upgrade" => upgrade("ann", "more", 1)
