@@ -6,7 +6,7 @@ import ./hardware { Hardware }
 import ./passes { NoPass }
 import ./purchases { Kind }
 import ./releases { Catalog, Version }
-import ./state { License }
+import ./state { License, State }
 
 pub data LicenseAnswer {
   id: Text,
@@ -47,8 +47,8 @@ pub data PurchaseAnswer {
 
 pub PurchaseAnswer is Json { writes_null = true }
 
-pub fn describe(id: Str, license: License, catalog: Catalog, now: Moment) -> LicenseAnswer {
-  claim license.ledger.has_newest(catalog, result.newest_release)
+pub fn describe(id: Str, license: License, state: State, now: Moment) -> LicenseAnswer {
+  claim license.ledger.has_newest(state.releases, result.newest_release)
   claim result.seats == license.ledger.seats_paid_for()
   claim result.machines.size == license.fleet.machines.size
   claim every at, machine in result.machines {
@@ -60,7 +60,7 @@ pub fn describe(id: Str, license: License, catalog: Catalog, now: Moment) -> Lic
   seated = license.fleet.seated(license.usable_seats(now))
   LicenseAnswer {
     id,
-    newest_release: ledger.newest_release(catalog),
+    newest_release: ledger.newest_release(state.releases),
     updates_until: ledger.updates_until(),
     seats: ledger.seats(),
     machines: license.fleet.machines.map(machine => MachineAnswer {
@@ -69,7 +69,7 @@ pub fn describe(id: Str, license: License, catalog: Catalog, now: Moment) -> Lic
       has_seat: seated.any(each => each.id == machine.id),
       activated_at: machine.activated_at,
       last_seen_at: machine.last_seen_at,
-      offline_until: license.passes.offline_until(machine.id, now),
+      offline_until: state.offline_until(id, machine.id, now),
     }),
     holds: license.holds.in_force(now).map(hold => HoldAnswer {
       machine: hold.machine,
@@ -84,7 +84,7 @@ pub fn describe(id: Str, license: License, catalog: Catalog, now: Moment) -> Lic
       extra_seats: purchase.extra_seats,
       updates_from: purchase.updates?.starts,
       updates_until: purchase.updates?.ends,
-      newest_release: purchase.newest_release(catalog),
+      newest_release: purchase.newest_release(state.releases),
     }),
   }
 }

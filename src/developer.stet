@@ -57,16 +57,14 @@ fn sell(caller: Staff<Text>, request: Request, sale: Sale) -> Response {
 
     license = License(codec.hex(key.hash), Ledger(sale.order, sale.seats, tx.now))
     state.licenses.insert(sale.order, license)
-    Created(answers.describe(sale.order, license, state.releases, tx.now))
-      .respond()
-      .with_token("key", key)
+    Created(answers.describe(sale.order, license, state, tx.now)).respond().with_token("key", key)
   })
 }
 
 fn show(_: Staff<Text>, request: Request, id: Str) -> answers.LicenseAnswer {
   now = Clock.now()
   database.read(request, state => {
-    answers.describe(id, error.found(state.licenses.get(id)), state.releases, now)
+    answers.describe(id, error.found(state.licenses.get(id)), state, now)
   })
 }
 
@@ -78,7 +76,7 @@ fn replace_key(caller: Staff<Text>, request: Request, id: Str) -> Response {
     var license = error.found(state.licenses.get(id))
     license.replace_key(codec.hex(key.hash))
     state.licenses.put(id, license)
-    http.json_of(200, answers.describe(id, license, state.releases, tx.now)).with_token("key", key)
+    http.json_of(200, answers.describe(id, license, state, tx.now)).with_token("key", key)
   })
 }
 
@@ -86,9 +84,9 @@ fn replace_key(caller: Staff<Text>, request: Request, id: Str) -> Response {
 fn end_hold(caller: Staff<Text>, request: Request, id: Str, machine: Int) -> Response {
   database.write(request, caller, (state, tx) => {
     access.require_developer(tx.user_id)
-    licenses.change(edit state, id, tx.now, (license, catalog) => {
+    licenses.change(edit state, id, tx.now, (license, saved) => {
       license.holds.end(machine, tx.now)
-      http.json_of(200, answers.describe(id, license, catalog, tx.now))
+      http.json_of(200, answers.describe(id, license, saved, tx.now))
     })
   })
 }
@@ -132,11 +130,11 @@ fn add_purchase(
 ) -> Response {
   is_recorded = state.license_for_order(order) is not none
   is_refunded = state.early_refunds.has(order)
-  licenses.change(edit state, id, now, (license, catalog) => {
+  licenses.change(edit state, id, now, (license, saved) => {
     if is_recorded { fail Refusal.order_recorded }
     if is_refunded { fail Refusal.order_refunded }
     add(edit license.ledger)
-    Created(answers.describe(id, license, catalog, now)).respond()
+    Created(answers.describe(id, license, saved, now)).respond()
   })
 }
 
@@ -147,9 +145,9 @@ fn refund(caller: Staff<Text>, request: Request, order: Str) -> Response {
     tx.allow_when_full()
     id = state.license_for_order(order)
       else return refund_early(edit state, error.found(Order.of(order)), tx.now)
-    licenses.change(edit state, id, tx.now, (license, catalog) => {
-      license.ledger.refund(order, catalog, tx.now)
-      http.json_of(200, answers.describe(id, license, catalog, tx.now))
+    licenses.change(edit state, id, tx.now, (license, saved) => {
+      license.ledger.refund(order, saved.releases, tx.now)
+      http.json_of(200, answers.describe(id, license, saved, tx.now))
     })
   })
 }

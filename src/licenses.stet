@@ -3,7 +3,6 @@ import error
 import server/http { Response }
 import ./answers
 import ./refusals { Refusal }
-import ./releases { Catalog }
 import ./state { License, State }
 
 pub type Outcome<T> = made(T) | refused(Response)
@@ -15,11 +14,11 @@ pub fn try_change<T: Owned>(
   edit state: State,
   id: Str,
   now: Moment,
-  make_change: fn(edit License, Catalog) -> T fails Refusal | error.Error,
+  make_change: fn(edit License, State) -> T fails Refusal | error.Error,
 ) -> Outcome<T> {
   stored = error.found(state.licenses.get(id))
   var license = copy stored
-  made = make_change(edit license, state.releases) catch e {
+  made = make_change(edit license, state) catch e {
     newest_release = stored.ledger.newest_release(state.releases)
     return :refused(match e {
       Refusal(refusal) => {
@@ -46,7 +45,7 @@ pub fn change(
   edit state: State,
   id: Str,
   now: Moment,
-  make_change: fn(edit License, Catalog) -> Response fails Refusal | error.Error,
+  make_change: fn(edit License, State) -> Response fails Refusal | error.Error,
 ) -> Response {
   match try_change(edit state, id, now, make_change) {
     :made(response) | :refused(response) => response

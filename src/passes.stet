@@ -21,58 +21,52 @@ pub fn Pass.covers(self, other: Pass) -> Bool {
 pub type NoPass = not_offered | unlike_hardware | too_many_passes
 pub NoPass is Json
 
-// Of a machine's passes with the same labels, only the one that expires last is kept.
-pub type Passes { pub readonly by_machine: Map<Int, List<Pass>> = Map() }
-  claim every _, own in @by_machine {
-    own.size <= 10 and every one in own {
-      every other in own { are_similar(one.hardware, other.hardware) }
-    }
+// One machine's passes, some of which may have expired. Of those with the same labels, only the one
+// that expires last is kept.
+pub type Passes { pub readonly given: List<Pass> = [] }
+  claim @given.size <= 10
+  // allow(slow-guard): there are at most ten
+  claim every one in @given {
+    every other in @given { are_similar(one.hardware, other.hardware) }
   }
 
 pub Passes is store.Row
-pub Passes is Equal
 
 pub fn Passes.new() -> Passes { Passes {} }
 
-// Some of these may have expired.
-pub fn Passes.of(self, machine: Int) -> [Pass] {
-  own = @by_machine.get(machine) else return []
-  own
-}
-
-// Returns the latest expiry of that machine's unexpired passes.
-pub fn Passes.offline_until(self, machine: Int, now: Moment) -> Moment? {
+// Returns the latest expiry of the unexpired passes.
+pub fn Passes.offline_until(self, now: Moment) -> Moment? {
   claim if result is some(until) {
-    now < until and any pass in @of(machine) { pass.expires_at == until }
+    now < until and any pass in @given { pass.expires_at == until }
   }
 
-  claim every pass in @of(machine) {
+  claim every pass in @given {
     if now < pass.expires_at { result is some(until) and pass.expires_at <= until }
   }
 
-  @of(machine).filter(pass => pass.is_unexpired(now)).map(pass => pass.expires_at).max()
+  @given.filter(pass => pass.is_unexpired(now)).map(pass => pass.expires_at).max()
 }
 
-// Records the pass, or returns why that machine can't have it.
-pub fn Passes.add(edit self, machine: Int, take new: Pass, now: Moment) -> NoPass? {
+// Records the pass, or returns why the machine can't have it.
+pub fn Passes.add(edit self, take new: Pass, now: Moment) -> NoPass? {
   claim if result is none {
-    any pass in @of(machine) { pass.covers(new) }
+    any pass in @given { pass.covers(new) }
   } else {
-    identical(self, old self)
+    self == old self
   }
 
   // A computer is only turned down for what's still in use.
-  claim (result == :unlike_hardware) == any pass in (old self).of(machine) {
+  claim (result == :unlike_hardware) == any pass in old @given {
     now < pass.expires_at and not are_similar(pass.hardware, new.hardware)
   }
 
   claim if result is some(reason) and reason != :unlike_hardware {
-    reason == :too_many_passes and every pass in @of(machine) {
-      @of(machine).size == 10 and now < pass.expires_at and pass.hardware != new.hardware
+    reason == :too_many_passes and every pass in @given {
+      @given.size == 10 and now < pass.expires_at and pass.hardware != new.hardware
     }
   }
 
-  unexpired = @of(machine).filter(pass => pass.is_unexpired(now))
+  unexpired = @given.filter(pass => pass.is_unexpired(now))
   if unexpired.any(pass => not are_similar(pass.hardware, new.hardware)) { return :unlike_hardware }
   if unexpired.any(pass => pass.covers(new)) { return none }
 
@@ -84,8 +78,6 @@ pub fn Passes.add(edit self, machine: Int, take new: Pass, now: Moment) -> NoPas
   }
 
   own.push(new)
-  @by_machine[machine] = own
+  @given = own
   none
 }
-
-pub fn Passes.forget(edit self, machine: Int) { _ = @by_machine.swap_remove(machine) }

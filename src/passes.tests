@@ -3,18 +3,18 @@ const start = Moment.epoch()
 
 fn on_day(day: Int) -> Moment { start + 24h * day }
 
-fn Passes.ask(edit self, hardware: Hardware, today: Int, days: Days, machine: Int = 1) -> NoPass? {
-  @add(machine, Pass { hardware, expires_at: on_day(today + days) }, on_day(today))
+fn Passes.ask(edit self, hardware: Hardware, today: Int, days: Days) -> NoPass? {
+  @add(Pass { hardware, expires_at: on_day(today + days) }, on_day(today))
 }
 
 test "a shorter pass doesn't cut a longer one short, and each has expired at its very moment" {
   var passes = Passes()
   expect passes.ask(desk, 0, 14) is none and passes.ask(desk, 0, 1) is none
-  expect passes.offline_until(1, on_day(14) - 1ms) == on_day(14)
-  expect passes.offline_until(1, on_day(14)) is none and passes.offline_until(2, start) is none
+  expect passes.offline_until(on_day(14) - 1ms) == on_day(14)
+  expect passes.offline_until(on_day(14)) is none
 }
 
-test "unlike hardware is the first reason, and another machine's passes are no reason" {
+test "unlike hardware is the first reason, and an expired pass makes room" {
   var passes = Passes()
   for i in 0..10 {
     expect passes.ask(Hardware { ..desk, network: "{i}" }, 0, 1 + i) is none
@@ -22,7 +22,6 @@ test "unlike hardware is the first reason, and another machine's passes are no r
 
   other = Hardware { ..desk, board: "other", disk: "other" }
   expect passes.ask(other, 0, 1) == :unlike_hardware and passes.ask(desk, 0, 1) == :too_many_passes
-  expect passes.ask(other, 0, 1, machine: 2) is none
   expect passes.ask(desk, 1, 1) is none
 }
 
@@ -31,16 +30,16 @@ test "unlike hardware is the first reason, and another machine's passes are no r
 
 type Bit = Int where 0 <= it <= 1
 type Network = Int where 0 <= it < 12
-data Ask { machine: Bit, board: Bit, disk: Bit, network: Network, days: Days, days_later: Bit }
+data Ask { board: Bit, disk: Bit, network: Network, days: Days, days_later: Bit }
 type Asks = List<Ask> where it.size <= 40
 
 test "passes are given just as if all of them were kept" (asks: Asks, crowd: Network) {
   // Drawn labels would seldom come to ten sets by themselves.
   crowding = List.filled_by(crowd, network => {
-    Ask { machine: 0, board: 0, disk: 0, network, days: 5 + network, days_later: 0 }
+    Ask { board: 0, disk: 0, network, days: 5 + network, days_later: 0 }
   })
 
-  var passes = Passes(), given = List<(Int, Hardware, Int)>(), today = 0
+  var passes = Passes(), given = List<(Hardware, Int)>(), today = 0
   for ask in crowding + asks {
     today += ask.days_later
     hardware = Hardware {
@@ -51,8 +50,8 @@ test "passes are given just as if all of them were kept" (asks: Asks, crowd: Net
     }
 
     var labels = List<Hardware>()
-    for (machine, held, last_day) in given {
-      if machine == ask.machine and today < last_day { labels.push_unique(held) }
+    for (held, last_day) in given {
+      if today < last_day { labels.push_unique(held) }
     }
 
     reason: NoPass? = if labels.any(held => not are_similar(held, hardware)) {
@@ -63,11 +62,9 @@ test "passes are given just as if all of them were kept" (asks: Asks, crowd: Net
       none
     }
 
-    expect passes.ask(hardware, today, ask.days, ask.machine) == reason
-    if reason is none { given.push((ask.machine, hardware, today + ask.days)) }
-    for machine in 0..=1 {
-      ends = given.filter(each => each.0 == machine and today < each.2).map(each => on_day(each.2))
-      expect passes.offline_until(machine, on_day(today)) == ends.max()
-    }
+    expect passes.ask(hardware, today, ask.days) == reason
+    if reason is none { given.push((hardware, today + ask.days)) }
+    ends = given.filter(each => today < each.1).map(each => on_day(each.1))
+    expect passes.offline_until(on_day(today)) == ends.max()
   }
 }

@@ -2,6 +2,7 @@
 import error
 import server/http { Later, Request, Response }
 import ./licenses
+import ./passes { Passes }
 import ./replies { Admission, CheckIn }
 import ./state { License, State }
 
@@ -29,14 +30,16 @@ fn reply_to(edit state: State, id: Str, call: Call) -> Outcome {
   }
 }
 
-// Adding, changing or removing another license makes no difference to what a customer is told, even
-// in a refusal, or to what becomes of their own license.
+// Adding, changing or removing another license or its passes makes no difference to what a customer
+// is told, even in a refusal, or to what becomes of their own license.
 pub fn other_license_makes_no_difference(
   edit state: State,
   id: Str,
   call: Call,
   other_id: Str,
   other: License?,
+  other_machine: Int,
+  other_passes: Passes?,
 ) -> ProofOnly<Bool> fails nothing {
   claim result
 
@@ -46,6 +49,12 @@ pub fn other_license_makes_no_difference(
     state.licenses.put(other_id, license)
   } else {
     state.licenses.remove(other_id)
+  }
+
+  if other_passes is some(passes) {
+    state.passes.put((other_id, other_machine), passes)
+  } else {
+    state.passes.remove((other_id, other_machine))
   }
 
   // allow(lost-edit): this run is only made to be compared

@@ -7,13 +7,12 @@ import server/http { Later, Request, Response }
 import ./answers { CheckInAnswer, PassTerms }
 import ./licenses
 import ./machines { Report }
-import ./passes { Days, NoPass, Pass }
+import ./passes { Days, NoPass, Pass, Passes }
 import ./refusals { Refusal }
-import ./releases { Catalog }
-import ./state { License, State }
+import ./state { State }
 
 pub fn show(state: State, id: Str, now: Moment) -> answers.LicenseAnswer {
-  answers.describe(id, error.found(state.licenses.get(id)), state.releases, now)
+  answers.describe(id, error.found(state.licenses.get(id)), state, now)
 }
 
 // Recognition is only given the report, so asking for a pass can't affect it.
@@ -33,40 +32,40 @@ pub fn check_in(
   offers_passes: Bool,
   now: Moment,
 ) -> licenses.Outcome<Admission> {
-  licenses.try_change(edit state, id, now, (license, catalog) => {
+  outcome = licenses.try_change(edit state, id, now, (license, saved) => {
     if license.ledger.is_withdrawn() { fail Refusal.license_refunded }
-    admit(edit license, id, catalog, body.read(), ticket, offers_passes, now)
+    asked = body.read()
+    machine = license.check_in(asked.report.value, ticket, now)
+    (asked, answers.admit(machine, ticket, license, saved.releases))
   })
+
+  match take outcome {
+    :refused(response) => :refused(response)
+    :made((asked, answer)) => :made(add_pass(edit state, id, asked, answer, offers_passes, now))
+  }
 }
 
-fn admit(
-  edit license: License,
+// Saves the pass that an accepted check-in asked for, or else says why it gets none.
+fn add_pass(
+  edit state: State,
   id: Str,
-  catalog: Catalog,
   asked: CheckIn,
-  ticket: Str,
+  take answer: CheckInAnswer,
   offers_passes: Bool,
   now: Moment,
 ) -> Admission {
-  report = asked.report.value
-  machine = license.check_in(report, ticket, now)
-  var answer = answers.admit(machine, ticket, license, catalog)
   some(some(days)) = asked.offline_days else return Admission { answer }
-
-  pass = Pass { hardware: report.hardware, expires_at: now + 24h * days }
-  reason: NoPass? = if offers_passes {
-    license.passes.add(machine, pass, now)
-  } else {
-    :not_offered
-  }
-
+  pass = Pass { hardware: asked.report.value.hardware, expires_at: now + 24h * days }
+  var own = state.passes.get((id, answer.machine)) else Passes()
+  reason: NoPass? = if offers_passes { own.add(pass, now) } else { :not_offered }
   answer.pass = some(none)
   answer.no_pass = some(reason)
   if reason is not none { return Admission { answer } }
 
+  state.passes.put((id, answer.machine), own)
   terms = PassTerms {
     license: id,
-    machine,
+    machine: answer.machine,
     hardware: pass.hardware,
     newest_release: answer.newest_release,
     issued_at: now,
@@ -77,10 +76,14 @@ fn admit(
 }
 
 pub fn release(edit state: State, id: Str, machine: Int, now: Moment) -> Response {
-  licenses.change(edit state, id, now, (license, catalog) => {
-    license.release(machine, now)
-    http.json_of(200, answers.describe(id, license, catalog, now))
+  response = licenses.change(edit state, id, now, (license, saved) => {
+    license.release(machine, saved.offline_until(id, machine, now))
+    http.json_of(200, answers.describe(id, license, saved, now))
   })
+
+  // It's gone, whether or not it was there.
+  state.passes.remove((id, machine))
+  response
 }
 
 // Returns the library's usual response to a failure, with the newest release added. Each call of a

@@ -17,7 +17,6 @@ pub type License {
   pub readonly key_hash: Text,
   pub ledger: Ledger,
   pub fleet: Fleet,
-  pub passes: Passes = Passes(),
   pub holds: Holds = Holds(),
 }
 
@@ -45,14 +44,11 @@ pub fn License.check_in(edit self, report: Report, new_ticket: Str, now: Moment)
   machine
 }
 
-pub fn License.release(edit self, id: Int, now: Moment) {
+// `offline_until` is when that machine's passes expire, if it has any that haven't.
+pub fn License.release(edit self, id: Int, offline_until: Moment?) {
   name = @fleet.machines.first_where(machine => machine.id == id)?.name
   @fleet.release(id)
-  if @passes.offline_until(id, now) is some(offline_until) {
-    @holds.add(Hold { machine: id, name, offline_until })
-  }
-
-  @passes.forget(id)
+  if offline_until is some(until) { @holds.add(Hold { machine: id, name, offline_until: until }) }
 }
 
 pub data LicenseIndexes { key_hash: store.Index<Text>, order: store.Index<Text> }
@@ -75,6 +71,10 @@ pub type State {
 
   // These are kept by order. No license has any of those orders, or ever will.
   pub early_refunds: store.Table<Text, EarlyRefund> = store.Table(),
+
+  // These are kept by license and machine. Their labels could take a license's row past 1 MB, and
+  // the store can't compact its log while such a row keeps changing.
+  pub passes: store.Table<(Text, Int), Passes> = store.Table(),
 }
 
 pub State is store.Tables
@@ -83,6 +83,12 @@ pub State is store.Tables
 pub fn State.license_for_order(self, order: Str) -> Text? {
   (id, _) = try @licenses.find(it => it.order, order)
   id
+}
+
+// Returns the latest expiry of that machine's unexpired passes.
+pub fn State.offline_until(self, id: Str, machine: Int, now: Moment) -> Moment? {
+  own = try @passes.get((id, machine))
+  own.offline_until(now)
 }
 
 pub const database = saved_state.Database<State>.new()
@@ -96,7 +102,7 @@ pub State is saved_state.Stored {
 
   fn rules(before: State, after: State, edit tx: Tx) {
     // A new table won't compile until it's listed here.
-    State { releases, licenses, early_refunds } = after
+    State { releases, licenses, early_refunds, passes } = after
 
     releases_stay = releases.all_old_rows(before.releases, _ => false)
     kept_releases = tx.keeps_rule("a release is never removed or given another date", releases_stay)
@@ -136,24 +142,28 @@ pub State is saved_state.Stored {
     )
     proved require kept_purchases
 
-    fair_machines = licenses.all_changes(before.licenses, (_, was, license) => {
-      has_fair_machines(was, license else return false, tx.now)
+    fair_machines = licenses.all_changes(before.licenses, (id, was, changed) => {
+      license = changed else return false
+      has_fair_machines(was, license, tx.now) and has_fair_holds(was, license, id, before, tx.now)
     })
 
-    kept_machines =
-      tx.keeps_rule("machines change by one release, or one check-in with a seat", fair_machines)
+    kept_machines = tx.keeps_rule(
+      "machines change by one release, which holds any pass's seat, or one check-in with a seat",
+      fair_machines,
+    )
     proved require kept_machines
 
-    fair_offline = licenses.all_changes(before.licenses, (_, was, changed) => {
-      license = changed else return false
-      has_fair_passes(was, license, tx.now) and has_fair_holds(was, license, tx.now)
+    fair_passes = passes.all_changes(before.passes, (key, was, own) => {
+      access.license_of(tx.user_id) == key.0
+        and licenses.get(key.0) is some(license)
+        and has_fair_passes(was else Passes(), own else Passes(), license, key.1, tx.now)
     })
 
-    kept_offline = tx.keeps_rule(
-      "a pass is for a machine with a seat, and counts until it expires, as a hold once released",
-      fair_offline,
+    kept_passes = tx.keeps_rule(
+      "a pass is for its customer's machine with a seat, and is kept until it expires or is released",
+      fair_passes,
     )
-    proved require kept_offline
+    proved require kept_passes
 
     by_right = licenses.all_changes(before.licenses, (id, was, license) => {
       if is_developer {
@@ -200,7 +210,7 @@ fn has_fair_machines(old_license: License?, license: License, now: Moment) -> Bo
 
 fn is_developers_change(old_license: License?, license: License) -> Bool {
   was = old_license else return true
-  license.fleet == was.fleet and license.passes == was.passes
+  license.fleet == was.fleet
 }
 
 fn is_customers_change(was: License, license: License, now: Moment) -> Bool {

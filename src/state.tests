@@ -11,10 +11,12 @@ const now = Moment.epoch()
 
 const publishing_rule = "a release is the developer's, and dated now"
 const purchases_rule = "a purchase gives what was bought, until its own refund, which is final"
-const machines_rule = "machines change by one release, or one check-in with a seat"
 
-const offline_rule =
-  "a pass is for a machine with a seat, and counts until it expires, as a hold once released"
+const machines_rule =
+  "machines change by one release, which holds any pass's seat, or one check-in with a seat"
+
+const passes_rule =
+  "a pass is for its customer's machine with a seat, and is kept until it expires or is released"
 
 const rights_rule =
   "a change is to one license: its machines by its customer, or the rest by the developer"
@@ -193,81 +195,99 @@ fn pass_for(name: Str, lasts: Duration = 24h) -> Pass {
   Pass { hardware: computer(name), expires_at: now + lasts }
 }
 
-// Returns the name of the rule that this edit breaks, if any. The license has a hold for machine 1,
-// the machine 2 ("laptop") with a pass, and the machine 3 ("tablet") without one.
+fn give(edit state: State, machine: Int, pass: Pass) {
+  var own = state.passes.get(("ann", machine)) else Passes()
+  if own.add(pass, now) is not none { panic("the pass was refused") }
+  state.passes.put(("ann", machine), own)
+}
+
+// Returns the name of the rule that this edit breaks, if any. Ann has a hold for machine 1, the
+// machine 2 ("laptop") with a pass, and the machine 3 ("tablet") without one.
 fn broken_offline(
+  make_edit: fn(edit State),
+  seats: Seats = 3,
+  user: Str = "license:ann",
+  at: Moment = now,
+) -> Text? {
+  var before = State {}, license = License("a", Ledger("ann", seats, now))
+  license.fleet = with_machines(["desk", "laptop", "tablet"])
+  license.release(1, now + 24h) catch _ { panic("it's there") }
+  before.licenses.insert("ann", license)
+  give(edit before, 2, pass_for("laptop"))
+
+  var after = copy before, tx = saved_state.fake_tx(user, at)
+  make_edit(edit after)
+  saved_state.run_rules(before, after, edit tx)
+  tx.broken_rule.map(rule => "{rule.text()}")
+}
+
+fn broken_by_seating(
   make_edit: fn(edit License) fails Refusal,
   seats: Seats = 3,
   user: Str = "license:ann",
   at: Moment = now,
 ) -> Text? {
-  var license = License("a", Ledger("ann", seats, now))
-  license.fleet = with_machines(["desk", "laptop", "tablet"])
-  _ = (license.passes.add(1, pass_for("desk"), now), license.passes.add(2, pass_for("laptop"), now))
-  license.release(1, now) catch _ { panic("it's there") }
-
-  var before = State {}
-  before.licenses.insert("ann", license)
-  var after = copy before, tx = saved_state.fake_tx(user, at)
-  _ = after.licenses.update("ann", make_edit) catch e { panic("the edit was refused: {e.name}") }
-  saved_state.run_rules(before, after, edit tx)
-  tx.broken_rule.map(rule => "{rule.text()}")
+  broken_offline(state => {
+    _ = state.licenses.update("ann", make_edit) catch e { panic("the edit was refused: {e.name}") }
+  }, seats, user, at)
 }
 
 test "no check-in gets a seat that's held" {
   (name, seats_needed) = each(("new", 4), ("tablet", 3), ("laptop", 2))
   (seats, rule) = each<(Int, Text?)>((seats_needed, none), (seats_needed - 1, some(machines_rule)))
   report = Report { hardware: computer(name) }
-  expect broken_offline(license => _ = license.fleet.check_in(report, "t", 100, now), seats) == rule
+  expect broken_by_seating(license => _ = license.fleet.check_in(report, "t", 100, now), seats)
+    == rule
 }
 
 test "a hold that has ended is forgotten by the change that uses its seat" {
   (report, later) = (Report { hardware: computer("new") }, now + 24h)
-  expect broken_offline(license => _ = license.check_in(report, "t", later), at: later) is none
-  expect broken_offline(license => _ = license.fleet.check_in(report, "t", 3, later), at: later)
+  expect broken_by_seating(license => _ = license.check_in(report, "t", later), at: later) is none
+  expect broken_by_seating(license => _ = license.fleet.check_in(report, "t", 3, later), at: later)
     == machines_rule
 }
 
 test "a new pass is for the labels of a machine with a seat, and for 30 days at most" {
   longest = pass_for("tablet", 24h * 30)
-  expect broken_offline(license => _ = license.passes.add(3, longest, now)) is none
-  expect broken_offline(license => _ = license.passes.add(3, longest, now), seats: 2)
-    == offline_rule
-  expect broken_offline(license => _ = license.passes.add(3, longest, now), user: "developer")
-    == rights_rule
+  expect broken_offline(state => give(edit state, 3, longest)) is none
+  expect broken_offline(state => give(edit state, 3, longest), seats: 2) == passes_rule
+  expect broken_offline(
+    state => give(edit state, 3, longest),
+    user: each("developer", "license:bo"),
+  ) == passes_rule
 
   (machine, pass) =
     each((3, pass_for("tablet", 24h * 30 + 1ms)), (3, pass_for("other")), (1, pass_for("desk")))
-  expect broken_offline(license => _ = license.passes.add(machine, pass, now)) == offline_rule
+  expect broken_offline(state => give(edit state, machine, pass)) == passes_rule
 }
 
-test "a pass counts until it expires, and leaves a hold for just that long" {
-  expect broken_offline(license => license.release(each(2, 3), now)) is none
-  expect broken_offline(license => license.fleet.release(2)) == offline_rule
-  expect broken_offline(license => license.passes.forget(2)) == offline_rule
-  expect broken_offline(license => license.passes.forget(2), at: now + 24h) is none
-
-  (machine, lasts) = each((2, 23h), (2, 25h), (3, 24h))
-  rule = broken_offline(license => {
-    license.fleet.release(machine)
-    license.holds.add(Hold { machine, name: none, offline_until: now + lasts })
+test "a pass is kept until it expires" {
+  expect broken_offline(state => state.passes.remove(("ann", 2))) == passes_rule
+  expect broken_offline(state => state.passes.remove(("ann", 2)), at: now + 24h) is none
+  shortened = broken_offline(state => {
+    state.passes.remove(("ann", 2))
+    give(edit state, 2, pass_for("laptop", 23h))
   })
 
-  expect rule == offline_rule
+  expect shortened == passes_rule
+}
+
+test "a release leaves a hold for just as long as the machine's passes" {
+  expect broken_by_seating(license => license.release(2, now + 24h)) is none
+  expect broken_by_seating(license => license.release(3, none)) is none
+  expect broken_by_seating(license => license.release(2, none)) == machines_rule
+
+  (machine, lasts) = each((2, 23h), (2, 25h), (3, 24h))
+  expect broken_by_seating(license => license.release(machine, now + lasts)) == machines_rule
 }
 
 test "only the developer ends a hold early" {
-  expect broken_offline(license => license.holds.end(1, now), user: "developer") is none
-  expect broken_offline(license => license.holds.end(1, now)) == rights_rule
+  expect broken_by_seating(license => license.holds.end(1, now), user: "developer") is none
+  expect broken_by_seating(license => license.holds.end(1, now)) == rights_rule
 }
 
-test "a license is sold with no pass and no hold" {
+test "a license is sold with no hold" {
   var sold = License("b", Ledger("bo", 1, now))
-  if each(false, true) {
-    _ = sold.passes.add(1, pass_for("desk"), now)
-  } else {
-    sold.holds.add(Hold { machine: 1, name: none, offline_until: now + 1h })
-  }
-
-  expect broken_by(state => state.licenses.insert("bo", sold)) == offline_rule
+  sold.holds.add(Hold { machine: 1, name: none, offline_until: now + 1h })
+  expect broken_by(state => state.licenses.insert("bo", sold)) == machines_rule
 }

@@ -8,10 +8,25 @@ import web
 
 const developer_token = "the-developers-long-token"
 
+// This is no secret, since its bytes just count from 0 to 31.
+const pass_key = """
+  [REDACTED]
+  """
+
 data Sold is Json { key: Text }
-data Admitted is Json { machine: Int, ticket: Text, machine_count: Int }
-data License is Json { newest_release: Text, seats: Int, machines: List<Machine> }
+data Admitted is Json { machine: Int, ticket: Text, machine_count: Int, pass: Text? }
+
+data License is Json {
+  newest_release: Text,
+  seats: Int,
+  machines: List<Machine>,
+  holds: List<Hold>,
+}
+
 data Machine is Json { id: Int }
+data Hold is Json { machine: Int }
 
 // Starts the server, and waits until it says that it's ready.
 fn start() -> exec.Child {
@@ -22,6 +37,7 @@ fn start() -> exec.Child {
     settings: [
       exec.EnvVar { name: "DEVELOPER_TOKEN", value: developer_token },
       exec.EnvVar { name: "CALLS_PER_SECOND", value: "1000" },
+      exec.EnvVar { name: "PASS_KEY", value: pass_key },
     ],
     overrides: exec.any_environment(),
   }
@@ -37,12 +53,26 @@ fn client(token: Text) -> web.Client {
 }
 
 // Each number of a computer is a different machine, and each of its disks another installation.
-fn check_in(customer: web.Client, computer: Int, disk: Int) -> Admitted {
+fn report(computer: Int, disk: Int) -> json.Writer {
   label = "{computer}".pad_start(128, 'x')
   var hardware = json.object().put("disk", "{computer}-{disk}".pad_start(128, 'x'))
   for part in ["board", "network", "cpu", "gpu", "memory"] { hardware = hardware.put(part, label) }
-  report = json.object().object("hardware", hardware).put("name", "💻".repeat(100))
-  customer.post_json<Admitted>("/license/check-ins", report.finish())
+  json.object().object("hardware", hardware).put("name", "💻".repeat(100))
+}
+
+fn check_in(customer: web.Client, computer: Int, disk: Int) -> Admitted {
+  customer.post_json<Admitted>("/license/check-ins", report(computer, disk).finish())
+}
+
+// Gets passes for ten disks. With its ticket, the computer adds no installation.
+fn get_passes(customer: web.Client, computer: Int) {
+  var ticket = check_in(customer, computer, 4).ticket
+  for disk in List.filled_by(9, i => 1000 + i) + [4] {
+    body = report(computer, disk).put("ticket", ticket).put("offline_days", 30).finish()
+    admitted = customer.post_json<Admitted>("/license/check-ins", body)
+    if admitted.pass is none { panic("a pass wasn't given") }
+    ticket = admitted.ticket
+  }
 }
 
 fn order(number: Int) -> Text { "{number}".pad_start(100, 'x') }
@@ -80,9 +110,15 @@ fn main() {
 
   Console.print("a check-in on the largest license takes {(Clock.monotonic() - began) / 100}")
 
+  asking_began = Clock.monotonic()
+  for computer in 0..100 { get_passes(customer, computer) }
+  Console.print("one that asks for a pass takes {(Clock.monotonic() - asking_began) / 1100}")
+
   _ = shop.post("/orders/{order(2)}/refund", :empty)
   early_refund = shop.post("/orders/{order(200)}/refund", :empty).body
-  _ = customer.request("/license/machines/1", web.Request { method: "DELETE" })
+  delete = web.Request { method: "DELETE" }
+  for machine in 1..=2 { _ = customer.request("/license/machines/{machine}", delete) }
+  _ = shop.request("/licenses/{id}/holds/2", delete)
   rekeyed = client(shop.post_json<Sold>("/licenses/{id}/key", "\{}").key)
   before = shop.get("/licenses/{id}").body
 
@@ -94,7 +130,10 @@ fn main() {
   }
 
   license = json.decode<License>(before)
-  if license.newest_release != "1.0.1999" or license.seats != 100 or license.machines.size != 99 {
+  if license.newest_release != "1.0.1999"
+      or license.seats != 100
+      or license.machines.size != 98
+      or license.holds != [Hold { machine: 1 }] {
     panic("the license is wrong")
   }
 
