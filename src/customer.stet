@@ -3,12 +3,14 @@ import codec
 import settings
 import server/http { Later, Request, Response, SignedIn }
 import server/rules
+import server/saved_state
 import server/verbs { Verbs }
 import ./access
 import ./answers
-import ./replies { CheckIn }
+import ./licenses { Outcome }
+import ./replies { Admission, CheckIn }
 import ./signing { Signer }
-import ./state { database }
+import ./state { database, State }
 
 pub fn add_routes(edit router: http.Router<Text>) {
   router.read("GET /license", show)
@@ -25,6 +27,13 @@ fn show(caller: SignedIn<Text>, request: Request) -> answers.LicenseAnswer {
 // A check-in is safe to repeat, so it ignores an idempotency key. With one, two copies could be
 // sent a stored answer, and never be counted.
 fn check_in(caller: SignedIn<Text>, body: Later<CheckIn>) -> Response {
+  // Only a pass that a saved change returned is signed.
+  claim before Signer.sign(_, terms) {
+    any saved_state.Database<State>.change<Outcome<Admission>>(_, _) returned saved {
+      saved is :made(admission) and admission.pass == terms
+    }
+  }
+
   // An id from the store would show how many the other licenses had been given.
   ticket = codec.hex(Random.bytes(16))
   signer = settings.Given<Signer>.get()

@@ -84,10 +84,7 @@ fn replace_key(caller: Staff<Text>, request: Request, id: Str) -> Response {
 fn end_hold(caller: Staff<Text>, request: Request, id: Str, machine: Int) -> Response {
   database.write(request, caller, (state, tx) => {
     access.require_developer(tx.user_id)
-    licenses.change(edit state, id, tx.now, (license, saved) => {
-      license.holds.end(machine, tx.now)
-      http.json_of(200, answers.describe(id, license, saved, tx.now))
-    })
+    licenses.change(edit state, id, tx.now, (license, _) => license.holds.end(machine, tx.now))
   })
 }
 
@@ -130,11 +127,10 @@ fn add_purchase(
 ) -> Response {
   is_recorded = state.license_for_order(order) is not none
   is_refunded = state.early_refunds.has(order)
-  licenses.change(edit state, id, now, (license, saved) => {
+  licenses.change(edit state, id, now, status: 201, (license, _) => {
     if is_recorded { fail Refusal.order_recorded }
     if is_refunded { fail Refusal.order_refunded }
     add(edit license.ledger)
-    Created(answers.describe(id, license, saved, now)).respond()
   })
 }
 
@@ -145,9 +141,8 @@ fn refund(caller: Staff<Text>, request: Request, order: Str) -> Response {
     tx.allow_when_full()
     id = state.license_for_order(order)
       else return refund_early(edit state, error.found(Order.of(order)), tx.now)
-    licenses.change(edit state, id, tx.now, (license, saved) => {
-      license.ledger.refund(order, saved.releases, tx.now)
-      http.json_of(200, answers.describe(id, license, saved, tx.now))
+    licenses.change(edit state, id, tx.now, (license, catalog) => {
+      license.ledger.refund(order, catalog, tx.now)
     })
   })
 }

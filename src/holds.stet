@@ -20,6 +20,14 @@ pub fn Holds.in_force(self, now: Moment) -> List<Hold> {
 }
 
 pub fn Holds.earliest_end(self, now: Moment) -> Moment? {
+  claim if result is some(end) {
+    now < end and any hold in @recorded { hold.offline_until == end }
+  }
+
+  claim every hold in @recorded {
+    if now < hold.offline_until { result is some(end) and end <= hold.offline_until }
+  }
+
   @recorded.filter(hold => hold.is_in_force(now)).map(hold => hold.offline_until).min()
 }
 
@@ -45,6 +53,8 @@ pub fn Holds.seats_left(self, fleet: Fleet, seats: Size, now: Moment) -> Size {
 }
 
 pub fn Holds.count_ahead_of(self, machine: Int, now: Moment) -> Size {
+  claim result <= @recorded.count(hold => now < hold.offline_until)
+
   @recorded.count(hold => now < hold.offline_until and hold.machine < machine)
 }
 
@@ -60,5 +70,12 @@ pub fn Holds.end(edit self, machine: Int, now: Moment) {
 }
 
 pub fn Holds.forget_ended(edit self, now: Moment) {
+  claim every hold in @recorded { (old @recorded).has(hold) }
+  claim every hold in old @recorded { hold.offline_until <= now or @recorded.has(hold) }
+  claim @recorded.size == (old @recorded).count(hold => now < hold.offline_until)
+  claim every id: Int {
+    @count_ahead_of(id, now) == (old self).count_ahead_of(id, now)
+  }
+
   @recorded.retain(hold => hold.is_in_force(now))
 }

@@ -3,6 +3,7 @@ import error
 import server/http { Response }
 import ./answers
 import ./refusals { Refusal }
+import ./releases { Catalog }
 import ./state { License, State }
 
 pub type Outcome<T> = made(T) | refused(Response)
@@ -14,11 +15,11 @@ pub fn try_change<T: Owned>(
   edit state: State,
   id: Str,
   now: Moment,
-  make_change: fn(edit License, State) -> T fails Refusal | error.Error,
+  make_change: fn(edit License, Catalog) -> T fails Refusal | error.Error,
 ) -> Outcome<T> {
   stored = error.found(state.licenses.get(id))
   var license = copy stored
-  made = make_change(edit license, state) catch e {
+  made = make_change(edit license, state.releases) catch e {
     newest_release = stored.ledger.newest_release(state.releases)
     return :refused(match e {
       Refusal(refusal) => {
@@ -40,14 +41,14 @@ pub fn try_change<T: Owned>(
   :made(made)
 }
 
-// The same, for a change whose result is its response.
+// The same, for a change that's answered with the license.
 pub fn change(
   edit state: State,
   id: Str,
   now: Moment,
-  make_change: fn(edit License, State) -> Response fails Refusal | error.Error,
+  status: u16 = 200,
+  make_change: fn(edit License, Catalog) fails Refusal,
 ) -> Response {
-  match try_change(edit state, id, now, make_change) {
-    :made(response) | :refused(response) => response
-  }
+  if try_change(edit state, id, now, make_change) is :refused(response) { return response }
+  http.json_of(status, answers.describe(id, error.found(state.licenses.get(id)), state, now))
 }

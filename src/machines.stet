@@ -133,7 +133,7 @@ pub fn Fleet.check_in(edit self, report: Report, new_ticket: Str, seats: Size, n
 
   // Whoever is let in has a seat, and can be followed from here.
   claim if succeeds {
-    any machine in @seated(seats) { machine.id == result }
+    any machine in @seated(seats) { machine.id == result and machine.hardware == report.hardware }
   }
 
   claim if succeeds and (old self).is_unused(new_ticket) {

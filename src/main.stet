@@ -1,5 +1,6 @@
 // A licensing service. NOTES.md lists what must always hold, and README.md says what checks it.
 import cores
+import keys { Keys }
 import settings
 import system
 import server/config
@@ -13,7 +14,7 @@ import ./holds { Holds }
 import ./machines { Fleet }
 import ./privacy
 import ./purchases { Ledger }
-import ./signing
+import ./signing { Signer }
 import ./state { database, License }
 
 // The store's rules can't tell which route made a change, so these say which may take something
@@ -23,6 +24,10 @@ claim never uses Fleet.release except [customer.release]
 claim never uses Holds.end except [developer.end_hold]
 claim never uses License.replace_key except [developer.replace_key]
 claim never uses License.new except [developer.sell]
+
+// So that every pass goes through the check-in's claims.
+claim never uses Signer.sign except [customer.check_in]
+claim never uses Keys.sign_with except [Signer.sign, signing.from_settings]
 
 fn add_routes(edit router: http.Router<Text>) {
   claim before http.Router.adds(_, route, _) {

@@ -1,21 +1,24 @@
 // How one change may alter passes and holds, which the store asks of every route.
 part of state
 
-// Whether a machine keeps its unexpired passes while it's there, and any new one is fair. `license`
-// is as the change left it.
+// Whether a machine keeps its unexpired passes while it's there, and any new one is for at most 30
+// days on the labels that it has a seat with. `license` is as the change left it.
 fn has_fair_passes(was: Passes, own: Passes, license: License, id: Int, now: Moment) -> Bool {
   keeps_passes = was.given.all(pass => {
     pass.expires_at <= now or own.given.any(kept => kept.covers(pass))
   })
 
-  (keeps_passes or not license.has_machine(id))
-    and own.given.all(pass => was.given.has(pass) or license.may_give(id, pass, now))
+  (keeps_passes or not license.has_machine(id)) and own.given.all(pass => {
+    was.given.has(pass)
+      or (pass.expires_at <= now + 24h * 30 and license.has_seat_for(id, pass.hardware, now))
+  })
 }
 
-// Whether that machine has a seat and the pass's labels, and the pass is for 30 days at most.
-fn License.may_give(self, id: Int, pass: Pass, now: Moment) -> Bool {
-  pass.expires_at <= now + 24h * 30 and @fleet.seated(@usable_seats(now))
-    .any(machine => { machine.id == id and machine.hardware == pass.hardware })
+// Whether that machine has these labels, and fewer machines and holds ahead of it than seats.
+pub fn License.has_seat_for(self, id: Int, hardware: Hardware, now: Moment) -> Bool {
+  at = @fleet.machines.find_where(machine => machine.id == id) else return false
+  @fleet.machines[at].hardware == hardware
+    and at + @holds.count_ahead_of(id, now) < @ledger.seats_paid_for()
 }
 
 // Whether each machine that has gone leaves a hold until its passes expire, and no other is added.

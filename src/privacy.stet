@@ -1,64 +1,135 @@
 // Proves that a customer learns nothing about another license. Nothing calls this code.
+//
+// Each proof makes a call twice, and the second time another license and its passes have been
+// added, changed or removed. That makes no difference to what the customer is told, even in a
+// refusal, or to what becomes of their own license. Add one for each new function of replies.stet,
+// since a single proof of them all is too large.
 import error
 import server/http { Later, Request, Response }
+import ./answers { LicenseAnswer }
 import ./licenses
 import ./passes { Passes }
 import ./replies { Admission, CheckIn }
 import ./state { License, State }
 
-// Each way in which a customer is answered. Add a case for each new function of replies.stet.
-pub type Call =
-  | show(now: Moment)
-  | check_in(body: Later<CheckIn>, ticket: Text, offers_passes: Bool, now: Moment)
-  | release(machine: Int, now: Moment)
-  | refuse(request: Request, failure: error.Error)
+pub data Other { id: Text, license: License?, machine: Int, passes: Passes? }
 
-type Outcome = replied(Response) | checked_in(licenses.Outcome<Admission>) | failed(error.Error)
+fn Other.put_in(self, edit state: State) {
+  if @license is some(license) {
+    state.licenses.put(@id, license)
+  } else {
+    state.licenses.remove(@id)
+  }
 
-fn outcome_of(edit state: State, id: Str, call: Call) -> (Outcome, License?) {
-  outcome = reply_to(edit state, id, call) catch failure { :failed(failure) }
-  (outcome, state.licenses.get(id))
+  key = (@id, @machine)
+  if @passes is some(passes) { state.passes.put(key, passes) } else { state.passes.remove(key) }
 }
 
-fn reply_to(edit state: State, id: Str, call: Call) -> Outcome {
-  match call {
-    :show(now) => :replied(http.json_of(200, replies.show(state, id, now)))
-    :check_in(body, ticket, offers_passes, now) =>
-      :checked_in(replies.check_in(edit state, id, body, ticket, offers_passes, now))
-    :release(machine, now) => :replied(replies.release(edit state, id, machine, now))
-    :refuse(request, failure) => :replied(replies.refuse(state, id, request, failure))
+type Outcome<T> = replied(T) | failed(error.Error)
+
+spec fn agree_on(id: Str, one: State, other: State) -> Bool {
+  identical(one.licenses.row(id), other.licenses.row(id)) and every machine: Int {
+    identical(one.passes.row((id, machine)), other.passes.row((id, machine)))
   }
 }
 
-// Adding, changing or removing another license or its passes makes no difference to what a customer
-// is told, even in a refusal, or to what becomes of their own license.
-pub fn other_license_makes_no_difference(
+fn shown(state: State, id: Str, now: Moment) -> Outcome<LicenseAnswer> {
+  :replied(replies.show(state, id, now) catch failure { return :failed(failure) })
+}
+
+pub fn showing_is_private(edit state: State, id: Str, other: Other, now: Moment) -> ProofOnly<Bool>
+    fails nothing {
+  claim result
+
+  if other.id == id { return proof_only(true) }
+  before = shown(state, id, now)
+  other.put_in(edit state)
+  proof_only(identical(before, shown(state, id, now)))
+}
+
+pub fn refusing_is_private(
   edit state: State,
   id: Str,
-  call: Call,
-  other_id: Str,
-  other: License?,
-  other_machine: Int,
-  other_passes: Passes?,
+  other: Other,
+  request: Request,
+  failure: error.Error,
 ) -> ProofOnly<Bool> fails nothing {
   claim result
 
-  if other_id == id { return proof_only(true) }
-  var unchanged = copy state
-  if other is some(license) {
-    state.licenses.put(other_id, license)
-  } else {
-    state.licenses.remove(other_id)
-  }
+  if other.id == id { return proof_only(true) }
+  before = replies.refuse(state, id, request, failure)
+  other.put_in(edit state)
+  after = replies.refuse(state, id, request, failure)
+  proof_only(identical(before, after))
+}
 
-  if other_passes is some(passes) {
-    state.passes.put((other_id, other_machine), passes)
-  } else {
-    state.passes.remove((other_id, other_machine))
-  }
+fn released(edit state: State, id: Str, machine: Int, now: Moment) -> Outcome<Response> {
+  :replied(replies.release(edit state, id, machine, now) catch failure { return :failed(failure) })
+}
+
+pub fn releasing_is_private(
+  edit state: State,
+  id: Str,
+  other: Other,
+  machine: Int,
+  now: Moment,
+) -> ProofOnly<Bool> fails nothing {
+  claim result
+
+  if other.id == id { return proof_only(true) }
+  var unchanged = copy state
+  other.put_in(edit state)
 
   // allow(lost-edit): this run is only made to be compared
-  before = outcome_of(edit unchanged, id, call)
-  after = outcome_of(edit state, id, call)
-  proof_only(identical(before, after))
+  before = released(edit unchanged, id, machine, now)
+  after = released(edit state, id, machine, now)
+  prove identical(state.licenses.row(id), unchanged.licenses.row(id))
+  prove agree_on(id, state, unchanged)
+  proof_only(identical(before, after) and agree_on(id, state, unchanged))
+}
+
+pub data Visit { body: Later<CheckIn>, ticket: Text, offers_passes: Bool, now: Moment }
+
+fn checked_in(edit state: State, id: Str, visit: Visit) -> Outcome<licenses.Outcome<Admission>> {
+  outcome = replies.check_in(
+    edit state,
+    id,
+    visit.body,
+    visit.ticket,
+    visit.offers_passes,
+    visit.now,
+  ) catch failure {
+    return :failed(failure)
+  }
+
+  :replied(outcome)
+}
+
+pub fn checking_in_is_private(
+  edit state: State,
+  id: Str,
+  other: Other,
+  visit: Visit,
+) -> ProofOnly<Bool> fails nothing {
+  claim result
+
+  if other.id == id { return proof_only(true) }
+  var unchanged = copy state
+  other.put_in(edit state)
+
+  // allow(lost-edit): this run is only made to be compared
+  before = checked_in(edit unchanged, id, visit)
+  after = checked_in(edit state, id, visit)
+  prove identical(state.licenses.row(id), unchanged.licenses.row(id))
+  prove agree_on(id, state, unchanged)
+  prove (before is :failed(_)) == (after is :failed(_))
+  prove if before is :failed(_) { identical(before, after) }
+  prove (before is :replied(:made(_))) == (after is :replied(:made(_)))
+  prove if before is :replied(:refused(_)) { identical(before, after) }
+  prove if before is :replied(:made(one)) and after is :replied(:made(two)) { one.pass == two.pass }
+  prove if before is :replied(:made(one)) and after is :replied(:made(two)) {
+    one.answer == two.answer
+  }
+
+  proof_only(identical(before, after) and agree_on(id, state, unchanged))
 }

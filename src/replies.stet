@@ -32,17 +32,41 @@ pub fn check_in(
   offers_passes: Bool,
   now: Moment,
 ) -> licenses.Outcome<Admission> {
-  outcome = licenses.try_change(edit state, id, now, (license, saved) => {
+  // A pass has been saved, and is for the labels that a machine with a seat has just sent.
+  claim if succeeds and result is :made(admission) and admission.pass is some(terms) {
+    offers_passes
+      and terms.license == id
+      and terms.machine == admission.answer.machine
+      and terms.newest_release == admission.answer.newest_release
+      and terms.issued_at == now
+      and has_saved(state, terms)
+      and allows(state, terms)
+  }
+
+  outcome = licenses.try_change(edit state, id, now, (license, catalog) => {
     if license.ledger.is_withdrawn() { fail Refusal.license_refunded }
     asked = body.read()
     machine = license.check_in(asked.report.value, ticket, now)
-    (asked, answers.admit(machine, ticket, license, saved.releases))
+    (asked, answers.admit(machine, ticket, license, catalog))
   })
 
   match take outcome {
     :refused(response) => :refused(response)
     :made((asked, answer)) => :made(add_pass(edit state, id, asked, answer, offers_passes, now))
   }
+}
+
+spec fn has_saved(state: State, terms: PassTerms) -> Bool {
+  state.passes.row((terms.license, terms.machine)) is some(own) and any pass in own.given {
+    pass.hardware == terms.hardware and pass.expires_at >= terms.expires_at
+  }
+}
+
+spec fn allows(state: State, terms: PassTerms) -> Bool {
+  terms.expires_at <= terms.issued_at + 24h * 30
+    and state.licenses.row(terms.license) is some(license)
+    and license.ledger.has_newest(state.releases, terms.newest_release)
+    and license.has_seat_for(terms.machine, terms.hardware, terms.issued_at)
 }
 
 // Saves the pass that an accepted check-in asked for, or else says why it gets none.
@@ -76,12 +100,10 @@ fn add_pass(
 }
 
 pub fn release(edit state: State, id: Str, machine: Int, now: Moment) -> Response {
-  response = licenses.change(edit state, id, now, (license, saved) => {
-    license.release(machine, saved.offline_until(id, machine, now))
-    http.json_of(200, answers.describe(id, license, saved, now))
-  })
+  until = state.offline_until(id, machine, now)
+  response = licenses.change(edit state, id, now, (license, _) => license.release(machine, until))
 
-  // It's gone, whether or not it was there.
+  // If the release was refused, there's no such machine, and so nothing to remove.
   state.passes.remove((id, machine))
   response
 }

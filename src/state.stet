@@ -6,6 +6,7 @@ import error
 import server/saved_state { Tx }
 import server/store
 import ./access
+import ./hardware { Hardware }
 import ./holds { Hold, Holds }
 import ./machines { Fleet, Report }
 import ./passes { Pass, Passes }
@@ -36,7 +37,23 @@ pub fn License.usable_seats(self, now: Moment) -> Size {
 }
 
 pub fn License.check_in(edit self, report: Report, new_ticket: Str, now: Moment) -> Int {
+  claim if succeeds { @has_seat_for(result, report.hardware, now) }
+  claim if succeeds { is_customers_change(old self, self, now) }
+  claim if succeeds { has_fair_machines(old self, self, now) }
+  claim every hold in @holds.recorded { (old @holds.recorded).has(hold) }
+  claim every at, was in old @fleet.machines { @fleet.machines.get(at)?.id == was.id }
+
+  // Nobody is refused a seat while one is neither used nor held.
+  claim if fails :no_free_seat {
+    @fleet.machines.size + @holds.recorded.count(hold => now < hold.offline_until)
+      >= @ledger.seats_paid_for()
+  }
+
   machine = @fleet.check_in(report, new_ticket, @usable_seats(now), now)
+  spec at = @fleet.machines.find_where(each => each.id == machine) else 0
+  prove at < (old self).usable_seats(now) and @fleet.machines[at].id == machine
+  prove @fleet.machines[at].hardware == report.hardware
+  prove at + @holds.count_ahead_of(machine, now) < @ledger.seats_paid_for()
 
   // A hold that has ended is kept until its seat may be in use. So a clock that was ahead for a
   // while doesn't end it for good, and one that's set back doesn't take the seat back.
