@@ -72,7 +72,6 @@ pub fn Passes.add(edit self, take new: Pass, now: Moment) -> NoPass? {
 
   var own = unexpired.filter(pass => pass.hardware != new.hardware)
   if own.size >= max_label_sets { return :too_many_passes }
-  prove are_similar(new.hardware, new.hardware)
   prove every pass in own { are_similar(new.hardware, pass.hardware) } by {
     hardware.similarity_is_mutual(pass.hardware, new.hardware)
   }
