@@ -14,7 +14,7 @@ import server/scenarios {
 }
 import server/two_worlds
 import ./answers { PassTerms }
-import ./hardware { Hardware }
+import ./hardware { Hardware, are_similar }
 import ./machines { Report }
 
 const developer_token = "the-developers-long-token"
@@ -893,6 +893,41 @@ test "without PASS_KEY, passes aren't offered, and a release frees its seat at o
     expect x.client.get("/license").json_at("machines.0.offline_until") == "null"
     expect x.client.delete("/license/machines/1").json_at("holds") == "[]"
     expect y.check_in().int_at("machine") == 2
+  })
+}
+
+type Bit = Int where 0 <= it <= 1
+type Refits = List<(Small, Bit, Bit, Bit)> where it.size <= 16
+
+test "asking changes nobody's machine, and one machine's passes all resemble each other" (
+  refits: Refits,
+) {
+  with_computers(scene: (_, _) => {
+    clients = [sell("asks", 2), sell("never-asks", 2)]
+    var copies = List.filled(4, clients.map(client => App { client, hardware: computer("X") }))
+    var passes = List<PassTerms>()
+    for (which, board, disk, network) in refits {
+      for edit app in copies[which] {
+        app.hardware = Hardware {
+          ..app.hardware,
+          board: "{board}",
+          disk: "{disk}",
+          network: "{network}",
+        }
+      }
+
+      (asked, plain) = (copies[which][0].ask(30), copies[which][1].check_in())
+      expect asked.status() == plain.status()
+      if asked.status() != 200 { continue }
+      expect asked.int_at("machine") == plain.int_at("machine")
+      if asked.json_at("pass") == "null" { continue }
+      new = pass_in(asked)
+      expect passes.all(pass => {
+        pass.machine != new.machine or are_similar(pass.hardware, new.hardware)
+      })
+
+      passes.push(new)
+    }
   })
 }
 

@@ -104,6 +104,12 @@ pub fn State.license_for_order(self, order: Str) -> Text? {
 
 // Returns the latest expiry of that machine's unexpired passes.
 pub fn State.offline_until(self, id: Str, machine: Int, now: Moment) -> Moment? {
+  claim if @passes.row((id, machine)) is some(own) {
+    result == own.offline_until(now)
+  } else {
+    result is none
+  }
+
   own = try @passes.get((id, machine))
   own.offline_until(now)
 }
