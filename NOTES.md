@@ -59,8 +59,10 @@ means for the others under "Where passes fall short".
 - `offline_days: null` gets 400, like any other value that isn't 1 to 30.
 - An answer has `pass` and `no_pass` only if its check-in asked, and then one of them is null.
 - A pass's `hardware` leaves out a part that was sent as null.
-- A pass counts from when it's saved, even if its answer is lost. A shorter one never cuts an earlier
-  one short.
+- A pass counts from when it's saved, even if its answer is lost. A shorter one never cuts an
+  earlier one short.
+- A hold that has ended comes back if the clock is set back, unless its seat may have been used
+  since.
 - `held_until` is the earliest end of any hold, even one that has no seat, so a seat may not be free
   by then.
 - Ending a hold that isn't there, or has ended by itself, gets 404 `no_such_hold`.

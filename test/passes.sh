@@ -17,12 +17,18 @@ fail() {
   exit 1
 }
 
-openssl genpkey -algorithm ed25519 -out good.pem
+# Prints the README's block of commands that has this text, aimed at this test's server.
+readme() {
+  awk -v RS= -v text="$1" '/^    / && index($0, text)' "$(dirname "$0")/../README.md" |
+    sed "s|127.0.0.1:8080|$URL|"
+}
+
+eval "$(readme genpkey)"
 openssl genpkey -algorithm rsa -out rsa.pem 2>/dev/null
 openssl genpkey -algorithm x25519 -out x25519.pem
-openssl pkey -in good.pem -pubout -out public.pem
-openssl pkey -in good.pem -aes128 -passout pass:secret -out locked.pem
-head -c 70 good.pem >cut.pem
+cp pass-public.pem public.pem
+openssl pkey -in pass-key.pem -aes128 -passout pass:secret -out locked.pem
+head -c 70 pass-key.pem >cut.pem
 echo "not a key" >text.pem
 
 for bad in rsa x25519 public locked cut text; do
@@ -56,7 +62,17 @@ ask() {
     "$(jq -n --arg l "$1" '{hardware: {board: $l, disk: $l, cpu: $l, gpu: $l}, offline_days: 14}')"
 }
 
-restart "$(cat good.pem)"
+restart "$(cat pass-key.pem)"
+eval "$(readme 'shop=')" >/dev/null 2>&1
+eval "$(readme pkeyutl)" >verdict
+grep -q "Signature Verified Successfully" verdict || fail "the README's pass didn't verify"
+expect 'keys == ["expires_at", "hardware", "issued_at", "license", "machine", "newest_release"]' <pass.json
+
+sed 's/"machine":1/"machine":2/' pass.json >forged.json
+if openssl pkeyutl -verify -pubin -inkey public.pem -rawin -in forged.json -sigfile pass.sig >verdict; then
+  fail "a forged pass verified"
+fi
+
 key=$(call $DEVELOPER_TOKEN /licenses --json '{"order": "A-1", "seats": 1}' | jq -r .key)
 ask X | expect '.pass != null'
 until=$(call "$key" /license | jq '.machines[0].offline_until | strings')
@@ -67,3 +83,5 @@ ask X | expect '.machine == 1 and .pass == null and .no_pass == "not_offered"'
 call "$key" /license/machines/1 -X DELETE | expect ".holds[0].offline_until == $until"
 restart ""
 ask Y | expect ".error == \"no_free_seat\" and .held_until == $until"
+
+if grep -rqF "$(sed -n 2p pass-key.pem)" data log; then fail "the key was saved or logged"; fi
