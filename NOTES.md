@@ -1,9 +1,7 @@
 # Notes
 
 ## Open questions
-- May a clone borrow a machine whose computer is offline with a pass? Today it may, since asking
-  never affects which machine a computer is. It gets no pass unless it resembles that computer, but
-  it runs while it's online, so two computers can use that seat until the pass expires.
+None.
 
 ## What must always hold
 1. Replacing one part of my computer never uses up another activation.
@@ -25,6 +23,9 @@
 11. Any two unexpired passes of one machine resemble each other.
 12. Asking for a pass never affects which machine a computer is, or whether it's accepted.
 13. `PASS_KEY` is never stored or shown.
+14. A machine that isn't idle never loses its seat to another computer's check-in, and no machine
+    does while that computer could get in without it.
+15. A check-in that's refused removes no machine.
 
 README.md gives the limits of the first two under "Where recognition falls short", and what a pass
 means for the others under "Where passes fall short".
@@ -43,7 +44,7 @@ means for the others under "Where passes fall short".
 - A license with no unrefunded update period has no seats, and can't be renewed or upgraded.
 - If a refund leaves more machines and holds than seats, the oldest keep theirs. The other machines
   show `has_seat: false`, and are refused until an older one is released without a hold, an older
-  hold ends, or a seat is bought.
+  hold ends, or a seat is bought. The first in line also gets in if an idle one makes way for it.
 - Machines can still be activated after the updates have ended.
 - There's no limit on releasing machines. A released computer that checks in again is an unknown
   copy, and never gets its number back. If it resembles another machine, as a clone does, it shares
@@ -56,6 +57,13 @@ means for the others under "Where passes fall short".
   machine's last one. A copy that needs a machine of its own borrows such a machine, even if it's
   a clone of an unrelated one, and has to leave if that machine's computer comes back.
 - Without a ticket, labels that a machine has since changed too much from are another computer.
+- An idle machine with an unexpired pass doesn't make way, since its seat would stay held (rule 9).
+  The next idle one goes instead.
+- Only a machine that has a seat makes way. It may be the one that a noticed clone was sharing, and
+  that clone is still told apart from the others that it has run alongside.
+- A machine that made way is like one that was released, so its computer may share a machine that it
+  resembles, or replace an idle one in its turn.
+- Only an accepted check-in keeps a machine from going idle, and that of any copy on it will do.
 - `offline_days: null` gets 400, like any other value that isn't 1 to 30.
 - An answer has `pass` and `no_pass` only if its check-in asked, and then one of them is null.
 - A pass's `hardware` leaves out a part that was sent as null.
@@ -72,7 +80,7 @@ means for the others under "Where passes fall short".
   left.
 - A license has at most 100 seats, 200 purchases and 1,000 installations, and past 500 it only takes
   more for a machine that has fewer than five. A check-in that has neither a known ticket nor known
-  labels adds an installation, and releasing a machine removes its own.
+  labels adds an installation, and a machine that's released or makes way takes its own along.
 - Any call with a valid key counts toward its rate, even to a wrong path, except for /healthz and
   one that's over the rate. A key that replaces another starts with a whole burst.
 - Whatever the rate, a license or the developer may have 100 calls open at once, and more get 429.
