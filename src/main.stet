@@ -11,6 +11,7 @@ import ./arrivals
 import ./customer
 import ./developer
 import ./holds { Holds }
+import ./idle
 import ./machines { Fleet }
 import ./privacy
 import ./purchases { Ledger }
@@ -45,6 +46,7 @@ fn main() {
   port = settings.port("PORT") else 8080
   developer_token = access.developer_token()
   signer = signing.from_settings()
+  idle_limit = idle.from_settings()
   calls_per_second = settings.int("CALLS_PER_SECOND", min: 1) else 20
   http_config = http.Config {
     max_body: 65_536,
@@ -54,7 +56,9 @@ fn main() {
 
   // Check the settings first, since opening the data may upgrade it, and that can't be undone.
   http_config.validate(host)
-  with saved_state.Store = database.open(), settings.Given = settings.give(signer) {
+  with saved_state.Store = database.open(),
+      settings.Given = settings.give(signer),
+      settings.Given = settings.give(idle_limit) {
     cores.each(config.core_count(port), _ => {
       http.serve(
         host,

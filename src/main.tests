@@ -1059,6 +1059,16 @@ test "a PASS_KEY of another kind stops the service from starting, and is named" 
   })
 }
 
+// ## Idle machines
+
+test "a bad IDLE_DAYS stops the service from starting, and is named" {
+  setting = "IDLE_DAYS=" + each("0", "366", "1.5", "soon", "-1", " ")
+  scenarios.run(main, autostart: false, settings: [setting], () => {
+    ended = run_command("")
+    expect ended.exit_code == 2 and ended.stderr.contains("IDLE_DAYS")
+  })
+}
+
 // ## A plain model
 // The proofs stop short of the routes' inputs and the JSON that they send, so this compares those
 // with the rules as NOTES.md gives them. Its computers have no part in common.
