@@ -3,6 +3,7 @@
 import json { Json }
 import server/http
 import ./hardware { Hardware }
+import ./idle { Seating }
 import ./passes { NoPass }
 import ./purchases { Kind }
 import ./releases { Catalog, Version }
@@ -96,6 +97,7 @@ pub data CheckInAnswer {
   updates_until: Moment?,
   seats: Int,
   machine_count: Int,
+  replaced_machine: Int?,
 
   // These are left out unless a pass was asked for.
   pass: Text?? = none,
@@ -116,17 +118,18 @@ pub data PassTerms {
 
 pub PassTerms is Json { writes_null = true }
 
-pub fn admit(machine: Int, ticket: Str, license: License, catalog: Catalog) -> CheckInAnswer {
+pub fn admit(seating: Seating, ticket: Str, license: License, catalog: Catalog) -> CheckInAnswer {
   claim license.ledger.has_newest(catalog, result.newest_release)
   claim result.seats == license.ledger.seats_paid_for()
 
   CheckInAnswer {
-    machine,
+    machine: seating.machine,
     ticket,
     newest_release: license.ledger.newest_release(catalog),
     updates_until: license.ledger.updates_until(),
     seats: license.ledger.seats(),
     machine_count: license.fleet.machines.size,
+    replaced_machine: seating.replaced,
   }
 }
 

@@ -7,6 +7,7 @@ import server/saved_state
 import server/verbs { Verbs }
 import ./access
 import ./answers
+import ./idle { IdleLimit }
 import ./licenses { Outcome }
 import ./replies { Admission, CheckIn }
 import ./signing { Signer }
@@ -38,11 +39,12 @@ fn check_in(caller: SignedIn<Text>, body: Later<CheckIn>) -> Response {
   ticket = codec.hex(Random.bytes(16))
   signer = settings.Given<Signer>.get()
   offers_passes = signer.has_key()
+  idle_limit = settings.Given<IdleLimit>.get()
 
   // Unlike `write`, this can return a pass, which is only signed once it has been saved.
   outcome = database.change(caller, (state, tx) => {
     id = access.own_license(tx.user_id)
-    replies.check_in(edit state, id, body, ticket, offers_passes, tx.now)
+    replies.check_in(edit state, id, body, ticket, offers_passes, idle_limit, tx.now)
   })
 
   match take outcome {

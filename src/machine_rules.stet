@@ -6,6 +6,14 @@ pub fn Fleet.follows(self, earlier: Fleet, seats: i128) -> Bool {
   @has_one_check_in(earlier, seats) or @has_one_release(earlier) or self == earlier
 }
 
+// Whether this is `earlier` without that machine, and then after one check-in. `seats_left` says
+// how many seats the remaining machines may use.
+pub fn Fleet.follows_without(self, earlier: Fleet, id: Int, seats_left: fn(Fleet) -> Size) -> Bool {
+  var rest = copy earlier
+  rest.machines.retain(machine => machine.id != id)
+  @has_one_check_in(rest, seats_left(rest))
+}
+
 fn Fleet.has_one_release(self, earlier: Fleet) -> Bool {
   @activations == earlier.activations and @turn == earlier.turn and earlier.machines.any(gone => {
     not @machines.any(machine => machine.id == gone.id)

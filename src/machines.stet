@@ -447,3 +447,11 @@ pub fn Fleet.release(edit self, id: Int) {
   @machines.retain(machine => machine.id != id)
   @installations.retain(each => each.machine != id)
 }
+
+// Removes a machine, so that this report can be checked in next. If the sender was on it, it stays
+// known until then, or a noticed clone would get a fresh start and could share another machine.
+pub fn Fleet.make_way(edit self, id: Int, report: Report) {
+  sender = @find_sender(report)
+  @machines.retain(machine => machine.id != id)
+  @installations.retain(each => each.machine != id or each == sender)
+}

@@ -1061,6 +1061,147 @@ test "a PASS_KEY of another kind stops the service from starting, and is named" 
 
 // ## Idle machines
 
+// Gives the scene the license A-1, which was sold on 2027-01-10, and its computers W, X, Y and Z.
+fn with_idle_days(
+  seats: Int,
+  days: Str? = "14",
+  scene: fn(edit App, edit App, edit App, edit App),
+) {
+  Keys.put_private_key("PASS_KEY", :ed25519)
+  variables: List<Text> = if days is some(value) { ["IDLE_DAYS={value}"] } else { [] }
+  scenarios.run(main, settings: variables, () => {
+    set_date("2027-01-10")
+    publish("1.0.0")
+    client = sell("A-1", seats)
+    var w = App { client, hardware: computer("W") }, x = App { client, hardware: computer("X") }
+    var y = App { client, hardware: computer("Y") }, z = App { client, hardware: computer("Z") }
+    scene(edit w, edit x, edit y, edit z)
+  })
+}
+
+fn expect_seat(reply: Reply, machine: Int, replaced: Int? = none) {
+  expect reply.status() == 200 and reply.int_at("machine") == machine
+  expect reply.json_at("replaced_machine") == json.encode(replaced)
+}
+
+fn shown_machines() -> List<Int> {
+  shown = shop().get("/licenses/A-1")
+  List.filled_by(shown.int_at("machines.size"), at => shown.int_at("machines.{at}.id"))
+}
+
+test "an idle machine gives its seat to a new computer, for good" {
+  with_idle_days(1, scene: (_, x, y, _) => {
+    expect_seat(x.check_in(), 1)
+    last_seen = json.decode<Moment>(x.client.get("/license").json_at("machines.0.last_seen_at"))
+    set_date("2027-01-23")
+    expect_no_seat(y.check_in(), none)
+
+    move_clock(last_seen + 14 * day - Clock.now())
+    replacing = y.check_in()
+    expect_seat(replacing, 2, replaced: 1)
+    expect replacing.int_at("machine_count") == 1
+    expect_seat(y.check_in(), 2)
+
+    kill()
+    start([])
+    expect shown_machines() == [2]
+    expect_no_seat(x.check_in(), none)
+  })
+}
+
+test "the machine that was seen longest ago goes first" {
+  with_idle_days(3, scene: (w, x, y, z) => {
+    expect_seat(x.check_in(), 1)
+    set_date("2027-01-11")
+    expect_seat(y.check_in(), 2)
+    set_date("2027-01-12")
+    expect_seat(z.check_in(), 3)
+    set_date("2027-01-13")
+    expect_seat(x.check_in(), 1)
+
+    set_date("2027-02-01")
+    expect_seat(w.check_in(), 4, replaced: 2)
+    expect shown_machines() == [1, 3, 4]
+    expect_seat(y.check_in(), 5, replaced: 3)
+    expect_seat(x.check_in(), 1)
+    expect_no_seat(z.check_in(), none)
+  })
+}
+
+test "an idle machine stays while a seat is free" {
+  with_idle_days(2, scene: (_, x, y, _) => {
+    expect_seat(x.check_in(), 1)
+    set_date("2027-03-01")
+    expect_seat(y.check_in(), 2)
+    expect shown_machines() == [1, 2]
+  })
+}
+
+test "an idle machine's computer comes back as usual, even with a new disk" {
+  with_idle_days(1, scene: (_, x, y, _) => {
+    expect_seat(x.check_in(), 1)
+    set_date("2027-03-01")
+    x.hardware.disk = "new"
+    expect_seat(x.check_in(), 1)
+    expect_no_seat(y.check_in(), none)
+  })
+}
+
+test "after a refund, an idle machine only makes way for the one that's next in line" {
+  with_idle_days(1, scene: (_, x, y, z) => {
+    _ = upgrade("A-1", "A-2", 1)
+    expect_seat(x.check_in(), 1)
+    expect_seat(y.check_in(), 2)
+    _ = refund("A-2")
+
+    set_date("2027-02-01")
+    expect_no_seat(z.check_in(), none)
+    expect shown_machines() == [1, 2]
+    expect_seat(y.check_in(), 2, replaced: 1)
+  })
+}
+
+test "a check-in that's malformed or on a refunded license removes no idle machine" {
+  with_idle_days(1, scene: (_, x, y, _) => {
+    expect_seat(x.check_in(), 1)
+    set_date("2027-02-01")
+    three_labels = `{"hardware":{"board":"Y","disk":"Y","cpu":"Y"}}`
+    expect y.client.post("/license/check-ins", three_labels).status() == 400
+    expect y.ask(31).status() == 400
+
+    _ = refund("A-1")
+    refused = y.check_in()
+    expect refused.status() == 403 and refused.text_at("error") == "license_refunded"
+    expect shown_machines() == [1]
+  })
+}
+
+test "without IDLE_DAYS, no machine is ever idle" {
+  with_idle_days(1, each<Str?>(none, some("")), (_, x, y, _) => {
+    expect_seat(x.check_in(), 1)
+    set_date("2028-06-01")
+    expect_no_seat(y.check_in(), none)
+  })
+}
+
+test "an idle machine keeps its seat until its pass expires, and the next one goes instead" {
+  with_idle_days(2, scene: (w, x, y, z) => {
+    pass = pass_in(x.ask(30))
+    set_date("2027-01-11")
+    expect_seat(y.check_in(), 2)
+
+    set_date("2027-02-01")
+    expect_seat(z.check_in(), 3, replaced: 2)
+    expect_no_seat(w.check_in(), none)
+    expect shown_machines() == [1, 3]
+
+    reach_expiry(pass)
+    replacing = w.ask(7)
+    expect_seat(replacing, 4, replaced: 1)
+    expect pass_in(replacing).machine == 4 and w.client.get("/license").json_at("holds") == "[]"
+  })
+}
+
 test "a bad IDLE_DAYS stops the service from starting, and is named" {
   setting = "IDLE_DAYS=" + each("0", "366", "1.5", "soon", "-1", " ")
   scenarios.run(main, autostart: false, settings: [setting], () => {

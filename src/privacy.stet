@@ -7,6 +7,7 @@
 import error
 import server/http { Later, Request, Response }
 import ./answers { LicenseAnswer }
+import ./idle { IdleLimit }
 import ./licenses
 import ./passes { Passes }
 import ./replies { Admission, CheckIn }
@@ -88,7 +89,13 @@ pub fn releasing_is_private(
   proof_only(identical(before, after) and agree_on(id, state, unchanged))
 }
 
-pub data Visit { body: Later<CheckIn>, ticket: Text, offers_passes: Bool, now: Moment }
+pub data Visit {
+  body: Later<CheckIn>,
+  ticket: Text,
+  offers_passes: Bool,
+  idle_limit: IdleLimit,
+  now: Moment,
+}
 
 fn checked_in(edit state: State, id: Str, visit: Visit) -> Outcome<licenses.Outcome<Admission>> {
   outcome = replies.check_in(
@@ -97,6 +104,7 @@ fn checked_in(edit state: State, id: Str, visit: Visit) -> Outcome<licenses.Outc
     visit.body,
     visit.ticket,
     visit.offers_passes,
+    visit.idle_limit,
     visit.now,
   ) catch failure {
     return :failed(failure)

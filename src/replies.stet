@@ -5,6 +5,7 @@ import format { Flat }
 import json { Json }
 import server/http { Later, Request, Response }
 import ./answers { CheckInAnswer, PassTerms }
+import ./idle { IdleLimit }
 import ./licenses
 import ./machines { Report }
 import ./passes { Days, NoPass, Pass, Passes }
@@ -30,6 +31,7 @@ pub fn check_in(
   body: Later<CheckIn>,
   ticket: Str,
   offers_passes: Bool,
+  idle_limit: IdleLimit,
   now: Moment,
 ) -> licenses.Outcome<Admission> {
   // A pass has been saved, and is for the labels that a machine with a seat has just sent.
@@ -43,16 +45,20 @@ pub fn check_in(
       and allows(state, terms)
   }
 
+  spare = idle.spare_machines(state, id, idle_limit, now)
   outcome = licenses.try_change(edit state, id, now, (license, catalog) => {
     if license.ledger.is_withdrawn() { fail Refusal.license_refunded }
     asked = body.read()
-    machine = license.check_in(asked.report.value, ticket, now)
-    (asked, answers.admit(machine, ticket, license, catalog))
+    seating = idle.check_in(edit license, asked.report.value, ticket, spare, now)
+    (asked, answers.admit(seating, ticket, license, catalog))
   })
 
   match take outcome {
     :refused(response) => :refused(response)
-    :made((asked, answer)) => :made(add_pass(edit state, id, asked, answer, offers_passes, now))
+    :made((asked, answer)) => {
+      if answer.replaced_machine is some(gone) { state.passes.remove((id, gone)) }
+      :made(add_pass(edit state, id, asked, answer, offers_passes, now))
+    }
   }
 }
 

@@ -228,7 +228,21 @@ fn has_fair_machines(old_license: License?, license: License, now: Moment) -> Bo
   machine_count = license.fleet.machines.size
   (machine_count <= seats or machine_count <= was.fleet.machines.size)
     and (license.seats_wanted() <= seats or license.seats_wanted() <= was.seats_wanted())
-    and license.fleet.follows(was.fleet, was.usable_seats(now))
+    and (license.fleet.follows(was.fleet, was.usable_seats(now))
+      or has_one_replacement(was, license, now))
+}
+
+// Whether a quiet machine gave up its seat in a full license, and one check-in followed. A rule
+// isn't given the settings, so this goes by the least IDLE_DAYS.
+fn has_one_replacement(was: License, license: License, now: Moment) -> Bool {
+  seated = was.fleet.seated(was.usable_seats(now))
+  gone = seated.first_where(machine => not license.has_machine(machine.id)) else return false
+  seated.size == was.usable_seats(now)
+    and now - gone.last_seen_at >= 24h
+    and license.holds.recorded.all(hold => was.holds.recorded.has(hold))
+    and license.fleet.follows_without(was.fleet, gone.id, rest => {
+      was.holds.seats_left(rest, was.ledger.seats(), now)
+    })
 }
 
 fn is_developers_change(old_license: License?, license: License) -> Bool {
