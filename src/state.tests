@@ -291,3 +291,47 @@ test "a license is sold with no hold" {
   sold.holds.add(Hold { machine: 1, name: none, offline_until: now + 1h })
   expect broken_by(state => state.licenses.insert("bo", sold)) == machines_rule
 }
+
+// ## Idle machines
+
+// Has those machines make way for the computer, with no regard to the seats.
+fn License.push_out(edit self, ids: [Int], name: Str, at: Moment) {
+  report = Report { hardware: computer(name) }
+  for id in ids { @fleet.make_way(id, report) }
+  _ = @fleet.check_in(report, "t", 100, at)
+}
+
+test "one quiet machine may give up its seat, if the license is full and that lets a computer in" {
+  later = now + 24h  // The hold and the pass have ended.
+  expect broken_by_seating(license => license.push_out([2], "new", later), 2, at: later) is none
+  expect broken_by_seating(license => license.push_out([2], "tablet", later), 1, at: later) is none
+
+  (ids, name, seats, at) = each<(List<Int>, Str, Seats, Moment)>(
+    ([3], "new", 3, later - 1ms),
+    ([2], "new", 3, later),
+    ([2], "new", 1, later),
+    ([3], "laptop", 1, later),
+    ([2, 3], "new", 2, later),
+  )
+
+  expect broken_by_seating(license => license.push_out(ids, name, at), seats, at: at)
+    == machines_rule
+}
+
+test "a machine with an unexpired pass can't make way, with a hold or without" {
+  var before = State {}, license = License("a", Ledger("ann", 1, now))
+  license.fleet = with_machines(["desk", "laptop"])
+  before.licenses.insert("ann", license)
+  give(edit before, 1, pass_for("desk", 48h))
+
+  (at, rule) = each<(Moment, Text?)>((now + 48h, none), (now + 24h, some(machines_rule)))
+  license.push_out([1], "laptop", at)
+  if rule is not none and each(false, true) {
+    license.holds.add(Hold { machine: 1, name: none, offline_until: now + 48h })
+  }
+
+  var after = copy before, tx = saved_state.fake_tx("license:ann", at)
+  after.licenses.put("ann", license)
+  saved_state.run_rules(before, after, edit tx)
+  expect tx.broken_rule.map(broken => "{broken.text()}") == rule
+}
