@@ -1202,6 +1202,31 @@ test "an idle machine keeps its seat until its pass expires, and the next one go
   })
 }
 
+// See "If the clock is wrong" in README.md.
+test "a check-in on a clock that's ahead replaces a machine for good, even one with a pass" {
+  with_idle_days(1, scene: (_, x, y, _) => {
+    _ = pass_in(x.ask(7))
+    set_date("2027-06-01")
+    expect_seat(y.check_in(), 2, replaced: 1)
+
+    set_date("2027-02-01")
+    expect_no_seat(x.check_in(), none)
+    expect shown_machines() == [2]
+  })
+}
+
+test "a machine that was last seen on a clock that was behind is idle too soon" {
+  with_idle_days(1, scene: (_, x, y, _) => {
+    _ = x.check_in()
+    set_date("2026-01-10")
+    expect_no_seat(y.check_in(), none)
+    expect_seat(x.check_in(), 1)
+
+    set_date("2027-01-10")
+    expect_seat(y.check_in(), 2, replaced: 1)
+  })
+}
+
 test "a bad IDLE_DAYS stops the service from starting, and is named" {
   setting = "IDLE_DAYS=" + each("0", "366", "1.5", "soon", "-1", " ")
   scenarios.run(main, autostart: false, settings: [setting], () => {
@@ -1411,7 +1436,7 @@ test "the server agrees with a plain model of two licenses" (actions: Actions) {
   })
 }
 
-// ## A plain model of going offline
+// ## A plain model of going offline and going idle
 // It has one license, whose computers have no part in common, and it counts in days.
 
 type FewDays = Int where 0 <= it <= 4
@@ -1428,12 +1453,14 @@ type Outing =
 type Outings = List<Outing> where it.size <= 30
 
 // A released machine has no computer, and is a hold until its day comes.
-data Place { id: Int, computer: Int?, offline_until: Int = 0 }
+data Place { id: Int, computer: Int?, offline_until: Int = 0, seen_on: Int = 0, turn: Int = 0 }
 
 data Line {
   places: List<Place> = [],  // oldest first
   activations: Int = 0,
   today: Int = 0,
+  turn: Int = 0,  // This orders the check-ins of one day.
+  idle_days: Int?,
   upgrades: List<Text>,
   is_excused: Bool = false,      // A refund took seats away, or a hold was ended.
   passes: List<PassTerms> = [],  // every one that was sent
@@ -1447,10 +1474,29 @@ fn Line.day_at(self, reply: Reply, path: Str) -> Int? {
   @today + (moment - Clock.now() + 1h).seconds().floor_div(86_400)
 }
 
+fn Line.place_of(self, which: Int) -> Size {
+  @places.find_where(place => place.computer == which) else @places.size
+}
+
+// Returns the machine that makes way for a computer at this place in the line, if one does.
+fn Line.making_way_for(self, at: Int) -> Int? {
+  idle_days = try @idle_days
+  if at != @seats() { return none }
+  could_go = @places[..at].filter(place => {
+    place.computer is not none
+      and @today - place.seen_on >= idle_days
+      and @today >= place.offline_until
+  })
+
+  could_go.min_by(place => place.turn)?.id
+}
+
 fn Line.check_in(edit self, client: TestClient, which: Int, days: Int) {
   var app = App { client, hardware: computer("{which}") }
   reply = if days == 0 { app.check_in() } else { app.ask(days) }
-  at = @places.find_where(place => place.computer == which) else @places.size
+  replaced = @making_way_for(@place_of(which))
+  @places.retain(place => place.id != replaced)
+  at = @place_of(which)
   if at >= @seats() {
     ends = @places.filter(place => place.computer is none).map(place => place.offline_until)
     expect reply.text_at("error") == "no_free_seat" and not has_field(reply, "pass")
@@ -1463,7 +1509,10 @@ fn Line.check_in(edit self, client: TestClient, which: Int, days: Int) {
     @places.push(Place { id: @activations, computer: which })
   }
 
-  expect reply.int_at("machine") == @places[at].id
+  @turn += 1
+  @places[at].turn = @turn
+  @places[at].seen_on = @today
+  expect_seat(reply, @places[at].id, replaced)
   expect reply.int_at("machine_count") == @places.count(place => place.computer is not none)
   if days == 0 { return }
   @passes.push(pass_in(reply))
@@ -1551,13 +1600,29 @@ test "the server agrees with a plain model of holds, and going offline never gai
   outings: Outings,
   head_start: Small,
 ) {
-  with_computers(scene: (x, _) => {
-    // Drawn outings would seldom fill a license with passes by themselves.
-    var opening = List.filled(head_start, Outing.upgrade)
-    for which in 0..=head_start { opening.push(:check_in(which, 1 + which % 2)) }
+  // Drawn outings would seldom fill a license with passes by themselves.
+  var opening = List.filled(head_start, Outing.upgrade)
+  for which in 0..=head_start { opening.push(:check_in(which, 1 + which % 2)) }
 
-    var line = Line { upgrades: [] }
-    for number, outing in opening + outings {
+  compare_with_line(opening + outings, idle_days: none)
+}
+
+test "the server agrees with a plain model of idle machines, and that gains no seat either" (
+  outings: Outings,
+  head_start: Small,
+  extra_day: Bit,
+) {
+  var opening = List.filled(head_start, Outing.upgrade)
+  for which in 0..=head_start { opening.push(:check_in(which, 3 * (which % 2))) }
+
+  compare_with_line(opening + [Outing.next_day] + outings, idle_days: 1 + extra_day)
+}
+
+fn compare_with_line(outings: [Outing], idle_days: Int?) {
+  setting = if idle_days is some(days) { "{days}" } else { "" }
+  with_idle_days(1, setting, (_, x, _, _) => {
+    var line = Line { idle_days, upgrades: [] }
+    for number, outing in outings {
       line.act(x.client, outing, "order-{number}")
       shown = shop().get("/licenses/A-1")
       line.compare(shown)
@@ -1585,6 +1650,32 @@ test "whatever fails, a pass that was sent has been saved, and keeps its seat fr
     start([])
     _ = x.client.delete("/license/machines/{pass.machine}")
     expect_no_seat(y.check_in(), pass.expires_at)
+  })
+}
+
+test "of several computers that want an idle machine's seat, and its own, one gets in" {
+  with_idle_days(1, scene: (w, x, y, _) => {
+    _ = x.check_in()
+    set_date("2027-02-01")
+    computers = [w.hardware, x.hardware, y.hardware]
+    replies = simulate(only: [], () => tasks.map_index(3, i => check_in(x.client, computers[i])))
+    expect replies.map(reply => reply.status()).sorted() == [200, 409, 409]
+    expect shown_machines() == if replies[1].status() == 200 { [1] } else { [2] }
+  })
+}
+
+test "whatever fails, an idle machine only goes along with the check-in that it made way for" {
+  with_idle_days(2, scene: (_, x, y, z) => {
+    _ = (x.check_in(), y.check_in())
+    set_date("2027-02-01")
+    reply = simulate(() => check_in(z.client, z.hardware))
+    power_loss()
+    start([])
+    is_saved = shown_machines() == [2, 3]
+    expect is_saved or (reply.end is not :status(200) and shown_machines() == [1, 2])
+
+    expect_seat(z.check_in(), 3, replaced: if is_saved { none } else { 1 })
+    expect shown_machines() == [2, 3]
   })
 }
 
@@ -1635,7 +1726,7 @@ fn with_release(scene: fn()) {
 
 fn with_ample_rate(scene: fn()) {
   Keys.put_private_key("PASS_KEY", :ed25519)
-  scenarios.run(main, settings: [ample_rate], () => {
+  scenarios.run(main, settings: [ample_rate, "IDLE_DAYS=1"], () => {
     publish("1.0.0")
     scene()
   })
