@@ -6,12 +6,15 @@ pub fn Fleet.follows(self, earlier: Fleet, seats: i128) -> Bool {
   @has_one_check_in(earlier, seats) or @has_one_release(earlier) or self == earlier
 }
 
-// Whether this is `earlier` without that machine, and then after one check-in. `seats_left` says
-// how many seats the remaining machines may use.
-pub fn Fleet.follows_without(self, earlier: Fleet, id: Int, seats_left: fn(Fleet) -> Size) -> Bool {
-  var rest = copy earlier
+// Returns the fleet against which a check-in is judged, if that machine made way for it.
+pub fn Fleet.without(self, id: Int) -> Fleet {
+  claim result.machines == @machines.filter(machine => machine.id != id)
+  claim result.installations == @installations
+  claim result.activations == @activations and result.turn == @turn
+
+  var rest = copy self
   rest.machines.retain(machine => machine.id != id)
-  @has_one_check_in(rest, seats_left(rest))
+  rest
 }
 
 fn Fleet.has_one_release(self, earlier: Fleet) -> Bool {
@@ -23,7 +26,7 @@ fn Fleet.has_one_release(self, earlier: Fleet) -> Bool {
 }
 
 // Whether one machine with a seat has checked in, and the others are as they were.
-fn Fleet.has_one_check_in(self, earlier: Fleet, seats: i128) -> Bool {
+pub fn Fleet.has_one_check_in(self, earlier: Fleet, seats: i128) -> Bool {
   @turn > earlier.turn and any at in 0..@machines.size {
     at < seats
       and @machines[at].last_turn == @turn

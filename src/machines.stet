@@ -451,6 +451,10 @@ pub fn Fleet.release(edit self, id: Int) {
 // Removes a machine, so that this report can be checked in next. If the sender was on it, it stays
 // known until then, or a noticed clone would get a fresh start and could share another machine.
 pub fn Fleet.make_way(edit self, id: Int, report: Report) {
+  claim @machines == (old @machines).filter(machine => machine.id != id)
+  claim @activations == old @activations and @turn == old @turn
+  claim every each in @installations { (old @installations).has(each) }
+
   sender = @find_sender(report)
   @machines.retain(machine => machine.id != id)
   @installations.retain(each => each.machine != id or each == sender)

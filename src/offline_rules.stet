@@ -3,7 +3,7 @@ part of state
 
 // Whether a machine keeps its unexpired passes while it's there, and any new one is for at most 30
 // days on the labels that it has a seat with. `license` is as the change left it.
-fn has_fair_passes(was: Passes, own: Passes, license: License, id: Int, now: Moment) -> Bool {
+pub fn has_fair_passes(was: Passes, own: Passes, license: License, id: Int, now: Moment) -> Bool {
   keeps_passes = was.given.all(pass => {
     pass.expires_at <= now or own.given.any(kept => kept.covers(pass))
   })
@@ -49,7 +49,9 @@ fn keeps_holds(was: License, license: License, now: Moment) -> Bool {
   was.holds.recorded.all(hold => hold.offline_until <= now or license.holds.recorded.has(hold))
 }
 
-fn License.has_machine(self, id: Int) -> Bool { @fleet.machines.any(machine => machine.id == id) }
+pub fn License.has_machine(self, id: Int) -> Bool {
+  @fleet.machines.any(machine => machine.id == id)
+}
 
 // This counts holds that have ended too, so that it doesn't depend on the clock.
 fn License.seats_wanted(self) -> Int { @fleet.machines.size + @holds.recorded.size }

@@ -113,6 +113,19 @@ fn checked_in(edit state: State, id: Str, visit: Visit) -> Outcome<licenses.Outc
   :replied(outcome)
 }
 
+proof fn spare_machines_agree(one: State, other: State, id: Str, limit: IdleLimit, now: Moment) {
+  require agree_on(id, one, other)
+
+  claim identical(
+    idle.spare_machines(one, id, limit, now),
+    idle.spare_machines(other, id, limit, now),
+  )
+
+  prove every machine: Int {
+    one.offline_until(id, machine, now) == other.offline_until(id, machine, now)
+  }
+}
+
 pub fn checking_in_is_private(
   edit state: State,
   id: Str,
@@ -124,6 +137,11 @@ pub fn checking_in_is_private(
   if other.id == id { return proof_only(true) }
   var unchanged = copy state
   other.put_in(edit state)
+  spare_before = idle.spare_machines(unchanged, id, visit.idle_limit, visit.now)
+  spare_after = idle.spare_machines(state, id, visit.idle_limit, visit.now)
+  prove identical(spare_before, spare_after) by {
+    spare_machines_agree(unchanged, state, id, visit.idle_limit, visit.now)
+  }
 
   // allow(lost-edit): this run is only made to be compared
   before = checked_in(edit unchanged, id, visit)

@@ -10,7 +10,7 @@ import ./licenses
 import ./machines { Report }
 import ./passes { Days, NoPass, Pass, Passes }
 import ./refusals { Refusal }
-import ./state { State }
+import ./state { State, has_fair_passes, is_customers_change }
 
 pub fn show(state: State, id: Str, now: Moment) -> answers.LicenseAnswer {
   answers.describe(id, error.found(state.licenses.get(id)), state, now)
@@ -45,6 +45,28 @@ pub fn check_in(
       and allows(state, terms)
   }
 
+  // A machine is only lost if it's idle, and the answer names it. So a refusal removes none.
+  claim if succeeds and (old state).licenses.row(id) is some(was) {
+    state.licenses.row(id) is some(license) and every machine in was.fleet.machines {
+      license.has_machine(machine.id)
+        or (result is :made(admission)
+          and admission.answer.replaced_machine == machine.id
+          and idle_limit.is_idle(machine, now)
+          and (old state).offline_until(id, machine.id, now) is none)
+    }
+  }
+
+  // The rest is what the store's rules go by.
+  claim state.licenses.differs_only_at(old state.licenses, id)
+  claim if (old state).licenses.row(id) is some(was) {
+    state.licenses.row(id) is some(license) and is_customers_change(was, license, now)
+  }
+
+  claim every key: (Text, Int) {
+    identical(state.passes.row(key), (old state).passes.row(key))
+      or (key.0 == id and has_fair_row(old state, state, key, now))
+  }
+
   spare = idle.spare_machines(state, id, idle_limit, now)
   outcome = licenses.try_change(edit state, id, now, (license, catalog) => {
     if license.ledger.is_withdrawn() { fail Refusal.license_refunded }
@@ -56,10 +78,22 @@ pub fn check_in(
   match take outcome {
     :refused(response) => :refused(response)
     :made((asked, answer)) => {
+      prove state.licenses.row(id) is some(license)
+        and license.has_seat_for(answer.machine, asked.report.value.hardware, now)
+        and if answer.replaced_machine is some(gone) {
+          gone != answer.machine and not license.has_machine(gone)
+        }
+
       if answer.replaced_machine is some(gone) { state.passes.remove((id, gone)) }
       :made(add_pass(edit state, id, asked, answer, offers_passes, now))
     }
   }
+}
+
+spec fn has_fair_row(before: State, after: State, key: (Text, Int), now: Moment) -> Bool {
+  opaque
+  (was, own) = (before.passes.row(key) else Passes(), after.passes.row(key) else Passes())
+  after.licenses.row(key.0) is some(license) and has_fair_passes(was, own, license, key.1, now)
 }
 
 spec fn has_saved(state: State, terms: PassTerms) -> Bool {
@@ -84,6 +118,13 @@ fn add_pass(
   offers_passes: Bool,
   now: Moment,
 ) -> Admission {
+  claim result.answer.replaced_machine == (old answer).replaced_machine
+  claim state.passes.differs_only_at(old state.passes, (id, (old answer).machine))
+  claim if state.licenses.row(id) is some(license)
+      and license.has_seat_for((old answer).machine, asked.report.value.hardware, now) {
+    has_fair_row(old state, state, (id, (old answer).machine), now)
+  }
+
   some(some(days)) = asked.offline_days else return Admission { answer }
   pass = Pass { hardware: asked.report.value.hardware, expires_at: now + 24h * days }
   var own = state.passes.get((id, answer.machine)) else Passes()

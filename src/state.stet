@@ -40,6 +40,10 @@ pub fn License.check_in(edit self, report: Report, new_ticket: Str, now: Moment)
   claim if succeeds { @has_seat_for(result, report.hardware, now) }
   claim if succeeds { is_customers_change(old self, self, now) }
   claim if succeeds { has_fair_machines(old self, self, now) }
+  claim if succeeds {
+    @fleet.has_one_check_in(old @fleet, (old self).usable_seats(now))
+  }
+
   claim every hold in @holds.recorded { (old @holds.recorded).has(hold) }
   claim every at, was in old @fleet.machines { @fleet.machines.get(at)?.id == was.id }
 
@@ -222,7 +226,7 @@ fn has_fair_additions(ledger: Ledger, count: Size, state: State, now: Moment) ->
   }
 }
 
-fn has_fair_machines(old_license: License?, license: License, now: Moment) -> Bool {
+pub fn has_fair_machines(old_license: License?, license: License, now: Moment) -> Bool {
   was = old_license else return license.fleet == Fleet()
   seats = license.ledger.seats_paid_for()
   machine_count = license.fleet.machines.size
@@ -234,15 +238,14 @@ fn has_fair_machines(old_license: License?, license: License, now: Moment) -> Bo
 
 // Whether a quiet machine gave up its seat in a full license, and one check-in followed. A rule
 // isn't given the settings, so this goes by the least IDLE_DAYS.
-fn has_one_replacement(was: License, license: License, now: Moment) -> Bool {
+pub fn has_one_replacement(was: License, license: License, now: Moment) -> Bool {
   seated = was.fleet.seated(was.usable_seats(now))
   gone = seated.first_where(machine => not license.has_machine(machine.id)) else return false
+  rest = was.fleet.without(gone.id)
   seated.size == was.usable_seats(now)
     and now - gone.last_seen_at >= 24h
     and license.holds.recorded.all(hold => was.holds.recorded.has(hold))
-    and license.fleet.follows_without(was.fleet, gone.id, rest => {
-      was.holds.seats_left(rest, was.ledger.seats(), now)
-    })
+    and license.fleet.has_one_check_in(rest, was.holds.seats_left(rest, was.ledger.seats(), now))
 }
 
 fn is_developers_change(old_license: License?, license: License) -> Bool {
@@ -250,7 +253,7 @@ fn is_developers_change(old_license: License?, license: License) -> Bool {
   license.fleet == was.fleet
 }
 
-fn is_customers_change(was: License, license: License, now: Moment) -> Bool {
+pub fn is_customers_change(was: License, license: License, now: Moment) -> Bool {
   license.key_hash == was.key_hash
     and license.ledger == was.ledger
     and keeps_holds(was, license, now)
