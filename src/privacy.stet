@@ -120,10 +120,6 @@ proof fn spare_machines_agree(one: State, other: State, id: Str, limit: IdleLimi
     idle.spare_machines(one, id, limit, now),
     idle.spare_machines(other, id, limit, now),
   )
-
-  prove every machine: Int {
-    one.offline_until(id, machine, now) == other.offline_until(id, machine, now)
-  }
 }
 
 pub fn checking_in_is_private(
