@@ -37,6 +37,7 @@ fn start() -> exec.Child {
     settings: [
       exec.EnvVar { name: "DEVELOPER_TOKEN", value: developer_token },
       exec.EnvVar { name: "CALLS_PER_SECOND", value: "1000" },
+      exec.EnvVar { name: "IDLE_DAYS", value: "1" },
       exec.EnvVar { name: "PASS_KEY", value: pass_key },
     ],
     overrides: exec.any_environment(),
