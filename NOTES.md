@@ -57,13 +57,11 @@ means for the others under "Where passes fall short".
   machine's last one. A copy that needs a machine of its own borrows such a machine, even if it's
   a clone of an unrelated one, and has to leave if that machine's computer comes back.
 - Without a ticket, labels that a machine has since changed too much from are another computer.
-- An idle machine with an unexpired pass doesn't make way, since its seat would stay held (rule 9).
-  The next idle one goes instead.
 - Only a machine that has a seat makes way. It may be the one that a noticed clone was sharing, and
   that clone is still told apart from the others that it has run alongside.
-- A machine that made way is like one that was released, so its computer may share a machine that it
-  resembles, or replace an idle one in its turn.
-- Only an accepted check-in keeps a machine from going idle, and that of any copy on it will do.
+- The computer of a machine that made way may share a machine that it resembles, as a released one
+  may, or replace an idle one in its turn.
+- An accepted check-in of any copy on a machine keeps it from going idle, even a borrower's.
 - `offline_days: null` gets 400, like any other value that isn't 1 to 30.
 - An answer has `pass` and `no_pass` only if its check-in asked, and then one of them is null.
 - A pass's `hardware` leaves out a part that was sent as null.
@@ -84,7 +82,8 @@ means for the others under "Where passes fall short".
 - Any call with a valid key counts toward its rate, even to a wrong path, except for /healthz and
   one that's over the rate. A key that replaces another starts with a whole burst.
 - Whatever the rate, a license or the developer may have 100 calls open at once, and more get 429.
-- An empty `CALLS_PER_SECOND` counts as not set.
+- An empty `CALLS_PER_SECOND` counts as not set. It and `IDLE_DAYS` may have spaces around them, or
+  be written like `14.0`.
 - Every answer to a valid key names a release, except for a 5xx, /healthz, and a request that isn't
   valid HTTP or is for another host.
 - The developer is told a license's newest release, except in a refused sale, a 404 other than
