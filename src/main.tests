@@ -34,8 +34,10 @@ fn with_bearer(name: Str, token: Str) -> TestClient {
 
 fn shop() -> TestClient { with_bearer("developer", developer_token) }
 
-fn try_to_publish(version: Str) -> Reply {
-  shop().post("/releases", json.object().put("version", version).finish())
+// `jump` is the JSON for that field.
+fn try_to_publish(version: Str, jump: Str? = none) -> Reply {
+  extra = if jump is some(value) { `,"jump":` + value } else { "" }
+  shop().post("/releases", `{"version":` + json.quote(version) + extra + "}")
 }
 
 fn publish(version: Str) { expect try_to_publish(version).status() == 201 }
@@ -87,6 +89,56 @@ test "publishing takes the developer's token" {
     for client in [anonymous(), with_bearer("eve", "a-guess-at-the-long-token")] {
       expect client.post("/releases", `{"version":"1.0.0"}`).status() == 401
     }
+  })
+}
+
+fn expect_jump(reply: Reply, highest: Str) {
+  expect reply.status() == 409 and reply.text_at("error") == "version_jump"
+  message = reply.text_at("message")
+  expect message.contains(highest) and message.contains(`"jump": true`)
+}
+
+test "a mistyped version is refused, and no license is told of it" {
+  with_release(() => {
+    ann = sell("A-1", 1)
+    expect_jump(try_to_publish("11.0.0"), highest: "1.0.0")
+    expect check_in(ann, computer("X")).text_at("newest_release") == "1.0.0"
+    publish("1.1.0")
+    expect check_in(ann, computer("X")).text_at("newest_release") == "1.1.0"
+  })
+}
+
+test "a version above the highest has to be its next, and a lower one needn't be" {
+  with_server(() => {
+    publish("1.4.2")
+    for version in ["1.4.4", "1.5.1", "1.6.0", "2.0.1", "2.1.0", "3.0.0"] {
+      expect_jump(try_to_publish(version), highest: "1.4.2")
+    }
+
+    for again in [try_to_publish("1.4.2"), try_to_publish("1.4.2", jump: "true")] {
+      expect again.status() == 409 and again.text_at("error") == "already_published"
+    }
+
+    for version in ["1.3.7", "1.4.3", "1.5.0", "2.0.0"] { publish(version) }
+  })
+}
+
+test "a jump is only confirmed by true, and the next version then follows it" {
+  with_server(() => {
+    publish("7.3.1")
+    expect_jump(try_to_publish("9.0.0", jump: "false"), highest: "7.3.1")
+    for jump in [`"yes"`, `"true"`, "1", "null"] {
+      expect try_to_publish("9.0.0", jump).status() == 400
+    }
+
+    for version in ["9.0.0", "9.0.1"] {
+      expect try_to_publish(version, jump: "true").status() == 201
+    }
+
+    kill()
+    start([])
+    expect_jump(try_to_publish("9.2.0"), highest: "9.0.1")
+    publish("9.1.0")
   })
 }
 
