@@ -10,7 +10,7 @@ import ./answers
 import ./licenses
 import ./purchases { Ledger, Order, Seats }
 import ./refusals { Refusal }
-import ./releases { Release, Version }
+import ./releases { Version }
 import ./state { database, EarlyRefund, License, State }
 
 pub fn add_routes(edit router: http.Router<Text>) {
@@ -32,11 +32,7 @@ data ReleaseAnswer is Json { version: Version, published_at: Moment }
 fn publish(caller: Staff<Text>, request: Request, new: NewRelease) -> Response {
   database.write(request, caller, (state, tx) => {
     access.require_developer(tx.user_id)
-    if state.releases.has(new.version) {
-      fail error.conflict("That version has already been published.", code: "already_published")
-    }
-
-    state.releases.insert(new.version, Release { published_at: tx.now })
+    releases.publish(edit state.releases, new.version, may_jump: false, tx.now)
     Created(ReleaseAnswer { version: new.version, published_at: tx.now }).respond()
   })
 }

@@ -15,6 +15,7 @@ import ./idle
 import ./machines { Fleet }
 import ./privacy
 import ./purchases { Ledger }
+import ./releases { Release }
 import ./signing { Signer }
 import ./state { database, License }
 
@@ -27,6 +28,9 @@ claim never uses idle.check_in except [customer.check_in]
 claim never uses Holds.end except [developer.end_hold]
 claim never uses License.replace_key except [developer.replace_key]
 claim never uses License.new except [developer.sell]
+
+// So that no route can publish a version without asking whether it's a jump.
+claim never uses Release.new except [releases.publish]
 
 // So that every pass goes through the check-in's claims.
 claim never uses Signer.sign except [customer.check_in]

@@ -142,6 +142,38 @@ test "a jump is only confirmed by true, and the next version then follows it" {
   })
 }
 
+type Publications = List<(Small, Small, Small, Small)> where it.size <= 12
+
+test "whatever is sent, only a first, lower, next or confirmed version is published" (
+  publications: Publications,
+  is_near_the_top: Bool,
+) {
+  base = if is_near_the_top { Int(u32.max_value()) - 3 } else { 0 }
+  with_server(() => {
+    var published = List<(Int, Int, Int)>()
+    for (major, minor, patch, jump) in publications {
+      version = (base + major, Int(minor), if patch == 0 { 0 } else { base + patch })
+      reply = try_to_publish(
+        "{version.0}.{version.1}.{version.2}",
+        if jump == 3 { "true" } else if jump == 2 { "false" } else { none },
+      )
+
+      (a, b, c) = published.max() else version
+      is_next = [(a, b, c + 1), (a, b + 1, 0), (a + 1, 0, 0)].has(version)
+      if published.has(version) {
+        expect reply.text_at("error") == "already_published"
+      } else if version <= (a, b, c) or is_next or jump == 3 {
+        expect reply.status() == 201
+        published.push(version)
+      } else {
+        expect_jump(reply, highest: "{a}.{b}.{c}")
+      }
+
+      expect stored_rows("releases").size == published.size
+    }
+  })
+}
+
 // ## Licenses
 
 test "a license covers earlier releases and a year of new ones, and keeps them afterward" {

@@ -121,7 +121,7 @@ test "a repeated refund, or one of an upgrade, moves no period even if the clock
 test "a refund is dated by the last release that was covered, and not by the highest" {
   var catalog = Catalog()
   for (major, date) in [(u32(2), "2027-06-01"), (1, "2029-06-01"), (3, "2030-01-10")] {
-    release = releases.Release { published_at: at("{date}T00:00:00Z") }
+    release = releases.Release(at("{date}T00:00:00Z"))
     catalog.insert(Version { major, minor: 0, patch: 0 }, release)
   }
 

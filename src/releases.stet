@@ -1,4 +1,5 @@
 // The app's releases.
+import error
 import server/store
 
 // Versions are ordered by their numbers, so 1.10.0 is newer than 1.9.0, whichever came out first.
@@ -26,9 +27,46 @@ fn read_number(digits: Str) -> u32? {
   u32.of(try digits.to_u64())
 }
 
-pub data Release { published_at: Moment }
+pub type Release { pub readonly published_at: Moment }
+pub Release is store.Row
+
+pub fn Release.new(published_at: Moment) -> Release { Release { published_at } }
 
 pub type Catalog = store.Table<Version, Release>
+
+// A license may run every version up to its newest, and a release is never removed. So one that
+// jumps ahead, as a mistyped one may, has to be confirmed.
+pub fn publish(edit catalog: Catalog, version: Version, may_jump: Bool, now: Moment) {
+  claim fails
+    == ((old catalog).row(version) is not none or (not may_jump and is_jump(old catalog, version)))
+  claim if fails { identical(catalog, old catalog) }
+  claim if succeeds { catalog.row(version)?.published_at == now }
+  claim catalog.differs_only_at(old catalog, version)
+
+  if catalog.has(version) {
+    fail error.conflict("That version has already been published.", code: "already_published")
+  }
+
+  catalog.insert(version, Release(now))
+}
+
+// Whether there are releases, and this version would skip a number after every one of them.
+spec fn is_jump(catalog: Catalog, version: Version) -> Bool {
+  (any known: Version { catalog.row(known) is not none })
+    and every known: Version { catalog.row(known) is none or skips_a_number(known, version) }
+}
+
+// Whether the last number of `version` that isn't 0 could be one less, and it would still be above
+// `known` and all of its series. So 1.6.0 skips 1.5 after 1.4.2, and 2.0.1 skips 2.0.0.
+spec fn skips_a_number(known: Version, version: Version) -> Bool {
+  if version.patch > 0 {
+    known < Version { ..version, patch: version.patch - 1 }
+  } else if version.minor > 0 {
+    known < Version { ..version, minor: version.minor - 1 }
+  } else {
+    known.major < version.major - 1
+  }
+}
 
 // Returns the highest version among those that were published before `deadline`.
 pub fn newest_before(catalog: Catalog, deadline: Moment) -> Version? {

@@ -16,7 +16,7 @@ test "the newest release is the highest version before the deadline, and not the
   start = Moment.epoch()
   var catalog: Catalog = store.Table()
   for hour, text in ["1.9.0", "1.10.0", "1.9.1", "2.0.0"] {
-    catalog.insert(version(text), Release { published_at: start + 1h * hour })
+    catalog.insert(version(text), Release(start + 1h * hour))
   }
 
   expect newest_before(catalog, start) is none

@@ -40,7 +40,7 @@ fn with_machines(names: [Str]) -> Fleet {
 fn broken_by(make_edit: fn(edit State), user: Str = "developer") -> Text? {
   var before = State {}, ledger = Ledger("ann", 3, now)
   ledger.renew("again", now) catch _ { panic("there's room") }
-  before.releases.insert(first_version, Release { published_at: now })
+  before.releases.insert(first_version, Release(now))
   before.early_refunds.insert("early", EarlyRefund { refunded_at: now })
   before.licenses.insert("ann", License {
     key_hash: "a",
@@ -66,15 +66,15 @@ fn broken_by_ann(make_edit: fn(edit License) fails Refusal) -> Text? {
 
 test "a release is never removed or given another date" {
   rule = "a release is never removed or given another date"
-  later = Release { published_at: now + 1h }
+  later = Release(now + 1h)
   expect broken_by(state => state.releases.put(first_version, later)) == rule
   expect broken_by(state => state.releases.remove(first_version)) == rule
 }
 
 test "a release is dated when it's published" {
   next = Version { ..first_version, patch: 1 }
-  expect broken_by(state => state.releases.put(next, Release { published_at: now })) is none
-  misdated = Release { published_at: each(now - 1ms, now + 1h) }
+  expect broken_by(state => state.releases.put(next, Release(now))) is none
+  misdated = Release(each(now - 1ms, now + 1h))
   expect broken_by(state => state.releases.put(next, misdated)) == publishing_rule
 }
 
@@ -92,7 +92,7 @@ test "a purchase is only ever taken back by a refund, which is final" {
 
 test "a refund isn't dated before a release that the license covers" {
   var before = State {}
-  before.releases.insert(first_version, Release { published_at: now + 1h })
+  before.releases.insert(first_version, Release(now + 1h))
   before.licenses.insert("ann", License("a", Ledger("ann", 1, now)))
 
   (catalog, rule) =
@@ -181,7 +181,7 @@ test "a customer changes only their own machines, and the developer everything e
   sold = License("b", Ledger("bo", 1, now))
   expect broken_by(state => state.licenses.insert("bo", sold), user) == unless_developer
 
-  (version, release) = (Version { ..first_version, patch: 1 }, Release { published_at: now })
+  (version, release) = (Version { ..first_version, patch: 1 }, Release(now))
   expect broken_by(state => state.releases.insert(version, release), user)
     == if user == "developer" { none } else { some(publishing_rule) }
 
