@@ -26,6 +26,7 @@ None.
 14. A machine that isn't idle never loses its seat to another computer's check-in, and no machine
     does while that computer could get in without it.
 15. A check-in that's refused removes no machine.
+16. No version is published beyond the next one unless the developer confirms it.
 
 README.md gives the limits of the first two under "Where recognition falls short", and what a pass
 means for the others under "Where passes fall short".
@@ -62,7 +63,7 @@ means for the others under "Where passes fall short".
 - The computer of a machine that made way may share a machine that it resembles, as a released one
   may, or replace an idle one in its turn.
 - An accepted check-in of any copy on a machine keeps it from going idle, even a borrower's.
-- `offline_days: null` gets 400, like any other value that isn't 1 to 30.
+- `offline_days: null` gets 400, like any other value that isn't 1 to 30, and so does `jump: null`.
 - An answer has `pass` and `no_pass` only if its check-in asked, and then one of them is null.
 - A pass's `hardware` leaves out a part that was sent as null.
 - A pass counts from when it's saved, even if its answer is lost. A shorter one never cuts an

@@ -26,13 +26,13 @@ pub fn add_routes(edit router: http.Router<Text>) {
   router.write("POST /orders/:order/refund", refund)
 }
 
-data NewRelease is Json { version: Version }
+data NewRelease is Json { version: Version, jump: Bool = false }
 data ReleaseAnswer is Json { version: Version, published_at: Moment }
 
 fn publish(caller: Staff<Text>, request: Request, new: NewRelease) -> Response {
   database.write(request, caller, (state, tx) => {
     access.require_developer(tx.user_id)
-    releases.publish(edit state.releases, new.version, may_jump: false, tx.now)
+    releases.publish(edit state.releases, new.version, may_jump: new.jump, tx.now)
     Created(ReleaseAnswer { version: new.version, published_at: tx.now }).respond()
   })
 }

@@ -1380,7 +1380,7 @@ fn Model.act(edit self, action: Action, number: Int) -> (Who, Reply, Int)? {
   match action {
     :publish(series) => {
       minor = series * 100 + number  // so that a later release may have a lower version
-      publish("1.{minor}.0")
+      expect try_to_publish("1.{minor}.0", jump: "true").status() == 201
       @releases.push((minor, @today))
     }
     :pass_time | :set_clock_back => {

@@ -47,7 +47,33 @@ pub fn publish(edit catalog: Catalog, version: Version, may_jump: Bool, now: Mom
     fail error.conflict("That version has already been published.", code: "already_published")
   }
 
+  if not may_jump
+      and highest_version(catalog) is some(highest)
+      and version > highest
+      and not version.is_next_after(highest) {
+    name: error.Sentence = "{highest.major}.{highest.minor}.{highest.patch}"
+    fail error.conflict(
+      "That jumps ahead of the highest version, {name}. To confirm it, send \"jump\": true.",
+      code: "version_jump",
+    )
+  }
+
   catalog.insert(version, Release(now))
+}
+
+fn highest_version(catalog: Catalog) -> Version? {
+  for row in catalog.all().reversed() { return row.key() }
+  none
+}
+
+// Whether one number goes up by one, those before it stay, and those after it are 0.
+fn Version.is_next_after(self, earlier: Version) -> Bool {
+  if @major != earlier.major {
+    return @major == Int(earlier.major) + 1 and @minor == 0 and @patch == 0
+  }
+
+  if @minor != earlier.minor { return @minor == Int(earlier.minor) + 1 and @patch == 0 }
+  @patch == Int(earlier.patch) + 1
 }
 
 // Whether there are releases, and this version would skip a number after every one of them.
