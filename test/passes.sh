@@ -1,29 +1,10 @@
 #!/usr/bin/env bash
-# Tries real keys on the built server, since the scenes only have fake ones. It starts in an empty
-# folder, with the program's path in PROGRAM and its address in URL.
-set -euo pipefail
-
-for tool in openssl curl jq; do
-  if ! command -v $tool >/dev/null; then
-    echo "it needs $tool" >"$SKIP_FILE"
-    exit 0
-  fi
-done
+# Tries real keys on the built server, since the scenes only have fake ones.
+source "$(dirname "$0")/common.bash"
 
 export DEVELOPER_TOKEN=the-developers-long-token
 
-fail() {
-  echo "$1" >&2
-  exit 1
-}
-
-# Prints the README's block of commands that has this text, aimed at this test's server.
-readme() {
-  awk -v RS= -v text="$1" '/^    / && index($0, text)' "$(dirname "$0")/../README.md" |
-    sed "s|127.0.0.1:8080|$URL|"
-}
-
-eval "$(readme genpkey)"
+run_readme genpkey
 openssl genpkey -algorithm rsa -out rsa.pem 2>/dev/null
 openssl genpkey -algorithm x25519 -out x25519.pem
 cp pass-public.pem public.pem
@@ -54,7 +35,6 @@ restart() {
 }
 
 call() { curl -s "$URL$2" -H "Authorization: Bearer $1" "${@:3}"; }
-expect() { jq -e "$1" >/dev/null || fail "this isn't true: $1"; }
 
 # Checks in as the computer whose labels are all $1, and asks for a pass.
 ask() {
@@ -63,8 +43,8 @@ ask() {
 }
 
 restart "$(cat pass-key.pem)"
-eval "$(readme 'shop=')" >/dev/null 2>&1
-eval "$(readme pkeyutl)" >verdict
+run_readme 'shop=' >/dev/null 2>&1
+run_readme pkeyutl >verdict
 grep -q "Signature Verified Successfully" verdict || fail "the README's pass didn't verify"
 expect 'keys == ["expires_at", "hardware", "issued_at", "license", "machine", "newest_release"]' <pass.json
 
