@@ -1319,6 +1319,30 @@ test "a bad IDLE_DAYS stops the service from starting, and is named" {
   })
 }
 
+// ## Health
+
+fn health() -> Int { anonymous().get("/healthz").status() }
+
+test "/healthz fails for a minute after a change that couldn't be saved, but not after a refusal" {
+  with_computers(scene: (x, y) => {
+    expect x.check_in().status() == 200 and y.check_in().status() == 409
+    three_labels = `{"hardware":{"board":"Y","disk":"Y","cpu":"Y"}}`
+    expect y.client.post("/license/check-ins", three_labels).status() == 400
+    expect check_in(with_bearer("eve", "lic_a-guess-at-the-key"), y.hardware).status() == 401
+    wait(1s)
+    expect health() == 200
+
+    set_disk_fault(:full)
+    expect x.check_in().status() == 507
+    wait(2s)
+    expect health() == 503 and x.client.get("/license").status() == 200
+    wait(56s)
+    expect health() == 503
+    wait(4s)
+    expect health() == 200
+  })
+}
+
 // ## A plain model
 // The proofs stop short of the routes' inputs and the JSON that they send, so this compares those
 // with the rules as NOTES.md gives them. Its computers have no part in common.
