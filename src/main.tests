@@ -8,9 +8,9 @@ import time { Date }
 import server/access_test { Customer }
 import server/request_search
 import server/scenarios {
-  Reply, TestClient, anonymous, as_user, checkpoint, count_writes_containing, day, fill_in_path,
-  kill, move_clock, power_loss, run_command, served_routes, set_disk_fault, start, stored_rows,
-  wait,
+  Call, Reply, TestClient, anonymous, as_user, checkpoint, count_writes_containing, day,
+  fill_in_path, kill, move_clock, power_loss, run_command, served_routes, set_disk_fault, start,
+  stored_rows, wait,
 }
 import server/two_worlds
 import ./answers { PassTerms }
@@ -1339,6 +1339,126 @@ test "/healthz fails for a minute after a change that couldn't be saved, but not
     wait(56s)
     expect health() == 503
     wait(4s)
+    expect health() == 200
+  })
+}
+
+// Returns a call to each route that writes, and each has something to save.
+fn every_change(edit x: App) -> List<Call> {
+  _ = (upgrade("A-1", "A-2", 1), x.ask(7), x.client.delete("/license/machines/1"), x.check_in())
+  calls = [
+    x.client.new_request("POST", "/license/check-ins", json.encode(Report {
+      hardware: x.hardware,
+    })),
+    x.client.new_request("DELETE", "/license/machines/2", ""),
+    shop().new_request("POST", "/releases", `{"version":"1.0.1"}`),
+    shop().new_request("POST", "/licenses", `{"order":"B-1","seats":1}`),
+    shop().new_request("POST", "/licenses/A-1/key", ""),
+    shop().new_request("DELETE", "/licenses/A-1/holds/1", ""),
+    shop().new_request("POST", "/licenses/A-1/renewals", `{"order":"A-3"}`),
+    shop().new_request("POST", "/licenses/A-1/upgrades", `{"order":"A-4","extra_seats":1}`),
+    shop().new_request("POST", "/orders/A-1/refund", ""),
+  ]
+
+  expect calls.size == served_routes().count(((method, _)) => method != "GET")
+  calls
+}
+
+type Seconds = Int where 1 <= it <= 70
+type Spells = List<(Bool, Seconds, ClockMove)> where it.size <= 5
+
+test "/healthz fails just when a change went unsaved in the last minute, on any route" (
+  spells: Spells,
+  route: u8,
+  is_full: Bool,
+) {
+  with_computers(scene: (x, _) => {
+    changes = every_change(edit x)
+    var failed_at: MonotonicTime? = none
+    for number, (is_broken, pause, years) in spells {
+      if is_broken {
+        set_disk_fault(if is_full { :full } else { :error })
+        expect changes[(route + number) % changes.size].send().status() is 503 | 507
+        failed_at = Clock.monotonic()
+        set_disk_fault(:ok)
+      } else {
+        expect try_to_sell("order-{number}", 1).status() == 201
+      }
+
+      wait(1s * pause)
+      move_clock(day * 365 * years)
+      age = failed_at.map(at => Clock.monotonic() - at) else forever
+      if not (60s <= age + 100ms <= 61s) {
+        expect health() == if age < 60s { 503 } else { 200 }
+      }
+
+      move_clock(day * 365 * -years)
+    }
+  })
+}
+
+test "/healthz fails if the disk hangs, so that changes run out of time" {
+  with_computers(scene: (x, _) => {
+    patient = x.client.with_timeout(10m)
+    set_disk_fault(:slow(40s))
+    _ = check_in(patient, x.hardware)
+    expect shop().with_timeout(10m).post("/orders/A-1/refund", "").status() == 503
+    set_disk_fault(:ok)
+    wait(30s)
+    expect health() == 503
+    wait(32s)
+    expect health() == 200
+  })
+}
+
+// This finds each route by itself, including any that's added later.
+test "while storage works, /healthz passes whatever anyone sends" {
+  with_ample_rate(() => {
+    ann = sell("ann", 1)
+    reports = ["desk", "laptop"].map(name => json.encode(Report { hardware: computer(name) }))
+    bodies = reports + ["", "not JSON", `{"version":"9.0.0"}`, "x".repeat(70_000)]
+    for client in [anonymous(), ann, shop().with_header("idempotency-key", "the same"), shop()] {
+      for (method, pattern) in served_routes() {
+        for path in fill_in_path(pattern, ["ann", "1", "x".repeat(4000)]) {
+          for body in bodies { _ = client.call(method, path, body) }
+        }
+
+        wait(1s)
+        expect health() == 200
+      }
+    }
+  })
+}
+
+test "while storage works, /healthz passes after a call that's dropped, abandoned or too fast" {
+  with_computers(scene: (x, _) => {
+    expect count_admitted(sell("B-1", 1), 150) < 150
+
+    // These hang up while their changes are waiting or being saved.
+    set_disk_fault(:slow(500ms))
+    replies = tasks.map_index(8, i => check_in(x.client.with_timeout(100ms * (i + 1)), x.hardware))
+    expect replies[0].end is not :status(_)
+    wait(5s)
+    set_disk_fault(:ok)
+
+    (dropped, _) = tasks.all(
+      () => check_in(x.client.with_slow_body(10s), x.hardware),
+      () => {
+        wait(5s)
+        shop().post("/licenses/A-1/key", "")
+      },
+    )
+
+    wait(1s)
+    expect dropped.status() == 503 and health() == 200
+  })
+}
+
+test "/healthz passes after a pass that was saved but couldn't be signed" {
+  with_computers(scene: (x, _) => {
+    Keys.sign_with.answer_next(:malformed)
+    expect x.ask(7).status() == 500
+    wait(1s)
     expect health() == 200
   })
 }
