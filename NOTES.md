@@ -27,6 +27,7 @@ None.
     does while that computer could get in without it.
 15. A check-in that's refused removes no machine.
 16. No version is published beyond the next one unless the developer confirms it.
+17. While storage works, no request can make /healthz report a failure to save.
 
 README.md gives the limits of the first two under "Where recognition falls short", and what a pass
 means for the others under "Where passes fall short".
@@ -83,6 +84,9 @@ means for the others under "Where passes fall short".
 - Any call with a valid key counts toward its rate, even to a wrong path, except for /healthz and
   one that's over the rate. A key that replaces another starts with a whole burst.
 - Whatever the rate, a license or the developer may have 100 calls open at once, and more get 429.
+- /healthz counts a change that's refused because memory is full, and one that may or may not have
+  been saved. It counts one that runs out of time only if no other has ended for ten seconds, so a
+  queue isn't a failure. Its 60 seconds are real ones, whatever the clock is set to.
 - An empty `CALLS_PER_SECOND` counts as not set. It and `IDLE_DAYS` may have spaces around them, or
   be written like `14.0`.
 - Every answer to a valid key names a release, except for a 5xx, /healthz, and a request that isn't

@@ -6,5 +6,7 @@ limits src/main.stet
   may read $BACKUP_SENT
   // `including` lets an operator link a subfolder to another disk, which they name in MORE_DATA.
   may edit ($DATA or data) including $MORE_DATA
+  // So that /healthz hears of every change that couldn't be saved.
+  only src/storage may use saved_state.Database.write, saved_state.Database.change
   // A change that called this would escape the proofs of the store's rules.
   nobody may use saved_state.Tx.skip_proof

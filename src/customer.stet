@@ -12,6 +12,7 @@ import ./licenses { Outcome }
 import ./replies { Admission, CheckIn }
 import ./signing { Signer }
 import ./state { database, State }
+import ./storage
 
 pub fn add_routes(edit router: http.Router<Text>) {
   router.read("GET /license", show)
@@ -42,7 +43,7 @@ fn check_in(caller: SignedIn<Text>, body: Later<CheckIn>) -> Response {
   idle_limit = settings.Given<IdleLimit>.get()
 
   // Unlike `write`, this can return a pass, which is only signed once it has been saved.
-  outcome = database.change(caller, (state, tx) => {
+  outcome = storage.change(caller, (state, tx) => {
     id = access.own_license(tx.user_id)
     replies.check_in(edit state, id, body, ticket, offers_passes, idle_limit, tx.now)
   })
@@ -59,7 +60,7 @@ fn check_in(caller: SignedIn<Text>, body: Later<CheckIn>) -> Response {
 
 // This is safe to repeat too, and a stored answer could name a release that's no longer the newest.
 fn release(caller: SignedIn<Text>, request: Request, machine: Int) -> Response {
-  database.write(request, rules.caller(caller).ignore_idempotency_key(), (state, tx) => {
+  storage.write(request, rules.caller(caller).ignore_idempotency_key(), (state, tx) => {
     replies.release(edit state, access.own_license(tx.user_id), machine, tx.now)
   })
 }

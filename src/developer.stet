@@ -12,6 +12,7 @@ import ./purchases { Ledger, Order, Seats }
 import ./refusals { Refusal }
 import ./releases { Version }
 import ./state { database, EarlyRefund, License, State }
+import ./storage
 
 pub fn add_routes(edit router: http.Router<Text>) {
   claim before http.Router.adds(_, route, _) { route.entry is :staff }
@@ -30,7 +31,7 @@ data NewRelease is Json { version: Version, jump: Bool = false }
 data ReleaseAnswer is Json { version: Version, published_at: Moment }
 
 fn publish(caller: Staff<Text>, request: Request, new: NewRelease) -> Response {
-  database.write(request, caller, (state, tx) => {
+  storage.write(request, caller, (state, tx) => {
     access.require_developer(tx.user_id)
     releases.publish(edit state.releases, new.version, may_jump: new.jump, tx.now)
     Created(ReleaseAnswer { version: new.version, published_at: tx.now }).respond()
@@ -41,7 +42,7 @@ data Sale is Json { order: Order, seats: Seats }
 
 fn sell(caller: Staff<Text>, request: Request, sale: Sale) -> Response {
   key = auth.new_prefixed_token("lic_")
-  database.write(request, caller, (state, tx) => {
+  storage.write(request, caller, (state, tx) => {
     access.require_developer(tx.user_id)
     if state.license_for_order(sale.order) is not none {
       fail error.conflict("That order has already been recorded.", code: "order_recorded")
@@ -67,7 +68,7 @@ fn show(_: Staff<Text>, request: Request, id: Str) -> answers.LicenseAnswer {
 // This is for a key that was lost or has leaked. The old one stops working.
 fn replace_key(caller: Staff<Text>, request: Request, id: Str) -> Response {
   key = auth.new_prefixed_token("lic_")
-  database.write(request, caller, (state, tx) => {
+  storage.write(request, caller, (state, tx) => {
     access.require_developer(tx.user_id)
     var license = error.found(state.licenses.get(id))
     license.replace_key(codec.hex(key.hash))
@@ -78,7 +79,7 @@ fn replace_key(caller: Staff<Text>, request: Request, id: Str) -> Response {
 
 // This is for a computer that died or was stolen. Its pass still works, if it's ever used again.
 fn end_hold(caller: Staff<Text>, request: Request, id: Str, machine: Int) -> Response {
-  database.write(request, caller, (state, tx) => {
+  storage.write(request, caller, (state, tx) => {
     access.require_developer(tx.user_id)
     licenses.change(edit state, id, tx.now, (license, _) => license.holds.end(machine, tx.now))
   })
@@ -87,7 +88,7 @@ fn end_hold(caller: Staff<Text>, request: Request, id: Str, machine: Int) -> Res
 data Renewal is Json { order: Order }
 
 fn renew(caller: Staff<Text>, request: Request, id: Str, renewal: Renewal) -> Response {
-  database.write(request, caller, (state, tx) => {
+  storage.write(request, caller, (state, tx) => {
     access.require_developer(tx.user_id)
     add_purchase(
       edit state,
@@ -102,7 +103,7 @@ fn renew(caller: Staff<Text>, request: Request, id: Str, renewal: Renewal) -> Re
 data Upgrade is Json { order: Order, extra_seats: Seats }
 
 fn upgrade(caller: Staff<Text>, request: Request, id: Str, new: Upgrade) -> Response {
-  database.write(request, caller, (state, tx) => {
+  storage.write(request, caller, (state, tx) => {
     access.require_developer(tx.user_id)
     add_purchase(
       edit state,
@@ -132,7 +133,7 @@ fn add_purchase(
 
 // A second refund of the same order changes nothing.
 fn refund(caller: Staff<Text>, request: Request, order: Str) -> Response {
-  database.write(request, caller, (state, tx) => {
+  storage.write(request, caller, (state, tx) => {
     access.require_developer(tx.user_id)
     tx.allow_when_full()
     id = state.license_for_order(order)

@@ -18,6 +18,7 @@ import ./purchases { Ledger }
 import ./releases { Release }
 import ./signing { Signer }
 import ./state { database, License }
+import ./storage
 
 // The store's rules can't tell which route made a change, so these say which may take something
 // away.
@@ -43,7 +44,7 @@ fn add_routes(edit router: http.Router<Text>) {
 
   customer.add_routes(edit router)
   developer.add_routes(edit router)
-  router.health("/healthz", () => true)
+  router.health("/healthz", storage.is_healthy)
 }
 
 fn main() {
@@ -63,6 +64,7 @@ fn main() {
   // Check the settings first, since opening the data may upgrade it, and that can't be undone.
   http_config.validate(host)
   with saved_state.Store = database.open(),
+      storage.Watch = storage.Outcomes(),
       settings.Given = settings.give(signer),
       settings.Given = settings.give(idle_limit) {
     cores.each(config.core_count(port), _ => {

@@ -1399,14 +1399,14 @@ test "/healthz fails just when a change went unsaved in the last minute, on any 
 
 test "/healthz fails if the disk hangs, so that changes run out of time" {
   with_computers(scene: (x, _) => {
-    patient = x.client.with_timeout(10m)
     set_disk_fault(:slow(40s))
-    _ = check_in(patient, x.hardware)
+    _ = check_in(x.client.with_timeout(10m), x.hardware)
+    wait(2s)  // Until then, the library turns calls away before they reach the store.
     expect shop().with_timeout(10m).post("/orders/A-1/refund", "").status() == 503
     set_disk_fault(:ok)
-    wait(30s)
+    wait(58s)
     expect health() == 503
-    wait(32s)
+    wait(4s)
     expect health() == 200
   })
 }

@@ -1,5 +1,6 @@
 #!/usr/bin/env bash
-# Runs the README's own commands for running in public, and tries every other setting that it shows.
+# Runs the README's own commands for running in public, tries every other setting that it shows, and
+# breaks the real storage.
 source "$(dirname "$0")/common.bash"
 
 # A test can't make a release of its own, so this puts PROGRAM where one would be.
@@ -58,3 +59,24 @@ first_key=$(sell A-1)
 check_in "$first_key" | expect '.machine == 1 and .newest_release == "1.0.0" and .pass != null'
 stop
 if grep HOSTS log; then fail "it warned about HOSTS"; fi
+
+# /healthz reports failures that a scene's disk doesn't have.
+status_of() { call "$token" "$@" -o /dev/null -w '%{http_code}'; }
+
+# Sells until a sale fails, which has to set off the alarm.
+expect_alarm() {
+  for number in {1..2000}; do sell "B-$number" >/dev/null || break; done
+  sleep 1
+  [ "$(status_of /healthz)" = 503 ] || fail "/healthz passed $1"
+}
+
+start_in_public
+[ "$(status_of /healthz)" = 200 ] || fail "/healthz failed while storage worked"
+cp -a data copy && rm -r data && mv copy data
+expect_alarm "after the data folder was swapped"
+stop
+
+start_with_small_files() { ulimit -f 32 && DATA=small-data run_readme out/main; }
+start start_with_small_files
+expect_alarm "with a limit on the size of files"
+stop
