@@ -1,6 +1,6 @@
 #!/usr/bin/env bash
-# Runs the README's own commands for running in public, tries every other setting that it shows, and
-# breaks the real storage.
+# Runs the README's own commands for running in public, backing up and restoring. It also tries
+# every other setting that the README shows, and breaks the real storage.
 source "$(dirname "$0")/common.bash"
 
 # A test can't make a release of its own, so this puts PROGRAM where one would be.
@@ -34,6 +34,7 @@ call() {
     -H "X-Forwarded-For: 203.0.113.7" -H "X-Forwarded-Proto: https" "${@:3}"
 }
 
+status_of() { call "$@" -o /dev/null -w '%{http_code}'; }
 sell() { call "$token" /licenses --json "{\"order\": \"$1\", \"seats\": 1}" | jq -er .key; }
 
 check_in() {
@@ -60,18 +61,33 @@ check_in "$first_key" | expect '.machine == 1 and .newest_release == "1.0.0" and
 stop
 if grep HOSTS log; then fail "it warned about HOSTS"; fi
 
-# /healthz reports failures that a scene's disk doesn't have.
-status_of() { call "$token" "$@" -o /dev/null -w '%{http_code}'; }
+# A restore goes back to the backup, and what's sold after it is kept.
+back_up() { run_readme "tar -czf"; }
+restore() { run_readme "tar -xzf"; }
 
-# Sells until a sale fails, which has to set off the alarm.
+back_up
+start_in_public
+second_key=$(sell A-2)
+stop
+restore
+start_in_public
+check_in "$first_key" | expect '.machine == 1'
+[ "$(status_of "$second_key" /license)" = 401 ] || fail "a sale outlasted the restore"
+third_key=$(sell A-3)
+stop
+start_in_public
+call "$third_key" /license | expect '.id == "A-3"'
+stop
+
+# /healthz reports failures that a scene's disk doesn't have. This sells until it meets one.
 expect_alarm() {
   for number in {1..2000}; do sell "B-$number" >/dev/null || break; done
   sleep 1
-  [ "$(status_of /healthz)" = 503 ] || fail "/healthz passed $1"
+  [ "$(status_of "" /healthz)" = 503 ] || fail "/healthz passed $1"
 }
 
 start_in_public
-[ "$(status_of /healthz)" = 200 ] || fail "/healthz failed while storage worked"
+[ "$(status_of "" /healthz)" = 200 ] || fail "/healthz failed while storage worked"
 cp -a data copy && rm -r data && mv copy data
 expect_alarm "after the data folder was swapped"
 stop
