@@ -79,6 +79,44 @@ start_in_public
 call "$third_key" /license | expect '.id == "A-3"'
 stop
 
+# Whatever has become of the data, a restore brings back all that the newest backup had, and no more.
+show_all() { for id in A-1 A-2 A-3 A-4; do call "$token" /licenses/$id; done; }
+
+change_everything() {
+  start_in_public
+  call "$token" /releases --json '{"version": "1.1.0"}' | expect '.error == null'
+  call "$token" /licenses/A-1/renewals --json '{"order": "R-1"}' | expect '.error == null'
+  call "$first_key" /license/machines/1 -X DELETE | expect '.holds != []'
+  check_in "$third_key" | expect '.pass != null'
+  call "$token" /licenses/A-1/key -X POST | expect '.key != null'
+  call "$token" /orders/A-3/refund -X POST | expect '.seats == 0'
+  sell A-4 >/dev/null
+  kill -9 $server
+  wait $server 2>/dev/null || true
+  server=
+}
+
+start_in_public
+backed_up=$(show_all)
+stop
+sleep 1 # A backup is named by its second.
+back_up
+for mishap in change_everything "rm -r data" "truncate -s 10 data/*"; do
+  eval "$mishap"
+  restore
+  DATA_THERE=1 start_in_public
+  [ "$(show_all)" = "$backed_up" ] || fail "the restore went wrong after $mishap"
+  call "$first_key" /license | expect '.id == "A-1"'
+  stop
+done
+
+# A backup that's cut short replaces nothing.
+truncate -s 100 backups/*
+(restore) 2>/dev/null || true
+DATA_THERE=1 start_in_public
+[ "$(show_all)" = "$backed_up" ] || fail "a bad backup replaced the data"
+stop
+
 # /healthz reports failures that a scene's disk doesn't have. This sells until it meets one.
 expect_alarm() {
   for number in {1..2000}; do sell "B-$number" >/dev/null || break; done
