@@ -29,8 +29,9 @@ None.
 16. No version is published beyond the next one unless the developer confirms it.
 17. While storage works, no request can make /healthz report a failure to save.
 
-README.md gives the limits of the first two under "Where recognition falls short", and what a pass
-means for the others under "Where passes fall short".
+README.md gives the limits of the first two under "Where recognition falls short", what a pass means
+for the others under "Where passes fall short", and what a restore undoes under "Backing up and
+restoring".
 
 ## Other rules
 - A year of updates ends on the same date and time a year later, in UTC, and one from February 29
