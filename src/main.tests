@@ -1134,6 +1134,41 @@ test "a clock that was ahead doesn't end a hold, unless its seat was taken meanw
   })
 }
 
+const release_advice = "Every seat is in use. Release a machine, or upgrade."
+
+const waiting_advice =
+  "Every seat is kept for an offline pass. Upgrade, or wait until a released machine's pass has expired."
+
+fn expect_advice(reply: Reply, advice: Str, held_until: Moment? = none) {
+  expect_no_seat(reply, held_until)
+  expect reply.text_at("message") == advice
+}
+
+test "a customer whose only seat is held is told to wait, and not to release a machine" {
+  with_computers(scene: (x, _) => {
+    pass = pass_in(x.ask(14))
+    _ = x.client.delete("/license/machines/1")
+    expect is_noon_on(pass.expires_at, "2027-01-24")
+    expect_advice(x.check_in(), waiting_advice, held_until: pass.expires_at)
+
+    set_date("2027-01-25")
+    expect x.check_in().int_at("machine") == 2
+  })
+}
+
+test "releasing a machine is only advised while one has no unexpired pass" {
+  with_idle_days(2, days: none, (_, x, y, z) => {
+    _ = (pass_in(x.ask(14)), y.check_in())
+    expect_advice(z.check_in(), release_advice)
+
+    _ = pass_in(y.ask(3))
+    expect_advice(z.check_in(), waiting_advice)
+
+    set_date("2027-01-14")
+    expect_advice(z.check_in(), release_advice)
+  })
+}
+
 // test/passes.sh tries other bad values on the built program.
 test "a PASS_KEY of another kind stops the service from starting, and is named" {
   Keys.put_private_key("PASS_KEY", each(PrivateKeyKind.rsa, PrivateKeyKind.p256))
