@@ -1136,8 +1136,7 @@ test "a clock that was ahead doesn't end a hold, unless its seat was taken meanw
 
 const release_advice = "Every seat is in use. Release a machine, or upgrade."
 
-const waiting_advice =
-  "Every seat is kept for an offline pass. Upgrade, or wait until a released machine's pass has expired."
+const waiting_advice = "Every seat is kept for an offline pass. Upgrade, or wait until a released machine's pass has expired."
 
 fn expect_advice(reply: Reply, advice: Str, held_until: Moment? = none) {
   expect_no_seat(reply, held_until)
@@ -1764,6 +1763,10 @@ fn Line.check_in(edit self, client: TestClient, which: Int, days: Int) {
     ends = @places.filter(place => place.computer is none).map(place => place.offline_until)
     expect reply.text_at("error") == "no_free_seat" and not has_field(reply, "pass")
     expect @day_at(reply, "held_until") == ends.min()
+    is_all_kept =
+      @places[..@seats()].all(place => { place.computer is none or @today < place.offline_until })
+
+    expect reply.text_at("message") == if is_all_kept { waiting_advice } else { release_advice }
     return
   }
 
@@ -1891,7 +1894,27 @@ fn compare_with_line(outings: [Outing], idle_days: Int?) {
       line.compare(shown)
       expect line.is_excused or count_running(shown, line.passes) <= shown.int_at("seats")
     }
+
+    follow_advice(x.client)
   })
+}
+
+// Has a new computer check in. It has to be told to release a machine just if releasing those that
+// have a seat frees one, which this finds out by doing it, and not from the model.
+fn follow_advice(client: TestClient) {
+  reply = check_in(client, computer("newcomer"))
+  if reply.status() == 200 { return }
+
+  shown = client.get("/license")
+  var frees_a_seat = false
+  for at in 0..shown.int_at("machines.size") {
+    if shown.json_at("machines.{at}.has_seat") == "false" { continue }
+    holds = client.get("/license").int_at("holds.size")
+    released = client.delete("/license/machines/{shown.int_at("machines.{at}.id")}")
+    if released.int_at("holds.size") == holds { frees_a_seat = true }
+  }
+
+  expect reply.text_at("message") == if frees_a_seat { release_advice } else { waiting_advice }
 }
 
 // ## Failures and strangers
