@@ -28,6 +28,8 @@ None.
 15. A check-in that's refused removes no machine.
 16. No version is published beyond the next one unless the developer confirms it.
 17. While storage works, no request can make /healthz report a failure to save.
+18. Nobody gets "Release a machine, or upgrade." unless some machine that has a seat could be
+    released without a hold.
 
 README.md gives the limits of the first two under "Where recognition falls short", what a pass means
 for the others under "Where passes fall short", and what a restore undoes under "Backing up and

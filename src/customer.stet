@@ -31,7 +31,7 @@ fn show(caller: SignedIn<Text>, request: Request) -> answers.LicenseAnswer {
 fn check_in(caller: SignedIn<Text>, body: Later<CheckIn>) -> Response {
   // Only a pass that a saved change returned is signed.
   claim before Signer.sign(_, terms) {
-    any saved_state.Database<State>.change<Outcome<Admission>>(_, _) returned saved {
+    any saved_state.Database<State>.change<Outcome<Admission, Response>>(_, _) returned saved {
       saved is :made(admission) and admission.pass == terms
     }
   }
@@ -43,9 +43,12 @@ fn check_in(caller: SignedIn<Text>, body: Later<CheckIn>) -> Response {
   idle_limit = settings.Given<IdleLimit>.get()
 
   // Unlike `write`, this can return a pass, which is only signed once it has been saved.
-  outcome = storage.change(caller, (state, tx) => {
+  outcome: Outcome<Admission, Response> = storage.change(caller, (state, tx) => {
     id = access.own_license(tx.user_id)
-    replies.check_in(edit state, id, body, ticket, offers_passes, idle_limit, tx.now)
+    match replies.check_in(edit state, id, body, ticket, offers_passes, idle_limit, tx.now) {
+      :made(admission) => :made(admission)
+      :refused(why) => :refused(licenses.explain(state, id, why, tx.now))
+    }
   })
 
   match take outcome {

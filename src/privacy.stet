@@ -64,6 +64,23 @@ pub fn refusing_is_private(
   proof_only(identical(before, after))
 }
 
+// This words the refusal of a check-in, so its proof and that of checking in cover the route.
+pub fn explaining_is_private(
+  edit state: State,
+  id: Str,
+  other: Other,
+  why: licenses.Rejection,
+  now: Moment,
+) -> ProofOnly<Bool> fails nothing {
+  claim result
+
+  if other.id == id { return proof_only(true) }
+  before = licenses.explain(state, id, why, now)
+  other.put_in(edit state)
+  after = licenses.explain(state, id, why, now)
+  proof_only(identical(before, after))
+}
+
 fn released(edit state: State, id: Str, machine: Int, now: Moment) -> Outcome<Response> {
   :replied(replies.release(edit state, id, machine, now) catch failure { return :failed(failure) })
 }

@@ -10,3 +10,6 @@ pub table Refusal        | status: u16 | message: Str {
   too_many_seats         | 409         | "A license can't have that many seats."
   too_many_purchases     | 409         | "A license can't have any more purchases."
 }
+
+// This replaces the message of `no_free_seat` when no release would free one.
+pub const every_seat_is_kept = "Every seat is kept for an offline pass. Upgrade, or wait until a released machine's pass has expired."

@@ -68,7 +68,7 @@ pub fn check_in(
   }
 
   spare = idle.spare_machines(state, id, idle_limit, now)
-  outcome = licenses.try_change(edit state, id, now, (license, catalog) => {
+  outcome = licenses.try_change(edit state, id, (license, catalog) => {
     if license.ledger.is_withdrawn() { fail Refusal.license_refunded }
     asked = body.read()
     seating = idle.check_in(edit license, asked.report.value, ticket, spare, now)
@@ -76,7 +76,7 @@ pub fn check_in(
   })
 
   match take outcome {
-    :refused(response) => :refused(response)
+    :refused(why) => :refused(why)
     :made((asked, answer)) => {
       prove state.licenses.row(id) is some(license)
         and license.has_seat_for(answer.machine, asked.report.value.hardware, now)

@@ -118,6 +118,19 @@ pub fn State.offline_until(self, id: Str, machine: Int, now: Moment) -> Moment? 
   own.offline_until(now)
 }
 
+// Whether some machine that has a seat could be released without leaving a hold.
+pub fn State.can_free_a_seat(self, id: Str, license: License, now: Moment) -> Bool {
+  claim result == any at, machine in license.fleet.machines {
+    at + license.holds.count_ahead_of(machine.id, now) < license.ledger.seats_paid_for()
+      and every pass in (@passes.row((id, machine.id)) else Passes()).given {
+        pass.expires_at <= now
+      }
+  }
+
+  license.fleet.seated(license.usable_seats(now))
+    .any(machine => @offline_until(id, machine.id, now) is none)
+}
+
 pub const database = saved_state.Database<State>.new()
 
 pub State is saved_state.Stored {
