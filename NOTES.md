@@ -11,7 +11,8 @@ None.
    purchase is refunded. Refunding one purchase never takes away a release that another covers,
    whatever the clock says.
 5. A refunded order gives no release and no seat, whether its refund or its sale came first, and no
-   order counts twice.
+   order counts twice. The exception is that an unrefunded renewal keeps the seats of a refunded
+   sale.
 6. Every answer names the newest release that I may run.
 7. Nobody but the developer and whoever has my key can see or change my license.
 8. A call that's turned away for coming too fast changes nothing, and still names my newest release.
@@ -42,8 +43,6 @@ restoring".
 - An early renewal starts when the paid time ends, and a late one starts when it's recorded. It
   covers the releases of the gap before it, just as a first purchase covers the earlier ones.
 - An upgrade buys more computers. It adds no update time, and there are no editions.
-- If the first purchase is refunded and a renewal isn't, the license goes on, and the renewal gives
-  it the seats that it was sold with. To end a license, refund its renewals too.
 - When a year is refunded, later renewals that haven't begun by its `refunded_at` move up to close
   the gap, but never to before that moment.
 - A license with no unrefunded update period has no seats, and can't be renewed or upgraded.
