@@ -76,6 +76,12 @@ fn get_passes(customer: web.Client, computer: Int) {
   }
 }
 
+fn expect_refusal(caller: web.Client, path: Url, take body: json.Writer, words: Str) {
+  call = web.Request { method: "POST", body: :json(body.finish()) }
+  :response(reply) = caller.send(path, call) else panic("there was no answer")
+  if reply.status != 409 or not reply.body.contains(words) { panic("a refusal is wrong") }
+}
+
 fn order(number: Int) -> Text { "{number}".pad_start(100, 'x') }
 
 fn main() {
@@ -114,6 +120,12 @@ fn main() {
   asking_began = Clock.monotonic()
   for computer in 0..100 { get_passes(customer, computer) }
   Console.print("one that asks for a pass takes {(Clock.monotonic() - asking_began) / 1100}")
+
+  // Every machine's passes have to be read to tell that no release would help.
+  refusing_began = Clock.monotonic()
+  expect_refusal(customer, "/license/check-ins", report(100, 0), "kept for an offline pass")
+  Console.print("refusing another computer takes {Clock.monotonic() - refusing_began}")
+  expect_refusal(shop, "/releases", json.object().put("version", "1.0.2001"), "1.0.1999")
 
   _ = shop.post("/orders/{order(2)}/refund", :empty)
   early_refund = shop.post("/orders/{order(200)}/refund", :empty).body
