@@ -1,16 +1,17 @@
-const laptop = Hardware { board: "b", disk: "d", network: "n", cpu: "c", gpu: "g", memory: "m" }
+import ./samples { desk }
+
 const sparse = Hardware { board: "b", cpu: "c", gpu: "g", memory: "m" }
 
-expect similarity(laptop, Hardware { ..laptop, board: "new" }) == 73
-expect similarity(laptop, Hardware { ..laptop, disk: "new" }) == 80
-expect similarity(laptop, Hardware { ..laptop, gpu: none }) == 86
+expect similarity(desk, Hardware { ..desk, board: "new" }) == 73
+expect similarity(desk, Hardware { ..desk, disk: "new" }) == 80
+expect similarity(desk, Hardware { ..desk, gpu: none }) == 86
 
 // The worst single change is exactly at the threshold.
 expect similarity(sparse, Hardware { ..sparse, board: "new" }) == 60
 
 // A new board often comes with a new network adapter.
-expect are_similar(laptop, Hardware { ..laptop, board: "new", network: "new" })
-expect not are_similar(laptop, Hardware { ..laptop, board: "new", disk: "new" })
+expect are_similar(desk, Hardware { ..desk, board: "new", network: "new" })
+expect not are_similar(desk, Hardware { ..desk, board: "new", disk: "new" })
 
 // A label counts only for its own part.
 expect similarity(sparse, Hardware { board: "c", cpu: "g", gpu: "m", memory: "b" }) == 0

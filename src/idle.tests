@@ -1,11 +1,8 @@
 import ./hardware { Hardware }
 import ./purchases { Ledger, Seats }
+import ./samples { App, computer }
 
 const start = Moment.epoch()
-
-fn computer(name: Str) -> Hardware {
-  Hardware { board: name, disk: name, network: name, cpu: name, gpu: name, memory: name }
-}
 
 test "a machine is idle from the very moment that its days have passed" {
   machine = Machine {
@@ -23,9 +20,6 @@ test "a machine is idle from the very moment that its days have passed" {
   expect not limit.is_idle(machine, start - 24h * days)
   expect not IdleLimit { days: none }.is_idle(machine, end)
 }
-
-// A copy of the app, which keeps the last ticket that it was given.
-data App { hardware: Hardware, ticket: Text? = none }
 
 // One license, whose machines are idle after two days.
 data Office { license: License, now: Moment = start, tickets: Int = 0 }
@@ -45,8 +39,7 @@ fn Office.visit(edit self, edit app: App) -> Seating {
   spare = spare_machines(state, "A-1", IdleLimit { days: 2 }, @now) catch _ { panic("it's there") }
 
   @tickets += 1
-  report = Report { hardware: app.hardware, ticket: app.ticket }
-  seating = check_in(edit @license, report, "{@tickets}", spare, @now)
+  seating = check_in(edit @license, app.report(), "{@tickets}", spare, @now)
   app.ticket = "{@tickets}"
   seating
 }
@@ -139,24 +132,24 @@ test "an idle machine that wouldn't let the computer in is passed over for one t
 // ## Generated histories
 // Computers of two models share parts, so there are clones, twins and borrowed machines.
 
-type Small = Int where 0 <= it < 3
+type Few = Int where 0 <= it < 3
 type Index = Int where 0 <= it < 6
 
 type Event =
   | check_in(Index)
-  | refit(Index, board: Small, disk: Small)
+  | refit(Index, board: Few, disk: Few)
   | reinstall(Index)
-  | release(Index, held_days: Small)
-  | set_seats(Small)
+  | release(Index, held_days: Few)
+  | set_seats(Few)
   | set_day(Index)
 
 type Events = List<Event> where it.size <= 60
 
-// Checks in, and compares the outcome with what the ticket's words give when every machine is
-// tried.
+// Checks in, and compares the outcome with a plain model, which tries every idle machine that has a
+// seat, and takes the one seen longest ago of those that let the computer in.
 fn Office.visit_and_compare(edit self, edit app: App) {
   (was, now) = (copy @license, @now)
-  report = Report { hardware: app.hardware, ticket: app.ticket }
+  report = app.report()
   seating = some(@visit(edit app)) catch refusal {
     expect refusal is :no_free_seat and @license == was
     none
@@ -193,7 +186,8 @@ test "whatever came before, just the oldest idle machine that lets the computer 
     match event {
       :check_in(at) => office.visit_and_compare(edit apps[at])
       :refit(at, board, disk) => {
-        apps[at].hardware = Hardware { ..apps[at].hardware, board: "{board}", disk: "{disk}" }
+        apps[at].hardware.board = computer("{board}").board  // This may be either model's own.
+        apps[at].hardware.disk = "{disk}"
         office.visit_and_compare(edit apps[at])
       }
       :reinstall(at) => apps[at].ticket = none

@@ -1,16 +1,12 @@
 import ./hardware { Label, Part }
+import ./samples { App, desk }
 
-const desk = Hardware { board: "b", disk: "d", network: "n", cpu: "c", gpu: "g", memory: "m" }
 const new_disk = Hardware { ..desk, disk: "new" }
 const laptop = Hardware { ..desk, board: "other", disk: "other" }
 
-// A copy of the app, which keeps the last ticket that it was given. Copying this clones it.
-data App { hardware: Hardware, ticket: Text? = none }
-
 fn Fleet.visit(edit self, edit app: App, seats: Int = 100) -> Int {
   ticket = "ticket {@turn}"
-  report = Report { hardware: app.hardware, ticket: app.ticket }
-  machine = @check_in(report, ticket, seats, Moment.epoch())
+  machine = @check_in(app.report(), ticket, seats, Moment.epoch())
   app.ticket = ticket
   machine
 }

@@ -16,6 +16,7 @@ import server/two_worlds
 import ./answers { PassTerms }
 import ./hardware { Hardware, are_similar }
 import ./machines { Report }
+import ./samples { App, Bit, Small, computer }
 
 const developer_token = "the-developers-long-token"
 
@@ -61,12 +62,6 @@ fn upgrade(id: Str, order: Str, extra_seats: Int) -> Reply {
 }
 
 fn refund(order: Str) -> Reply { shop().post("/orders/{order}/refund", "") }
-
-// Returns hardware that shares no part with that of any other name.
-fn computer(name: Str) -> Hardware {
-  label = "{name}'s part"
-  Hardware { board: label, disk: label, network: label, cpu: label, gpu: label, memory: label }
-}
 
 fn check_in(client: TestClient, hardware: Hardware, ticket: Text? = none) -> Reply {
   client.post("/license/check-ins", json.encode(Report { hardware, ticket }))
@@ -809,35 +804,39 @@ test "a bad CALLS_PER_SECOND stops the service from starting, and is named" {
 
 // ## Passes
 
-// A copy of the app, which sends its latest ticket.
-data App { client: TestClient, hardware: Hardware, ticket: Text? = none }
+// A copy of the app that has a license key, and so can call the service.
+data Device { client: TestClient, app: App }
+
+fn Device.new(client: TestClient, hardware: Hardware) -> Device {
+  Device { client, app: App { hardware } }
+}
 
 // `days` is the JSON for `offline_days`.
-fn App.send(edit self, days: Str?) -> Reply {
-  var body = json.encode(Report { hardware: @hardware, ticket: @ticket })
+fn Device.send(edit self, days: Str?) -> Reply {
+  var body = json.encode(@app.report())
   if days is some(value) {
     body = body.trim_suffix("}") + `,"offline_days":` + value + "}"
   }
 
   reply = @client.post("/license/check-ins", body)
-  if reply.end is :status(200) { @ticket = reply.text_at("ticket") }
+  if reply.end is :status(200) { @app.ticket = reply.text_at("ticket") }
   reply
 }
 
-fn App.check_in(edit self) -> Reply { @send(none) }
-fn App.ask(edit self, days: Int) -> Reply { @send("{days}") }
+fn Device.check_in(edit self) -> Reply { @send(none) }
+fn Device.ask(edit self, days: Int) -> Reply { @send("{days}") }
 
 // This forgets the new ticket, so several tasks can call it.
-fn App.ask_once(take self, days: Int) -> Reply { @ask(days) }
+fn Device.ask_once(take self, days: Int) -> Reply { @ask(days) }
 
 // Gives the scene two computers of the license A-1, which was sold with one seat on 2027-01-10.
-fn with_computers(has_key: Bool = true, scene: fn(edit App, edit App)) {
+fn with_computers(has_key: Bool = true, scene: fn(edit Device, edit Device)) {
   if has_key { Keys.put_private_key("PASS_KEY", :ed25519) }
   with_server(() => {
     set_date("2027-01-10")
     publish("1.0.0")
     client = sell("A-1", 1)
-    var x = App { client, hardware: computer("X") }, y = App { client, hardware: computer("Y") }
+    var x = Device(client, computer("X")), y = Device(client, computer("Y"))
     scene(edit x, edit y)
   })
 }
@@ -869,7 +868,7 @@ fn reach_expiry(pass: PassTerms) { move_clock(pass.expires_at - Clock.now()) }
 test "a pass says what its check-in was entitled to, and a shorter one doesn't undo it" {
   with_computers(scene: (x, _) => {
     long = pass_in(x.ask(14))
-    expect long.license == "A-1" and long.machine == 1 and long.hardware == x.hardware
+    expect long.license == "A-1" and long.machine == 1 and long.hardware == x.app.hardware
     expect json.encode(long.newest_release) == `"1.0.0"`
     expect is_noon_on(long.issued_at, "2027-01-10") and long.expires_at == long.issued_at + 14 * day
     expect is_noon_on(pass_in(x.ask(1)).expires_at, "2027-01-11")
@@ -903,7 +902,7 @@ test "offline_days is a whole number from 1 to 30" {
 
 test "a check-in that doesn't ask gets no pass, and may still send a null ticket and name" {
   with_computers(scene: (x, _) => {
-    body = `{"ticket":null,"name":null,"hardware":` + json.encode(x.hardware) + "}"
+    body = `{"ticket":null,"name":null,"hardware":` + json.encode(x.app.hardware) + "}"
     reply = x.client.post("/license/check-ins", body)
     expect reply.status() == 200
       and not has_field(reply, "pass")
@@ -916,31 +915,31 @@ test "labels that are unlike an unexpired pass's get none until it has expired" 
   with_computers(scene: (x, _) => {
     first = pass_in(x.ask(10))
     set_date("2027-01-11")
-    x.hardware.board = "new"
+    x.app.hardware.board = "new"
     expect is_noon_on(pass_in(x.ask(30)).expires_at, "2027-02-10")
 
     set_date("2027-01-12")
-    x.hardware.disk = "new"
+    x.app.hardware.disk = "new"
     expect_no_pass(x.ask(30), "unlike_hardware")
 
     expect is_noon_on(first.expires_at, "2027-01-20")
     reach_expiry(first)
-    expect pass_in(x.ask(30)).hardware == x.hardware
+    expect pass_in(x.ask(30)).hardware == x.app.hardware
   })
 }
 
 test "a machine's passes may have ten sets of labels, even across a crash" {
   with_computers(scene: (x, _) => {
     for i in 0..10 {
-      x.hardware.network = "{i}"
+      x.app.hardware.network = "{i}"
       expect pass_in(x.ask(30)).machine == 1
     }
 
     kill()
     start([])
-    x.hardware.network = "eleventh"
+    x.app.hardware.network = "eleventh"
     expect_no_pass(x.ask(30), "too_many_passes")
-    x.hardware.network = "0"
+    x.app.hardware.network = "0"
     expect pass_in(x.ask(30)).machine == 1
   })
 }
@@ -965,8 +964,8 @@ test "a pass has only the parts that were sent, and a null release if none is co
   Keys.put_private_key("PASS_KEY", :ed25519)
   with_server(() => {
     hardware = Hardware { board: `"quoted"`, disk: "é\n", cpu: "c", gpu: "g" }
-    var app = App { client: sell("ann", 1), hardware }
-    pass = pass_in(app.ask(30))
+    var device = Device(sell("ann", 1), hardware)
+    pass = pass_in(device.ask(30))
     expect pass.hardware == hardware and pass.newest_release is none
   })
 }
@@ -980,7 +979,6 @@ test "without PASS_KEY, passes aren't offered, and a release frees its seat at o
   })
 }
 
-type Bit = Int where 0 <= it <= 1
 type Refits = List<(Small, Bit, Bit, Bit)> where it.size <= 16
 
 test "asking changes nobody's machine, and one machine's passes all resemble each other" (
@@ -988,12 +986,12 @@ test "asking changes nobody's machine, and one machine's passes all resemble eac
 ) {
   with_computers(scene: (_, _) => {
     clients = [sell("asks", 2), sell("never-asks", 2)]
-    var copies = List.filled(4, clients.map(client => App { client, hardware: computer("X") }))
+    var copies = List.filled(4, clients.map(client => Device(client, computer("X"))))
     var passes = List<PassTerms>()
     for (which, board, disk, network) in refits {
-      for edit app in copies[which] {
-        app.hardware = Hardware {
-          ..app.hardware,
+      for edit device in copies[which] {
+        device.app.hardware = Hardware {
+          ..device.app.hardware,
           board: "{board}",
           disk: "{disk}",
           network: "{network}",
@@ -1025,7 +1023,11 @@ fn expect_no_seat(reply: Reply, held_until: Moment?) {
 // test/passes.sh restarts without PASS_KEY, which a scene can't take away.
 test "a released machine's pass holds its seat until it expires, even if the power fails" {
   with_computers(scene: (x, y) => {
-    _ = x.client.post("/license/check-ins", json.encode(Report { hardware: x.hardware, name: "X" }))
+    _ = x.client.post("/license/check-ins", json.encode(Report {
+      hardware: x.app.hardware,
+      name: "X",
+    }))
+
     pass = pass_in(x.ask(14))
     expect is_noon_on(pass.expires_at, "2027-01-24")
     power_loss()
@@ -1183,7 +1185,7 @@ test "a PASS_KEY of another kind stops the service from starting, and is named" 
 fn with_idle_days(
   seats: Int,
   days: Str? = "14",
-  scene: fn(edit App, edit App, edit App, edit App),
+  scene: fn(edit Device, edit Device, edit Device, edit Device),
 ) {
   Keys.put_private_key("PASS_KEY", :ed25519)
   variables: List<Text> = if days is some(value) { ["IDLE_DAYS={value}"] } else { [] }
@@ -1191,8 +1193,8 @@ fn with_idle_days(
     set_date("2027-01-10")
     publish("1.0.0")
     client = sell("A-1", seats)
-    var w = App { client, hardware: computer("W") }, x = App { client, hardware: computer("X") }
-    var y = App { client, hardware: computer("Y") }, z = App { client, hardware: computer("Z") }
+    var w = Device(client, computer("W")), x = Device(client, computer("X"))
+    var y = Device(client, computer("Y")), z = Device(client, computer("Z"))
     scene(edit w, edit x, edit y, edit z)
   })
 }
@@ -1259,7 +1261,7 @@ test "an idle machine's computer comes back as usual, even with a new disk" {
   with_idle_days(1, scene: (_, x, y, _) => {
     expect_seat(x.check_in(), 1)
     set_date("2027-03-01")
-    x.hardware.disk = "new"
+    x.app.hardware.disk = "new"
     expect_seat(x.check_in(), 1)
     expect_no_seat(y.check_in(), none)
   })
@@ -1362,7 +1364,7 @@ test "/healthz fails for a minute after a change that couldn't be saved, but not
     expect x.check_in().status() == 200 and y.check_in().status() == 409
     three_labels = `{"hardware":{"board":"Y","disk":"Y","cpu":"Y"}}`
     expect y.client.post("/license/check-ins", three_labels).status() == 400
-    expect check_in(with_bearer("eve", "lic_a-guess-at-the-key"), y.hardware).status() == 401
+    expect check_in(with_bearer("eve", "lic_a-guess-at-the-key"), y.app.hardware).status() == 401
     wait(1s)
     expect health() == 200
 
@@ -1378,11 +1380,11 @@ test "/healthz fails for a minute after a change that couldn't be saved, but not
 }
 
 // Returns a call to each route that writes, and each has something to save.
-fn every_change(edit x: App) -> List<Call> {
+fn every_change(edit x: Device) -> List<Call> {
   _ = (upgrade("A-1", "A-2", 1), x.ask(7), x.client.delete("/license/machines/1"), x.check_in())
   calls = [
     x.client.new_request("POST", "/license/check-ins", json.encode(Report {
-      hardware: x.hardware,
+      hardware: x.app.hardware,
     })),
     x.client.new_request("DELETE", "/license/machines/2", ""),
     shop().new_request("POST", "/releases", `{"version":"1.0.1"}`),
@@ -1434,7 +1436,7 @@ test "/healthz fails just when a change went unsaved in the last minute, on any 
 test "/healthz fails if the disk hangs, so that changes run out of time" {
   with_computers(scene: (x, _) => {
     set_disk_fault(:slow(40s))
-    _ = check_in(x.client.with_timeout(10m), x.hardware)
+    _ = check_in(x.client.with_timeout(10m), x.app.hardware)
     wait(2s)  // Until then, the library turns calls away before they reach the store.
     expect shop().with_timeout(10m).post("/orders/A-1/refund", "").status() == 503
     set_disk_fault(:ok)
@@ -1470,13 +1472,14 @@ test "while storage works, /healthz passes after a call that's dropped, abandone
 
     // These hang up while their changes are waiting or being saved.
     set_disk_fault(:slow(500ms))
-    replies = tasks.map_index(8, i => check_in(x.client.with_timeout(100ms * (i + 1)), x.hardware))
+    replies =
+      tasks.map_index(8, i => check_in(x.client.with_timeout(100ms * (i + 1)), x.app.hardware))
     expect replies[0].end is not :status(_)
     wait(5s)
     set_disk_fault(:ok)
 
     (dropped, _) = tasks.all(
-      () => check_in(x.client.with_slow_body(10s), x.hardware),
+      () => check_in(x.client.with_slow_body(10s), x.app.hardware),
       () => {
         wait(5s)
         shop().post("/licenses/A-1/key", "")
@@ -1502,7 +1505,6 @@ test "/healthz passes after a pass that was saved but couldn't be signed" {
 // with the rules as NOTES.md gives them. Its computers have no part in common.
 
 type Who = ann | bo
-type Small = Int where 0 <= it < 4
 
 type Action =
   | publish(Small)
@@ -1754,8 +1756,8 @@ fn Line.making_way_for(self, at: Int) -> Int? {
 }
 
 fn Line.check_in(edit self, client: TestClient, which: Int, days: Int) {
-  var app = App { client, hardware: computer("{which}") }
-  reply = if days == 0 { app.check_in() } else { app.ask(days) }
+  var device = Device(client, computer("{which}"))
+  reply = if days == 0 { device.check_in() } else { device.ask(days) }
   replaced = @making_way_for(@place_of(which))
   @places.retain(place => place.id != replaced)
   at = @place_of(which)
@@ -1926,7 +1928,7 @@ test "whatever fails, a pass that was sent has been saved, and keeps its seat fr
       tasks.all(
         () => x.ask_once(7),
         () => x.client.delete("/license/machines/1"),
-        () => check_in(y.client, y.hardware),
+        () => check_in(y.client, y.app.hardware),
       )
     })
 
@@ -1943,7 +1945,7 @@ test "of several computers that want an idle machine's seat, and its own, one ge
   with_idle_days(1, scene: (w, x, y, _) => {
     _ = x.check_in()
     set_date("2027-02-01")
-    computers = [w.hardware, x.hardware, y.hardware]
+    computers = [w.app.hardware, x.app.hardware, y.app.hardware]
     replies = simulate(only: [], () => tasks.map_index(3, i => check_in(x.client, computers[i])))
     expect replies.map(reply => reply.status()).sorted() == [200, 409, 409]
     expect shown_machines() == if replies[1].status() == 200 { [1] } else { [2] }
@@ -1954,7 +1956,7 @@ test "whatever fails, an idle machine only goes along with the check-in that it 
   with_idle_days(2, scene: (_, x, y, z) => {
     _ = (x.check_in(), y.check_in())
     set_date("2027-02-01")
-    reply = simulate(() => check_in(z.client, z.hardware))
+    reply = simulate(() => check_in(z.client, z.app.hardware))
     power_loss()
     start([])
     is_saved = shown_machines() == [2, 3]
@@ -1976,10 +1978,10 @@ test "a pass that can't be saved isn't sent" {
 test "of two unlike copies that ask at once as one machine, one gets a pass" {
   with_computers(scene: (x, _) => {
     // Each copy has a ticket of its own, and then replaces a different part.
-    var first = copy x, second = App { ..x, hardware: Hardware { ..x.hardware, network: "new" } }
+    var first = copy x, second = Device(x.client, Hardware { ..x.app.hardware, network: "new" })
     _ = (first.check_in(), second.check_in())
-    first.hardware.disk = "new"
-    second.hardware.board = "new"
+    first.app.hardware.disk = "new"
+    second.app.hardware.board = "new"
     replies = simulate(only: [], () => tasks.all(() => first.ask_once(7), () => second.ask_once(7)))
     given = [replies.0, replies.1].count(reply => reply.body.contains(`"pass":"`))
     expect given == 1
@@ -2024,8 +2026,8 @@ fn set_up_customer(name: Str) -> Customer {
   ticket = check_in(customer, computer(name)).text_at("ticket")
   report = Report { hardware: computer(name), ticket, name: "{name}'s desk" }
   expect customer.post("/license/check-ins", json.encode(report)).status() == 200
-  var app = App { client: customer, hardware: computer(name) }
-  expect pass_in(app.ask(30)).license == name
+  var device = Device(customer, computer(name))
+  expect pass_in(device.ask(30)).license == name
   Customer {
     people: [customer],
     staff: [shop()],
@@ -2049,7 +2051,7 @@ test "no sequence of requests breaks a rule" (seed: request_search.Seed) {
 fn use_license(bo: TestClient) {
   ticket = check_in(bo, computer("desk")).text_at("ticket")
   expect check_in(bo, computer("desk"), ticket).status() == 200
-  var desk = App { client: bo, hardware: computer("desk") }
+  var desk = Device(bo, computer("desk"))
   expect pass_in(desk.ask(7)).machine == 1
   expect check_in(bo, computer("laptop")).status() == 409
   expect bo.delete("/license/machines/2").status() == 404
@@ -2060,7 +2062,7 @@ test "nobody else can tell what happens to a license, or that one was sold" {
   secret = each("check-in", "pass", "release", "renewal", "upgrade", "refund", "key", "sale")
   two_worlds.run(with_ample_rate, worlds => {
     (ann, bo) = (sell("ann", 2), sell("bo", 1))
-    var laptop = App { client: ann, hardware: computer("laptop") }
+    var laptop = Device(ann, computer("laptop"))
     _ = laptop.ask(7)
 
     // While the clock is behind, an id from the store counts everyone's changes.

@@ -1,4 +1,5 @@
-const desk = Hardware { board: "b", disk: "d", network: "n", cpu: "c", gpu: "g", memory: "m" }
+import ./samples { Bit, desk }
+
 const start = Moment.epoch()
 
 fn on_day(day: Int) -> Moment { start + 24h * day }
@@ -26,9 +27,8 @@ test "unlike hardware is the first reason, and an expired pass makes room" {
 }
 
 // ## A plain model
-// It keeps every pass that was ever given, and follows the ticket's words.
+// It keeps every pass that was ever given, and works out each reason from those.
 
-type Bit = Int where 0 <= it <= 1
 type Network = Int where 0 <= it < 12
 data Ask { board: Bit, disk: Bit, network: Network, days: Days, days_later: Bit }
 type Asks = List<Ask> where it.size <= 40

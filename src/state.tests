@@ -1,10 +1,10 @@
 // These tests break each rule in `State.rules` on purpose. The routes never do, so nothing else
 // would notice if a rule were weakened or removed.
-import ./hardware { Hardware }
 import ./machines { Report }
 import ./purchases { Seats }
 import ./refusals { Refusal }
 import ./releases { Release, Version }
+import ./samples { computer }
 
 const first_version = Version { major: 1, minor: 0, patch: 0 }
 const now = Moment.epoch()
@@ -20,8 +20,6 @@ const passes_rule =
 
 const rights_rule =
   "a change is to one license: its machines by its customer, or the rest by the developer"
-
-fn computer(name: Str) -> Hardware { Hardware { board: name, disk: name, cpu: name, gpu: name } }
 
 // Returns a fleet at which these computers have checked in, however few seats were paid for.
 fn with_machines(names: [Str]) -> Fleet {
