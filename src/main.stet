@@ -47,7 +47,8 @@ fn add_routes(edit router: http.Router<Text>) {
   router.health("/healthz", storage.is_healthy)
 }
 
-fn main() {
+// This is `pub` for the tests in scenes/.
+pub fn main() {
   system.private_file_modes()  // so that this machine's other users can't read what it saves
   host = settings.host("HOST") else "127.0.0.1"
   port = settings.port("PORT") else 8080

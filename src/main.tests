@@ -1,71 +1,29 @@
 // These tests run the real server on a simulated network, disk and clock, which starts on
 // 2027-03-01.
-import codec
 import json
-import keys { FakeKeys, KeyChecks, Keys, PrivateKeyKind, fake_signature }
+import keys { KeyChecks, Keys, PrivateKeyKind }
 import tasks
 import time { Date }
 import server/access_test { Customer }
 import server/request_search
 import server/scenarios {
-  Call, Reply, TestClient, anonymous, as_user, checkpoint, count_writes_containing, day,
-  fill_in_path, kill, move_clock, power_loss, run_command, served_routes, set_disk_fault, start,
-  stored_rows, wait,
+  Call, Reply, TestClient, anonymous, checkpoint, count_writes_containing, day, fill_in_path, kill,
+  move_clock, power_loss, served_routes, set_disk_fault, start, stored_rows, wait,
 }
 import server/two_worlds
 import ./answers { PassTerms }
 import ./hardware { Hardware, are_similar }
 import ./machines { Report }
-import ./samples { App, Bit, Small, computer }
+import ./samples { Bit, Small, computer }
+import ./scenes/helpers {
+  ClockMove, Device, ample_rate, check_in, count_admitted, customer_with_old_release,
+  expect_bad_setting, expect_no_seat, expect_seat, fake_keys, has_field, is_noon_on, pass_in,
+  publish, reach_expiry, refund, release_advice, renew, sell, set_date, shop, try_to_publish,
+  try_to_sell, upgrade, waiting_advice, with_bearer, with_license, with_server,
+}
 
-const developer_token = "the-developers-long-token"
-
-// A scene can only be given a private key through these, so they hold the developer's token too.
 with scenarios
-with Keys, KeyChecks = FakeKeys.with_keys([("DEVELOPER_TOKEN", developer_token.bytes)])
-
-// This is for tests that search every route, which would otherwise mostly get 429.
-const ample_rate = "CALLS_PER_SECOND=1000000"
-
-fn with_server(scene: fn()) { scenarios.run(main, scene) }
-
-fn with_bearer(name: Str, token: Str) -> TestClient {
-  as_user(name).with_header("authorization", "Bearer {token}")
-}
-
-fn shop() -> TestClient { with_bearer("developer", developer_token) }
-
-// `jump` is the JSON for that field.
-fn try_to_publish(version: Str, jump: Str? = none) -> Reply {
-  extra = if jump is some(value) { `,"jump":` + value } else { "" }
-  shop().post("/releases", `{"version":` + json.quote(version) + extra + "}")
-}
-
-fn publish(version: Str) { expect try_to_publish(version).status() == 201 }
-
-fn try_to_sell(order: Str, seats: Int) -> Reply {
-  shop().post("/licenses", json.object().put("order", order).put("seats", seats).finish())
-}
-
-// Returns a client that has the new license's key.
-fn sell(order: Str, seats: Int) -> TestClient {
-  with_bearer(order, try_to_sell(order, seats).text_at("key"))
-}
-
-fn renew(id: Str, order: Str) -> Reply {
-  shop().post("/licenses/{id}/renewals", json.object().put("order", order).finish())
-}
-
-fn upgrade(id: Str, order: Str, extra_seats: Int) -> Reply {
-  body = json.object().put("order", order).put("extra_seats", extra_seats).finish()
-  shop().post("/licenses/{id}/upgrades", body)
-}
-
-fn refund(order: Str) -> Reply { shop().post("/orders/{order}/refund", "") }
-
-fn check_in(client: TestClient, hardware: Hardware, ticket: Text? = none) -> Reply {
-  client.post("/license/check-ins", json.encode(Report { hardware, ticket }))
-}
+with Keys, KeyChecks = fake_keys()
 
 // ## Releases
 
@@ -94,7 +52,8 @@ fn expect_jump(reply: Reply, highest: Str) {
 }
 
 test "a mistyped version is refused, and no license is told of it" {
-  with_release(() => {
+  with_server(() => {
+    publish("1.0.0")
     ann = sell("A-1", 1)
     expect_jump(try_to_publish("11.0.0"), highest: "1.0.0")
     expect check_in(ann, computer("X")).text_at("newest_release") == "1.0.0"
@@ -375,7 +334,8 @@ test "a refund takes back its own purchase's releases, and in the end the licens
 }
 
 test "an order that was sold and then refunded is still recorded" {
-  with_release(() => {
+  with_server(() => {
+    publish("1.0.0")
     _ = sell("C-1", 1)
     expect refund("C-1").status() == 200
     again = try_to_sell("C-1", 1)
@@ -386,7 +346,8 @@ test "an order that was sold and then refunded is still recorded" {
 }
 
 test "a refund of text that can't be an order isn't found" {
-  with_release(() => {
+  with_server(() => {
+    publish("1.0.0")
     expect refund("x".repeat(100)).status() == 202
     for text in ["x".repeat(101), "a%20b", "a.b", "%C3%A9"] {
       reply = refund(text)
@@ -412,7 +373,8 @@ test "after an upgrade is refunded, the newest machine waits for a seat" {
 }
 
 test "a refund that comes before its sale is remembered, and the sale gives no key" {
-  with_release(() => {
+  with_server(() => {
+    publish("1.0.0")
     early = refund("A-1")
     expect early.status() == 202 and early.text_at("order") == "A-1"
     expect early.text_at("refunded_at").starts_with("2027-03-01T09:0")
@@ -431,7 +393,8 @@ test "a refund that comes before its sale is remembered, and the sale gives no k
 }
 
 test "a renewal or an upgrade whose refund came first changes nothing" {
-  with_release(() => {
+  with_server(() => {
+    publish("1.0.0")
     bo = sell("B-1", 2)
     before = bo.get("/license").body
     for order in ["B-2", "B-3"] { expect refund(order).status() == 202 }
@@ -446,7 +409,8 @@ test "a renewal or an upgrade whose refund came first changes nothing" {
 
 test "an order that was refunded early is refused just where a recorded one is" {
   (order, code) = each(("bo", "order_recorded"), ("early", "order_refunded"))
-  with_release(() => {
+  with_server(() => {
+    publish("1.0.0")
     _ = (sell("full", 100), sell("bo", 1), refund("bo"), refund("early"))
     for reply in [upgrade("full", order, 1), renew("bo", order), upgrade("bo", order, 1)] {
       expect reply.text_at("error") == code
@@ -483,7 +447,8 @@ fn is_standing(order: Str) -> Bool {
 test "in whatever order notices come, an order stands just if it was paid and never refunded" (
   notices: Notices,
 ) {
-  with_release(() => {
+  with_server(() => {
+    publish("1.0.0")
     _ = sell("ann", 1)
     var paid = Set<Text>(), refunded = Set<Text>()
     for (notice, number) in notices {
@@ -507,7 +472,8 @@ test "in whatever order notices come, an order stands just if it was paid and ne
 
 test "a purchase that's sent along with its refund doesn't stand, whatever fails" {
   purchase = each(Notice.sale, Notice.renewal, Notice.upgrade)
-  with_release(() => {
+  with_server(() => {
+    publish("1.0.0")
     _ = sell("ann", 1)
     (_, refunded) = simulate(() => tasks.all(() => purchase.send("new"), () => refund("new")))
     if refunded.end is not :status(200 | 202) { expect refund("new").status() is 200 | 202 }
@@ -516,10 +482,6 @@ test "a purchase that's sent along with its refund doesn't stand, whatever fails
 }
 
 // ## A wrong clock
-
-fn set_date(date: Str) {
-  move_clock((time.parse("{date}T12:00:00Z") else panic("that's a date")) - Clock.now())
-}
 
 // Returns a customer whose first year began on 2027-01-10, and whose renewal follows it.
 fn customer_with_renewal() -> TestClient {
@@ -560,17 +522,6 @@ test "a refund on a clock that's behind is dated no earlier than the license's l
 }
 
 // ## The newest release
-
-// Ann's year covers 1.0.0, and a renewal that covered 2.0.0 has been refunded.
-fn customer_with_old_release() -> TestClient {
-  ann = sell("ann", 1)
-  publish("1.0.0")
-  _ = renew("ann", "again")
-  move_clock(day * 400)
-  publish("2.0.0")
-  _ = refund("again")
-  ann
-}
 
 // This finds each route by itself, including any that's added later.
 test "whatever a customer sends to any path, the answer names their newest release" {
@@ -672,7 +623,8 @@ test "a request whose key is replaced on its way changes nothing, and learns not
 // ## Calling too fast
 
 test "a flood from one key is refused, changes nothing, and holds nobody else back" {
-  with_release(() => {
+  with_server(() => {
+    publish("1.0.0")
     (flooder, other) = (sell("F-1", 1), sell("G-1", 1))
     var reply = check_in(flooder, computer("desk")), ticket = "", shown = ""
     for _ in 0..500 {
@@ -694,7 +646,8 @@ test "a flood from one key is refused, changes nothing, and holds nobody else ba
 
 test "100 computers can start one after another, or all at once" {
   is_at_once = each(false, true)
-  with_release(() => {
+  with_server(() => {
+    publish("1.0.0")
     office = sell("E-1", 100)
     statuses = if is_at_once {
       tasks.map_index(100, i => check_in(office, computer("{i}")).status())
@@ -708,27 +661,8 @@ test "100 computers can start one after another, or all at once" {
 }
 
 type Rate = Int where 1 <= it <= 4
-type Pause = Int where 0 <= it <= 8       // in seconds
-type ClockMove = Int where -1 <= it <= 1  // in years
+type Pause = Int where 0 <= it <= 8  // in seconds
 type Floods = List<(Pause, ClockMove)> where it.size <= 3
-
-// Calls every route in turn, including any that's added later, on several connections at once.
-// Returns how many of the calls weren't turned away.
-fn count_admitted(customer: TestClient, calls: Int) -> Int {
-  routes = served_routes().filter(((_, pattern)) => pattern != "/healthz")
-  report = json.encode(Report { hardware: computer("desk") })
-  replies = tasks.map_index(calls, max_tasks: 8, i => {
-    (method, pattern) = routes[i % routes.size]
-    customer.call(method, fill_in_path(pattern, ["1"])[0], report)
-  })
-
-  refusals = replies.filter(reply => reply.status() == 429)
-  for reply in refusals {
-    expect reply.header("retry-after") == "1" and reply.text_at("newest_release") == "1.0.0"
-  }
-
-  calls - refusals.size
-}
 
 test "on all routes together, a key gets its rate and saves up five seconds, whatever the clock" (
   rate: Rate,
@@ -754,7 +688,8 @@ test "on all routes together, a key gets its rate and saves up five seconds, wha
 }
 
 test "a call that comes too fast saves nothing, and the key's replacement starts afresh" {
-  with_release(() => {
+  with_server(() => {
+    publish("1.0.0")
     start(["CALLS_PER_SECOND=1"])
     ann = sell("ann", 2)
     for _ in 0..5 { expect check_in(ann, computer("desk")).status() == 200 }
@@ -772,7 +707,8 @@ test "a call that comes too fast saves nothing, and the key's replacement starts
 }
 
 test "unless it's set, the rate is 20 a second, and the developer has no limit" {
-  with_release(() => {
+  with_server(() => {
+    publish("1.0.0")
     start(each<List<Text>>([], ["CALLS_PER_SECOND="]))
     ann = sell("ann", 1)
     began = Clock.monotonic()
@@ -787,7 +723,8 @@ test "unless it's set, the rate is 20 a second, and the developer has no limit" 
 
 test "CALLS_PER_SECOND may be any whole number from 1" {
   setting = each(1000, Int.max_value())
-  with_release(() => {
+  with_server(() => {
+    publish("1.0.0")
     start(["CALLS_PER_SECOND={setting}"])
     ann = sell("ann", 1)
     for _ in 0..2000 { expect ann.get("/license").status() == 200 }
@@ -796,77 +733,18 @@ test "CALLS_PER_SECOND may be any whole number from 1" {
 
 test "a bad CALLS_PER_SECOND stops the service from starting, and is named" {
   setting = "CALLS_PER_SECOND=" + each("0", "-1", "2.5", "many")
-  scenarios.run(main, autostart: false, settings: [setting], () => {
-    ended = run_command("")
-    expect ended.exit_code == 2 and ended.stderr.contains("CALLS_PER_SECOND")
-  })
+  expect_bad_setting("CALLS_PER_SECOND", [setting])
 }
 
 // ## Passes
-
-// A copy of the app that has a license key, and so can call the service.
-data Device { client: TestClient, app: App }
-
-fn Device.new(client: TestClient, hardware: Hardware) -> Device {
-  Device { client, app: App { hardware } }
-}
-
-// `days` is the JSON for `offline_days`.
-fn Device.send(edit self, days: Str?) -> Reply {
-  var body = json.encode(@app.report())
-  if days is some(value) {
-    body = body.trim_suffix("}") + `,"offline_days":` + value + "}"
-  }
-
-  reply = @client.post("/license/check-ins", body)
-  if reply.end is :status(200) { @app.ticket = reply.text_at("ticket") }
-  reply
-}
-
-fn Device.check_in(edit self) -> Reply { @send(none) }
-fn Device.ask(edit self, days: Int) -> Reply { @send("{days}") }
-
-// This forgets the new ticket, so several tasks can call it.
-fn Device.ask_once(take self, days: Int) -> Reply { @ask(days) }
-
-// Gives the scene two computers of the license A-1, which was sold with one seat on 2027-01-10.
-fn with_computers(has_key: Bool = true, scene: fn(edit Device, edit Device)) {
-  if has_key { Keys.put_private_key("PASS_KEY", :ed25519) }
-  with_server(() => {
-    set_date("2027-01-10")
-    publish("1.0.0")
-    client = sell("A-1", 1)
-    var x = Device(client, computer("X")), y = Device(client, computer("Y"))
-    scene(edit x, edit y)
-  })
-}
-
-// Checks the reply's pass, and returns what it says. test/passes.sh checks a real signature.
-fn pass_in(reply: Reply) -> PassTerms {
-  expect reply.status() == 200 and reply.json_at("no_pass") == "null"
-  [object, signature] = reply.text_at("pass").split('.').map(piece => {
-    codec.from_base64_exact(piece, codec.base64_url_safe) else panic("it isn't base64url")
-  }) else panic("a pass has two pieces")
-
-  expect signature == fake_signature("PASS_KEY", :ed25519, object)
-  expect json.parse(object).root().entries().count() == 6
-  json.decode_strict<PassTerms>(object)
-}
 
 fn expect_no_pass(reply: Reply, reason: Str) {
   expect reply.status() == 200 and reply.int_at("machine") == 1
   expect reply.json_at("pass") == "null" and reply.text_at("no_pass") == reason
 }
 
-fn has_field(reply: Reply, name: Str) -> Bool { reply.body.contains(json.quote(name) + ":") }
-
-fn is_noon_on(moment: Moment, date: Str) -> Bool { "{moment}".starts_with("{date}T12:00:0") }
-
-// Moves the clock to the moment at which the pass expires.
-fn reach_expiry(pass: PassTerms) { move_clock(pass.expires_at - Clock.now()) }
-
 test "a pass says what its check-in was entitled to, and a shorter one doesn't undo it" {
-  with_computers(scene: (x, _) => {
+  with_license((x, _) => {
     long = pass_in(x.ask(14))
     expect long.license == "A-1" and long.machine == 1 and long.hardware == x.app.hardware
     expect json.encode(long.newest_release) == `"1.0.0"`
@@ -889,7 +767,7 @@ test "a pass says what its check-in was entitled to, and a shorter one doesn't u
 }
 
 test "offline_days is a whole number from 1 to 30" {
-  with_computers(scene: (x, _) => {
+  with_license((x, _) => {
     for days in ["0", "31", "1.5", `"7"`, "-1", "null", "true", "[7]", "9".repeat(30)] {
       refused = x.send(days)
       expect refused.status() == 400 and refused.text_at("newest_release") == "1.0.0"
@@ -901,7 +779,7 @@ test "offline_days is a whole number from 1 to 30" {
 }
 
 test "a check-in that doesn't ask gets no pass, and may still send a null ticket and name" {
-  with_computers(scene: (x, _) => {
+  with_license((x, _) => {
     body = `{"ticket":null,"name":null,"hardware":` + json.encode(x.app.hardware) + "}"
     reply = x.client.post("/license/check-ins", body)
     expect reply.status() == 200
@@ -912,7 +790,7 @@ test "a check-in that doesn't ask gets no pass, and may still send a null ticket
 }
 
 test "labels that are unlike an unexpired pass's get none until it has expired" {
-  with_computers(scene: (x, _) => {
+  with_license((x, _) => {
     first = pass_in(x.ask(10))
     set_date("2027-01-11")
     x.app.hardware.board = "new"
@@ -929,7 +807,7 @@ test "labels that are unlike an unexpired pass's get none until it has expired" 
 }
 
 test "a machine's passes may have ten sets of labels, even across a crash" {
-  with_computers(scene: (x, _) => {
+  with_license((x, _) => {
     for i in 0..10 {
       x.app.hardware.network = "{i}"
       expect pass_in(x.ask(30)).machine == 1
@@ -945,7 +823,7 @@ test "a machine's passes may have ten sets of labels, even across a crash" {
 }
 
 test "a pass is given after the updates have ended, but not after a refund" {
-  with_computers(scene: (x, _) => {
+  with_license((x, _) => {
     set_date("2028-02-01")
     publish("2.0.0")
     set_date("2028-02-20")
@@ -961,8 +839,7 @@ test "a pass is given after the updates have ended, but not after a refund" {
 }
 
 test "a pass has only the parts that were sent, and a null release if none is covered" {
-  Keys.put_private_key("PASS_KEY", :ed25519)
-  with_server(() => {
+  with_server(has_pass_key: true, () => {
     hardware = Hardware { board: `"quoted"`, disk: "é\n", cpu: "c", gpu: "g" }
     var device = Device(sell("ann", 1), hardware)
     pass = pass_in(device.ask(30))
@@ -971,7 +848,7 @@ test "a pass has only the parts that were sent, and a null release if none is co
 }
 
 test "without PASS_KEY, passes aren't offered, and a release frees its seat at once" {
-  with_computers(has_key: false, (x, y) => {
+  with_license(has_pass_key: false, (x, y) => {
     expect_no_pass(x.ask(7), "not_offered")
     expect x.client.get("/license").json_at("machines.0.offline_until") == "null"
     expect x.client.delete("/license/machines/1").json_at("holds") == "[]"
@@ -984,7 +861,7 @@ type Refits = List<(Small, Bit, Bit, Bit)> where it.size <= 16
 test "asking changes nobody's machine, and one machine's passes all resemble each other" (
   refits: Refits,
 ) {
-  with_computers(scene: (_, _) => {
+  with_license((_, _) => {
     clients = [sell("asks", 2), sell("never-asks", 2)]
     var copies = List.filled(4, clients.map(client => Device(client, computer("X"))))
     var passes = List<PassTerms>()
@@ -1015,14 +892,9 @@ test "asking changes nobody's machine, and one machine's passes all resemble eac
 
 // ## Holds
 
-fn expect_no_seat(reply: Reply, held_until: Moment?) {
-  expect reply.status() == 409 and reply.text_at("error") == "no_free_seat"
-  expect reply.json_at("held_until") == json.encode(held_until) and not has_field(reply, "pass")
-}
-
 // test/passes.sh restarts without PASS_KEY, which a scene can't take away.
 test "a released machine's pass holds its seat until it expires, even if the power fails" {
-  with_computers(scene: (x, y) => {
+  with_license((x, y) => {
     _ = x.client.post("/license/check-ins", json.encode(Report {
       hardware: x.app.hardware,
       name: "X",
@@ -1050,7 +922,7 @@ test "a released machine's pass holds its seat until it expires, even if the pow
 }
 
 test "after a refund, a hold keeps its machine's place among the oldest" {
-  with_computers(scene: (x, y) => {
+  with_license((x, y) => {
     _ = upgrade("A-1", "A-2", 1)
     pass = pass_in(x.ask(30))
     expect y.check_in().int_at("machine") == 2
@@ -1067,7 +939,7 @@ test "after a refund, a hold keeps its machine's place among the oldest" {
 }
 
 test "a newer machine's hold takes no seat from an older machine, and isn't counted as one" {
-  with_computers(scene: (x, y) => {
+  with_license((x, y) => {
     _ = upgrade("A-1", "A-2", 1)
     (_, shorter) = (pass_in(x.ask(30)), pass_in(y.ask(10)))
     _ = refund("A-2")
@@ -1083,7 +955,7 @@ test "a newer machine's hold takes no seat from an older machine, and isn't coun
 }
 
 test "a hold outlasts a replaced key, and only the developer can end it" {
-  with_computers(scene: (x, y) => {
+  with_license((x, y) => {
     pass = pass_in(x.ask(30))
     expect shop().delete("/licenses/A-1/holds/1").status() == 404
     _ = x.client.delete("/license/machines/1")
@@ -1108,7 +980,7 @@ test "a hold outlasts a replaced key, and only the developer can end it" {
 }
 
 test "a hold that has ended by itself can't be ended" {
-  with_computers(scene: (x, _) => {
+  with_license((x, _) => {
     pass = pass_in(x.ask(1))
     _ = x.client.delete("/license/machines/1")
     reach_expiry(pass)
@@ -1118,7 +990,7 @@ test "a hold that has ended by itself can't be ended" {
 
 test "a clock that was ahead doesn't end a hold, unless its seat was taken meanwhile" {
   is_taken = each(false, true)
-  with_computers(scene: (x, y) => {
+  with_license((x, y) => {
     _ = upgrade("A-1", "A-2", 1)
     pass = pass_in(x.ask(14))
     _ = (y.check_in(), x.client.delete("/license/machines/1"))
@@ -1136,17 +1008,13 @@ test "a clock that was ahead doesn't end a hold, unless its seat was taken meanw
   })
 }
 
-const release_advice = "Every seat is in use. Release a machine, or upgrade."
-
-const waiting_advice = "Every seat is kept for an offline pass. Upgrade, or wait until a released machine's pass has expired."
-
 fn expect_advice(reply: Reply, advice: Str, held_until: Moment? = none) {
   expect_no_seat(reply, held_until)
   expect reply.text_at("message") == advice
 }
 
 test "a customer whose only seat is held is told to wait, and not to release a machine" {
-  with_computers(scene: (x, _) => {
+  with_license((x, _) => {
     pass = pass_in(x.ask(14))
     _ = x.client.delete("/license/machines/1")
     expect is_noon_on(pass.expires_at, "2027-01-24")
@@ -1158,7 +1026,8 @@ test "a customer whose only seat is held is told to wait, and not to release a m
 }
 
 test "releasing a machine is only advised while one has no unexpired pass" {
-  with_idle_days(2, days: none, (_, x, y, z) => {
+  with_license(seats: 2, (x, y) => {
+    var z = Device(x.client, computer("Z"))
     _ = (pass_in(x.ask(14)), y.check_in())
     expect_advice(z.check_in(), release_advice)
 
@@ -1173,36 +1042,12 @@ test "releasing a machine is only advised while one has no unexpired pass" {
 // test/passes.sh tries other bad values on the built program.
 test "a PASS_KEY of another kind stops the service from starting, and is named" {
   Keys.put_private_key("PASS_KEY", each(PrivateKeyKind.rsa, PrivateKeyKind.p256))
-  scenarios.run(main, autostart: false, () => {
-    ended = run_command("")
-    expect ended.exit_code == 2 and ended.stderr.contains("PASS_KEY")
-  })
+  expect_bad_setting("PASS_KEY")
 }
 
 // ## Idle machines
 
-// Gives the scene the license A-1, which was sold on 2027-01-10, and its computers W, X, Y and Z.
-fn with_idle_days(
-  seats: Int,
-  days: Str? = "14",
-  scene: fn(edit Device, edit Device, edit Device, edit Device),
-) {
-  Keys.put_private_key("PASS_KEY", :ed25519)
-  variables: List<Text> = if days is some(value) { ["IDLE_DAYS={value}"] } else { [] }
-  scenarios.run(main, settings: variables, () => {
-    set_date("2027-01-10")
-    publish("1.0.0")
-    client = sell("A-1", seats)
-    var w = Device(client, computer("W")), x = Device(client, computer("X"))
-    var y = Device(client, computer("Y")), z = Device(client, computer("Z"))
-    scene(edit w, edit x, edit y, edit z)
-  })
-}
-
-fn expect_seat(reply: Reply, machine: Int, replaced: Int? = none) {
-  expect reply.status() == 200 and reply.int_at("machine") == machine
-  expect reply.json_at("replaced_machine") == json.encode(replaced)
-}
+const two_weeks = "IDLE_DAYS=14"
 
 fn shown_machines() -> List<Int> {
   shown = shop().get("/licenses/A-1")
@@ -1210,7 +1055,7 @@ fn shown_machines() -> List<Int> {
 }
 
 test "an idle machine gives its seat to a new computer, for good" {
-  with_idle_days(1, scene: (_, x, y, _) => {
+  with_license(settings: [two_weeks], (x, y) => {
     expect_seat(x.check_in(), 1)
     last_seen = json.decode<Moment>(x.client.get("/license").json_at("machines.0.last_seen_at"))
     set_date("2027-01-23")
@@ -1230,7 +1075,8 @@ test "an idle machine gives its seat to a new computer, for good" {
 }
 
 test "the machine that was seen longest ago goes first" {
-  with_idle_days(3, scene: (w, x, y, z) => {
+  with_license(seats: 3, settings: [two_weeks], (x, y) => {
+    var z = Device(x.client, computer("Z")), w = Device(x.client, computer("W"))
     expect_seat(x.check_in(), 1)
     set_date("2027-01-11")
     expect_seat(y.check_in(), 2)
@@ -1249,7 +1095,7 @@ test "the machine that was seen longest ago goes first" {
 }
 
 test "an idle machine stays while a seat is free" {
-  with_idle_days(2, scene: (_, x, y, _) => {
+  with_license(seats: 2, settings: [two_weeks], (x, y) => {
     expect_seat(x.check_in(), 1)
     set_date("2027-03-01")
     expect_seat(y.check_in(), 2)
@@ -1258,7 +1104,7 @@ test "an idle machine stays while a seat is free" {
 }
 
 test "an idle machine's computer comes back as usual, even with a new disk" {
-  with_idle_days(1, scene: (_, x, y, _) => {
+  with_license(settings: [two_weeks], (x, y) => {
     expect_seat(x.check_in(), 1)
     set_date("2027-03-01")
     x.app.hardware.disk = "new"
@@ -1268,7 +1114,8 @@ test "an idle machine's computer comes back as usual, even with a new disk" {
 }
 
 test "after a refund, an idle machine only makes way for the one that's next in line" {
-  with_idle_days(1, scene: (_, x, y, z) => {
+  with_license(settings: [two_weeks], (x, y) => {
+    var z = Device(x.client, computer("Z"))
     _ = upgrade("A-1", "A-2", 1)
     expect_seat(x.check_in(), 1)
     expect_seat(y.check_in(), 2)
@@ -1282,7 +1129,7 @@ test "after a refund, an idle machine only makes way for the one that's next in 
 }
 
 test "a check-in that's malformed or on a refunded license removes no idle machine" {
-  with_idle_days(1, scene: (_, x, y, _) => {
+  with_license(settings: [two_weeks], (x, y) => {
     expect_seat(x.check_in(), 1)
     set_date("2027-02-01")
     three_labels = `{"hardware":{"board":"Y","disk":"Y","cpu":"Y"}}`
@@ -1297,7 +1144,7 @@ test "a check-in that's malformed or on a refunded license removes no idle machi
 }
 
 test "without IDLE_DAYS, no machine is ever idle" {
-  with_idle_days(1, each<Str?>(none, some("")), (_, x, y, _) => {
+  with_license(settings: each<List<Str>>([], ["IDLE_DAYS="]), (x, y) => {
     expect_seat(x.check_in(), 1)
     set_date("2028-06-01")
     expect_no_seat(y.check_in(), none)
@@ -1305,7 +1152,8 @@ test "without IDLE_DAYS, no machine is ever idle" {
 }
 
 test "an idle machine keeps its seat until its pass expires, and the next one goes instead" {
-  with_idle_days(2, scene: (w, x, y, z) => {
+  with_license(seats: 2, settings: [two_weeks], (x, y) => {
+    var z = Device(x.client, computer("Z")), w = Device(x.client, computer("W"))
     pass = pass_in(x.ask(30))
     set_date("2027-01-11")
     expect_seat(y.check_in(), 2)
@@ -1324,7 +1172,7 @@ test "an idle machine keeps its seat until its pass expires, and the next one go
 
 // See "If the clock is wrong" in README.md.
 test "a check-in on a clock that's ahead replaces a machine for good, even one with a pass" {
-  with_idle_days(1, scene: (_, x, y, _) => {
+  with_license(settings: [two_weeks], (x, y) => {
     _ = pass_in(x.ask(7))
     set_date("2027-06-01")
     expect_seat(y.check_in(), 2, replaced: 1)
@@ -1336,7 +1184,7 @@ test "a check-in on a clock that's ahead replaces a machine for good, even one w
 }
 
 test "a machine that was last seen on a clock that was behind is idle too soon" {
-  with_idle_days(1, scene: (_, x, y, _) => {
+  with_license(settings: [two_weeks], (x, y) => {
     _ = x.check_in()
     set_date("2026-01-10")
     expect_no_seat(y.check_in(), none)
@@ -1349,10 +1197,7 @@ test "a machine that was last seen on a clock that was behind is idle too soon" 
 
 test "a bad IDLE_DAYS stops the service from starting, and is named" {
   setting = "IDLE_DAYS=" + each("0", "366", "1.5", "soon", "-1", " ")
-  scenarios.run(main, autostart: false, settings: [setting], () => {
-    ended = run_command("")
-    expect ended.exit_code == 2 and ended.stderr.contains("IDLE_DAYS")
-  })
+  expect_bad_setting("IDLE_DAYS", [setting])
 }
 
 // ## Health
@@ -1360,7 +1205,7 @@ test "a bad IDLE_DAYS stops the service from starting, and is named" {
 fn health() -> Int { anonymous().get("/healthz").status() }
 
 test "/healthz fails for a minute after a change that couldn't be saved, but not after a refusal" {
-  with_computers(scene: (x, y) => {
+  with_license((x, y) => {
     expect x.check_in().status() == 200 and y.check_in().status() == 409
     three_labels = `{"hardware":{"board":"Y","disk":"Y","cpu":"Y"}}`
     expect y.client.post("/license/check-ins", three_labels).status() == 400
@@ -1408,7 +1253,7 @@ test "/healthz fails just when a change went unsaved in the last minute, on any 
   route: u8,
   is_full: Bool,
 ) {
-  with_computers(scene: (x, _) => {
+  with_license((x, _) => {
     changes = every_change(edit x)
     var failed_at: MonotonicTime? = none
     for number, (is_broken, pause, years) in spells {
@@ -1434,7 +1279,7 @@ test "/healthz fails just when a change went unsaved in the last minute, on any 
 }
 
 test "/healthz fails if the disk hangs, so that changes run out of time" {
-  with_computers(scene: (x, _) => {
+  with_license((x, _) => {
     set_disk_fault(:slow(40s))
     _ = check_in(x.client.with_timeout(10m), x.app.hardware)
     wait(2s)  // Until then, the library turns calls away before they reach the store.
@@ -1449,7 +1294,8 @@ test "/healthz fails if the disk hangs, so that changes run out of time" {
 
 // This finds each route by itself, including any that's added later.
 test "while storage works, /healthz passes whatever anyone sends" {
-  with_ample_rate(() => {
+  with_server(settings: [ample_rate, "IDLE_DAYS=1"], has_pass_key: true, () => {
+    publish("1.0.0")
     ann = sell("ann", 1)
     reports = ["desk", "laptop"].map(name => json.encode(Report { hardware: computer(name) }))
     bodies = reports + ["", "not JSON", `{"version":"9.0.0"}`, "x".repeat(70_000)]
@@ -1467,7 +1313,7 @@ test "while storage works, /healthz passes whatever anyone sends" {
 }
 
 test "while storage works, /healthz passes after a call that's dropped, abandoned or too fast" {
-  with_computers(scene: (x, _) => {
+  with_license((x, _) => {
     expect count_admitted(sell("B-1", 1), 150) < 150
 
     // These hang up while their changes are waiting or being saved.
@@ -1492,7 +1338,7 @@ test "while storage works, /healthz passes after a call that's dropped, abandone
 }
 
 test "/healthz passes after a pass that was saved but couldn't be signed" {
-  with_computers(scene: (x, _) => {
+  with_license((x, _) => {
     Keys.sign_with.answer_next(:malformed)
     expect x.ask(7).status() == 500
     wait(1s)
@@ -1888,7 +1734,7 @@ test "the server agrees with a plain model of idle machines, and that gains no s
 
 fn compare_with_line(outings: [Outing], idle_days: Int?) {
   setting = if idle_days is some(days) { "{days}" } else { "" }
-  with_idle_days(1, setting, (_, x, _, _) => {
+  with_license(settings: ["IDLE_DAYS={setting}"], (x, _) => {
     var line = Line { idle_days, upgrades: [] }
     for number, outing in outings {
       line.act(x.client, outing, "order-{number}")
@@ -1922,7 +1768,7 @@ fn follow_advice(client: TestClient) {
 // ## Failures and strangers
 
 test "whatever fails, a pass that was sent has been saved, and keeps its seat from another" {
-  with_computers(scene: (x, y) => {
+  with_license((x, y) => {
     _ = x.check_in()
     (asked, _, _) = simulate(() => {
       tasks.all(
@@ -1942,10 +1788,10 @@ test "whatever fails, a pass that was sent has been saved, and keeps its seat fr
 }
 
 test "of several computers that want an idle machine's seat, and its own, one gets in" {
-  with_idle_days(1, scene: (w, x, y, _) => {
+  with_license(settings: [two_weeks], (x, y) => {
     _ = x.check_in()
     set_date("2027-02-01")
-    computers = [w.app.hardware, x.app.hardware, y.app.hardware]
+    computers = [computer("W"), x.app.hardware, y.app.hardware]
     replies = simulate(only: [], () => tasks.map_index(3, i => check_in(x.client, computers[i])))
     expect replies.map(reply => reply.status()).sorted() == [200, 409, 409]
     expect shown_machines() == if replies[1].status() == 200 { [1] } else { [2] }
@@ -1953,7 +1799,8 @@ test "of several computers that want an idle machine's seat, and its own, one ge
 }
 
 test "whatever fails, an idle machine only goes along with the check-in that it made way for" {
-  with_idle_days(2, scene: (_, x, y, z) => {
+  with_license(seats: 2, settings: [two_weeks], (x, y) => {
+    var z = Device(x.client, computer("Z"))
     _ = (x.check_in(), y.check_in())
     set_date("2027-02-01")
     reply = simulate(() => check_in(z.client, z.app.hardware))
@@ -1968,7 +1815,7 @@ test "whatever fails, an idle machine only goes along with the check-in that it 
 }
 
 test "a pass that can't be saved isn't sent" {
-  with_computers(scene: (x, _) => {
+  with_license((x, _) => {
     set_disk_fault(:full)
     refused = x.ask(7)
     expect refused.status() == 507 and not has_field(refused, "pass")
@@ -1976,7 +1823,7 @@ test "a pass that can't be saved isn't sent" {
 }
 
 test "of two unlike copies that ask at once as one machine, one gets a pass" {
-  with_computers(scene: (x, _) => {
+  with_license((x, _) => {
     // Each copy has a ticket of its own, and then replaces a different part.
     var first = copy x, second = Device(x.client, Hardware { ..x.app.hardware, network: "new" })
     _ = (first.check_in(), second.check_in())
@@ -2005,16 +1852,9 @@ test "whatever fails, what was acknowledged is kept, and a retry costs nothing m
   })
 }
 
-fn with_release(scene: fn()) {
-  with_server(() => {
-    publish("1.0.0")
-    scene()
-  })
-}
-
-fn with_ample_rate(scene: fn()) {
-  Keys.put_private_key("PASS_KEY", :ed25519)
-  scenarios.run(main, settings: [ample_rate, "IDLE_DAYS=1"], () => {
+// This turns on all that a search could reach.
+fn with_every_feature(scene: fn()) {
+  with_server(settings: [ample_rate, "IDLE_DAYS=1"], has_pass_key: true, () => {
     publish("1.0.0")
     scene()
   })
@@ -2038,11 +1878,11 @@ fn set_up_customer(name: Str) -> Customer {
 // This and the next test find each route by themselves, including any that's added later.
 test "each route keeps customers apart" {
   set_time_limit(5m)
-  access_test.run(with_ample_rate, set_up_customer)
+  access_test.run(with_every_feature, set_up_customer)
 }
 
 test "no sequence of requests breaks a rule" (seed: request_search.Seed) {
-  request_search.run(with_ample_rate, seed, set_up_customer)
+  request_search.run(with_every_feature, seed, set_up_customer)
 }
 
 // ## Privacy
@@ -2060,7 +1900,7 @@ fn use_license(bo: TestClient) {
 test "nobody else can tell what happens to a license, or that one was sold" {
   set_time_limit(120s)
   secret = each("check-in", "pass", "release", "renewal", "upgrade", "refund", "key", "sale")
-  two_worlds.run(with_ample_rate, worlds => {
+  two_worlds.run(with_every_feature, worlds => {
     (ann, bo) = (sell("ann", 2), sell("bo", 1))
     var laptop = Device(ann, computer("laptop"))
     _ = laptop.ask(7)
