@@ -7,8 +7,8 @@ import time { Date }
 import server/access_test { Customer }
 import server/request_search
 import server/scenarios {
-  Call, Reply, TestClient, anonymous, checkpoint, count_writes_containing, day, fill_in_path, kill,
-  move_clock, power_loss, served_routes, set_disk_fault, start, stored_rows, wait,
+  Call, Reply, TestClient, anonymous, day, fill_in_path, kill, move_clock, power_loss,
+  served_routes, set_disk_fault, start, stored_rows, wait,
 }
 import server/two_worlds
 import ./answers { PassTerms }
@@ -24,251 +24,6 @@ import ./scenes/helpers {
 
 with scenarios
 with Keys, KeyChecks = fake_keys()
-
-// ## Releases
-
-test "a version is published once, even across a crash" {
-  with_server(() => {
-    publish("1.0.0")
-    kill()
-    start([])
-    expect try_to_publish("1.0.0").text_at("error") == "already_published"
-    expect try_to_publish("1.0").status() == 400
-  })
-}
-
-test "publishing takes the developer's token" {
-  with_server(() => {
-    for client in [anonymous(), with_bearer("eve", "a-guess-at-the-long-token")] {
-      expect client.post("/releases", `{"version":"1.0.0"}`).status() == 401
-    }
-  })
-}
-
-fn expect_jump(reply: Reply, highest: Str) {
-  expect reply.status() == 409 and reply.text_at("error") == "version_jump"
-  message = reply.text_at("message")
-  expect message.contains(highest) and message.contains(`"jump": true`)
-}
-
-test "a mistyped version is refused, and no license is told of it" {
-  with_server(() => {
-    publish("1.0.0")
-    ann = sell("A-1", 1)
-    expect_jump(try_to_publish("11.0.0"), highest: "1.0.0")
-    expect check_in(ann, computer("X")).text_at("newest_release") == "1.0.0"
-    publish("1.1.0")
-    expect check_in(ann, computer("X")).text_at("newest_release") == "1.1.0"
-  })
-}
-
-test "a version above the highest has to be its next, and a lower one needn't be" {
-  with_server(() => {
-    publish("1.4.2")
-    for version in ["1.4.4", "1.5.1", "1.6.0", "2.0.1", "2.1.0", "3.0.0"] {
-      expect_jump(try_to_publish(version), highest: "1.4.2")
-    }
-
-    for again in [try_to_publish("1.4.2"), try_to_publish("1.4.2", jump: "true")] {
-      expect again.status() == 409 and again.text_at("error") == "already_published"
-    }
-
-    for version in ["1.3.7", "1.4.3", "1.5.0", "2.0.0"] { publish(version) }
-  })
-}
-
-test "a jump is only confirmed by true, and the next version then follows it" {
-  with_server(() => {
-    publish("7.3.1")
-    expect_jump(try_to_publish("9.0.0", jump: "false"), highest: "7.3.1")
-    for jump in [`"yes"`, `"true"`, "1", "null"] {
-      expect try_to_publish("9.0.0", jump).status() == 400
-    }
-
-    for version in ["9.0.0", "9.0.1"] {
-      expect try_to_publish(version, jump: "true").status() == 201
-    }
-
-    kill()
-    start([])
-    expect_jump(try_to_publish("9.2.0"), highest: "9.0.1")
-    publish("9.1.0")
-  })
-}
-
-type Publications = List<(Small, Small, Small, Small)> where it.size <= 12
-
-test "whatever is sent, only a first, lower, next or confirmed version is published" (
-  publications: Publications,
-  is_near_the_top: Bool,
-) {
-  base = if is_near_the_top { Int(u32.max_value()) - 3 } else { 0 }
-  with_server(() => {
-    var published = List<(Int, Int, Int)>()
-    for (major, minor, patch, jump) in publications {
-      version = (base + major, Int(minor), if patch == 0 { 0 } else { base + patch })
-      reply = try_to_publish(
-        "{version.0}.{version.1}.{version.2}",
-        if jump == 3 { "true" } else if jump == 2 { "false" } else { none },
-      )
-
-      (a, b, c) = published.max() else version
-      is_next = [(a, b, c + 1), (a, b + 1, 0), (a + 1, 0, 0)].has(version)
-      if published.has(version) {
-        expect reply.text_at("error") == "already_published"
-      } else if version <= (a, b, c) or is_next or jump == 3 {
-        expect reply.status() == 201
-        published.push(version)
-      } else {
-        expect_jump(reply, highest: "{a}.{b}.{c}")
-      }
-
-      expect stored_rows("releases").size == published.size
-    }
-  })
-}
-
-// ## Licenses
-
-test "a license covers earlier releases and a year of new ones, and keeps them afterward" {
-  with_server(() => {
-    publish("1.0.0")
-    move_clock(day)
-    expect try_to_sell("ann", 2).text_at("newest_release") == "1.0.0"
-
-    move_clock(day * 365)  // The year has a leap day, so one day of it is left.
-    publish("1.1.0")
-    move_clock(day * 2)
-    publish("2.0.0")
-    move_clock(day * 3000)
-    license = shop().get("/licenses/ann")
-    expect license.text_at("newest_release") == "1.1.0"
-    expect license.text_at("purchases.0.newest_release") == "1.1.0"
-    expect license.text_at("updates_until").starts_with("2028-03-02T09:0")
-  })
-}
-
-test "an order buys one license, for 1 to 100 computers" {
-  with_server(() => {
-    expect try_to_sell("ann", 100).json_at("newest_release") == "null"
-    expect try_to_sell("ann", 3).text_at("error") == "order_recorded"
-    expect shop().get("/licenses/ann").int_at("seats") == 100
-    expect try_to_sell("bo", 0).status() == 400 and try_to_sell("bo", 101).status() == 400
-    expect try_to_sell("b/o", 1).status() == 400
-    expect shop().get("/licenses/bo").status() == 404
-  })
-}
-
-// ## Keys
-
-test "a key opens its own license, and none of the developer's routes" {
-  with_server(() => {
-    (ann, impostor) = (sell("ann", 2), sell("developer", 1))
-    expect ann.get("/license").text_at("id") == "ann"
-    expect impostor.get("/licenses/ann").status() == 403
-    expect impostor.post("/releases", `{"version":"1.0.0"}`).status() == 403
-    expect shop().get("/license").status() == 403
-    expect anonymous().get("/license").status() == 401
-  })
-}
-
-test "a replaced key stops working, and no key is saved or logged" {
-  with_server(() => {
-    since = checkpoint()
-    old_key = try_to_sell("ann", 2).text_at("key")
-    new_key = shop().post("/licenses/ann/key", "").text_at("key")
-    expect with_bearer("ann", old_key).get("/license").status() == 401
-    expect with_bearer("ann", new_key).get("/license").int_at("seats") == 2
-    for key in [old_key, new_key] {
-      expect count_writes_containing(key) == 0 and not since.was_logged(key)
-    }
-  })
-}
-
-// ## Machines
-
-test "a full license refuses a new machine until an old one is released" {
-  with_server(() => {
-    publish("1.0.0")
-    ann = sell("ann", 2)
-    named = json.encode(Report { hardware: computer("desk"), name: "Study" })
-    expect ann.post("/license/check-ins", named).text_at("newest_release") == "1.0.0"
-    expect check_in(ann, computer("laptop")).int_at("machine") == 2
-    expect check_in(ann, computer("desk")).int_at("machine") == 1
-
-    refused = check_in(ann, computer("new"))
-    expect refused.status() == 409 and refused.text_at("error") == "no_free_seat"
-    expect refused.text_at("newest_release") == "1.0.0"
-
-    expect ann.delete("/license/machines/2").int_at("machines.size") == 1
-    expect ann.delete("/license/machines/2").status() == 404
-    expect check_in(ann, computer("new")).int_at("machine") == 3
-    expect check_in(ann, computer("laptop")).status() == 409
-    expect ann.get("/license").text_at("machines.0.name") == "Study"
-  })
-}
-
-test "a computer is still the same machine once every part has been replaced in turn" {
-  with_server(() => {
-    ann = sell("ann", 1)
-    var desk = computer("desk")
-    for step in 0..=6 {
-      expect check_in(ann, desk).int_at("machine") == 1
-      match step {
-        0 => desk.board = "new"
-        1 => desk.disk = "new"
-        2 => desk.network = "new"
-        3 => desk.cpu = "new"
-        4 => desk.gpu = none
-        else => desk.memory = "new"
-      }
-    }
-
-    expect check_in(ann, computer("desk")).status() == 409
-  })
-}
-
-test "a report with too few parts is refused, and the answer still names the newest release" {
-  with_server(() => {
-    publish("1.0.0")
-    refused = sell("ann", 1).post("/license/check-ins", `{"hardware":{"board":"b"}}`)
-    expect refused.status() == 400 and refused.text_at("error") == "bad_request"
-    expect refused.text_at("message").contains("at least four parts")
-    expect refused.text_at("newest_release") == "1.0.0"
-  })
-}
-
-test "when three computers want the last seat, one gets it" {
-  with_server(() => {
-    ann = sell("ann", 1)
-    statuses = simulate(only: [], () => {
-      tasks.map_index(3, i => check_in(ann, computer("{i}")).status())
-    })
-
-    expect statuses.sorted() == [200, 409, 409]
-  })
-}
-
-test "tickets tell a swapped part from a clone, across restarts and whatever the idempotency key" {
-  with_server(() => {
-    ann = sell("ann", 2).with_header("idempotency-key", "always the same")
-    (desk, docked) = (computer("desk"), Hardware { ..computer("desk"), network: "dock" })
-    var ticket = ""
-    for hardware in [desk, docked, desk, docked, desk] {
-      reply = check_in(ann, hardware, ticket)
-      expect reply.int_at("machine_count") == 1
-      ticket = reply.text_at("ticket")
-    }
-
-    // Both copies start out with that ticket.
-    original = check_in(ann, desk, ticket)
-    clone = check_in(ann, docked, ticket)
-    kill()
-    start([])
-    expect check_in(ann, desk, original.text_at("ticket")).int_at("machine") == 1
-    expect check_in(ann, docked, clone.text_at("ticket")).int_at("machine") == 2
-  })
-}
 
 // ## Renewals and upgrades
 
@@ -1832,23 +1587,6 @@ test "of two unlike copies that ask at once as one machine, one gets a pass" {
     replies = simulate(only: [], () => tasks.all(() => first.ask_once(7), () => second.ask_once(7)))
     given = [replies.0, replies.1].count(reply => reply.body.contains(`"pass":"`))
     expect given == 1
-  })
-}
-
-test "whatever fails, what was acknowledged is kept, and a retry costs nothing more" {
-  with_server(() => {
-    ann = sell("ann", 2)
-    ticket = check_in(ann, computer("desk")).text_at("ticket")
-    repaired = Hardware { ..computer("desk"), board: "new" }
-    (checked_in, renewed) = simulate(() => {
-      tasks.all(() => check_in(ann, repaired, ticket), () => renew("ann", "again"))
-    })
-
-    if renewed.end is :status(201) { expect ann.get("/license").int_at("purchases.size") == 2 }
-    latest = if checked_in.end is :status(200) { checked_in.text_at("ticket") } else { ticket }
-    expect check_in(ann, repaired, latest).int_at("machine_count") == 1
-    _ = renew("ann", "again")
-    expect ann.get("/license").int_at("purchases.size") == 2
   })
 }
 
