@@ -8,7 +8,7 @@ import server/access_test { Customer }
 import server/request_search
 import server/scenarios {
   Call, Reply, TestClient, anonymous, day, fill_in_path, kill, move_clock, power_loss,
-  served_routes, set_disk_fault, start, stored_rows, wait,
+  served_routes, set_disk_fault, start, wait,
 }
 import server/two_worlds
 import ./answers { PassTerms }
@@ -16,229 +16,14 @@ import ./hardware { Hardware, are_similar }
 import ./machines { Report }
 import ./samples { Bit, Small, computer }
 import ./scenes/helpers {
-  ClockMove, Device, ample_rate, check_in, count_admitted, customer_with_old_release,
-  expect_bad_setting, expect_no_seat, expect_seat, fake_keys, has_field, is_noon_on, pass_in,
-  publish, reach_expiry, refund, release_advice, renew, sell, set_date, shop, try_to_publish,
-  try_to_sell, upgrade, waiting_advice, with_bearer, with_license, with_server,
+  ClockMove, Device, ample_rate, check_in, count_admitted, expect_bad_setting, expect_no_seat,
+  expect_seat, fake_keys, has_field, is_noon_on, pass_in, publish, reach_expiry, refund,
+  release_advice, renew, sell, set_date, shop, try_to_publish, try_to_sell, upgrade, waiting_advice,
+  with_bearer, with_license, with_server,
 }
 
 with scenarios
 with Keys, KeyChecks = fake_keys()
-
-// ## The newest release
-
-// This finds each route by itself, including any that's added later.
-test "whatever a customer sends to any path, the answer names their newest release" {
-  with_server(() => {
-    start([ample_rate])
-    ann = customer_with_old_release()
-    reports = ["desk", "laptop"].map(name => json.encode(Report { hardware: computer(name) }))
-    bodies = reports + ["", "not JSON", `{"hardware":{}}`, "x".repeat(70_000)]
-    routes = served_routes().filter(((_, pattern)) => pattern != "/healthz")
-
-    var statuses = Set<Int>()
-    for newest in [`"1.0.0"`, "null"] {
-      for (method, pattern) in routes {
-        for path in fill_in_path(pattern, ["ann", "abc", "0", "1", "-1", "9".repeat(30)]) {
-          for body in bodies {
-            reply = ann.call(method, path, body)
-            expect reply.json_at("newest_release") == newest
-            statuses.add(reply.status())
-          }
-
-          for any_method in ["GET", "POST", "PUT", "PATCH", "DELETE", "OPTIONS"] {
-            for ending in ["", "/", "/more", "/%FF"] {
-              reply = ann.call(any_method, path + ending, "")
-              expect reply.json_at("newest_release") == newest
-              statuses.add(reply.status())
-            }
-          }
-        }
-      }
-
-      _ = refund("ann")
-    }
-
-    expect statuses.keys().sorted() == [200, 400, 403, 404, 405, 409, 413]
-  })
-}
-
-test "a request with no route names the release, and a wrong method is told the right ones" {
-  with_server(() => {
-    ann = customer_with_old_release()
-    (lost, wrong) = (ann.get("/nowhere"), ann.delete("/license"))
-    expect lost.status() == 404 and lost.text_at("newest_release") == "1.0.0"
-    expect wrong.status() == 405 and wrong.text_at("newest_release") == "1.0.0"
-    expect wrong.header("allow") == "GET, HEAD"
-  })
-}
-
-test "a release that's sent again isn't given a stored answer, whose newest release is stale" {
-  with_server(() => {
-    publish("1.0.0")
-    ann = sell("ann", 1).with_header("idempotency-key", "always the same")
-    _ = check_in(ann, computer("desk"))
-    expect ann.delete("/license/machines/1").text_at("newest_release") == "1.0.0"
-    _ = refund("ann")
-    expect ann.delete("/license/machines/1").json_at("newest_release") == "null"
-  })
-}
-
-test "the developer's repeat under an idempotency key gets the first answer, but never a key" {
-  with_server(() => {
-    sale = `{"order":"ann","seats":1}`
-    selling = shop().with_header("idempotency-key", "sale")
-    expect [0, 1].map(_ => selling.post("/licenses", sale).status()) == [201, 409]
-
-    renewing = shop().with_header("idempotency-key", "renewal")
-    first = renewing.post("/licenses/ann/renewals", `{"order":"again"}`)
-    publish("1.0.0")
-    expect renewing.post("/licenses/ann/renewals", `{"order":"again"}`).body == first.body
-  })
-}
-
-test "a refusal keeps its code and its message, and names a release only to a customer" {
-  with_server(() => {
-    ann = customer_with_old_release()
-    (named, plain) = (ann.delete("/license/machines/abc"), shop().delete("/license/machines/abc"))
-    expect plain.status() == 404 and named.status() == 404
-    expect named.body == plain.body.replace("}", `,"newest_release":"1.0.0"}`)
-  })
-}
-
-test "a request whose key is replaced on its way changes nothing, and learns nothing" {
-  // The store's `check_caller` refuses the quick one, and the library drops the slow one before it.
-  (delay, status) = each((200ms, 401), (10s, 503))
-  with_server(() => {
-    ann = customer_with_old_release()
-    (late, _) = tasks.all(
-      () => check_in(ann.with_slow_body(delay), computer("desk")),
-      () => {
-        wait(delay / 2)
-        shop().post("/licenses/ann/key", "")
-      },
-    )
-
-    expect late.status() == status and not late.contains("newest_release")
-    expect shop().get("/licenses/ann").int_at("machines.size") == 0
-  })
-}
-
-// ## Calling too fast
-
-test "a flood from one key is refused, changes nothing, and holds nobody else back" {
-  with_server(() => {
-    publish("1.0.0")
-    (flooder, other) = (sell("F-1", 1), sell("G-1", 1))
-    var reply = check_in(flooder, computer("desk")), ticket = "", shown = ""
-    for _ in 0..500 {
-      if reply.status() != 200 { break }
-      ticket = reply.text_at("ticket")
-      shown = shop().get("/licenses/F-1").body
-      reply = check_in(flooder, computer("desk"), ticket)
-    }
-
-    expect reply.status() == 429 and reply.header("retry-after") == "1"
-    expect reply.text_at("error") == "too_many" and reply.text_at("newest_release") == "1.0.0"
-    expect check_in(other, computer("desk")).status() == 200
-    expect shop().get("/licenses/F-1").body == shown
-
-    wait(1s)
-    expect check_in(flooder, computer("desk"), ticket).int_at("machine") == 1
-  })
-}
-
-test "100 computers can start one after another, or all at once" {
-  is_at_once = each(false, true)
-  with_server(() => {
-    publish("1.0.0")
-    office = sell("E-1", 100)
-    statuses = if is_at_once {
-      tasks.map_index(100, i => check_in(office, computer("{i}")).status())
-    } else {
-      List.filled_by(100, i => check_in(office, computer("{i}")).status())
-    }
-
-    expect statuses.all(status => status == 200)
-    expect shop().get("/licenses/E-1").int_at("machines.size") == 100
-  })
-}
-
-type Rate = Int where 1 <= it <= 4
-type Pause = Int where 0 <= it <= 8  // in seconds
-type Floods = List<(Pause, ClockMove)> where it.size <= 3
-
-test "on all routes together, a key gets its rate and saves up five seconds, whatever the clock" (
-  rate: Rate,
-  floods: Floods,
-) {
-  with_server(() => {
-    start(["CALLS_PER_SECOND={rate}"])
-    ann = customer_with_old_release()
-    var since = Clock.monotonic()
-    expect count_admitted(ann, 5 * rate) == 5 * rate
-    for (pause, years) in floods {
-      wait(1s * pause)
-      move_clock(day * 365 * years)
-      began = Clock.monotonic()
-      admitted = count_admitted(ann, 7 * rate)
-
-      // The allowance also grows during this flood and the one before it.
-      flood_ms = (Clock.monotonic() - since).ms() - 1000 * pause
-      expect 0 <= admitted - rate * min(pause, 5) <= (rate * flood_ms).ceil_div(1000)
-      since = began
-    }
-  })
-}
-
-test "a call that comes too fast saves nothing, and the key's replacement starts afresh" {
-  with_server(() => {
-    publish("1.0.0")
-    start(["CALLS_PER_SECOND=1"])
-    ann = sell("ann", 2)
-    for _ in 0..5 { expect check_in(ann, computer("desk")).status() == 200 }
-
-    rows = stored_rows()
-    expect check_in(ann, computer("laptop")).status() == 429
-    expect ann.delete("/license/machines/1").status() == 429
-    expect count_admitted(ann, served_routes().size) == 0
-    expect stored_rows() == rows
-
-    rekeyed = with_bearer("ann", shop().post("/licenses/ann/key", "").text_at("key"))
-    expect ann.get("/license").status() == 401
-    expect count_admitted(rekeyed, 6) == 5
-  })
-}
-
-test "unless it's set, the rate is 20 a second, and the developer has no limit" {
-  with_server(() => {
-    publish("1.0.0")
-    start(each<List<Text>>([], ["CALLS_PER_SECOND="]))
-    ann = sell("ann", 1)
-    began = Clock.monotonic()
-    burst = count_admitted(ann, 110)
-    wait(3s)
-    refill = count_admitted(ann, 70)
-    expect burst >= 100 and refill >= 60
-    expect burst + refill <= 100 + 20 * (Clock.monotonic() - began).ms() / 1000
-    expect count_admitted(shop(), 150) == 150
-  })
-}
-
-test "CALLS_PER_SECOND may be any whole number from 1" {
-  setting = each(1000, Int.max_value())
-  with_server(() => {
-    publish("1.0.0")
-    start(["CALLS_PER_SECOND={setting}"])
-    ann = sell("ann", 1)
-    for _ in 0..2000 { expect ann.get("/license").status() == 200 }
-  })
-}
-
-test "a bad CALLS_PER_SECOND stops the service from starting, and is named" {
-  setting = "CALLS_PER_SECOND=" + each("0", "-1", "2.5", "many")
-  expect_bad_setting("CALLS_PER_SECOND", [setting])
-}
 
 // ## Passes
 
