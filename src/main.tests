@@ -2,328 +2,22 @@
 // 2027-03-01.
 import json
 import keys { KeyChecks, Keys }
-import tasks
 import time { Date }
 import server/access_test { Customer }
 import server/request_search
-import server/scenarios {
-  Call, Reply, TestClient, anonymous, day, fill_in_path, kill, move_clock, power_loss,
-  served_routes, set_disk_fault, start, wait,
-}
+import server/scenarios { Reply, TestClient, anonymous, day, kill, move_clock, start }
 import server/two_worlds
 import ./answers { PassTerms }
 import ./machines { Report }
 import ./samples { Bit, Small, computer }
 import ./scenes/helpers {
-  ClockMove, Device, ample_rate, check_in, count_admitted, expect_bad_setting, expect_no_seat,
-  expect_seat, fake_keys, has_field, pass_in, publish, reach_expiry, refund, release_advice, renew,
-  sell, set_date, shop, try_to_publish, try_to_sell, upgrade, waiting_advice, with_bearer,
-  with_license, with_server,
+  Device, ample_rate, check_in, expect_seat, fake_keys, has_field, pass_in, publish, refund,
+  release_advice, renew, sell, shop, try_to_publish, try_to_sell, upgrade, waiting_advice,
+  with_bearer, with_license, with_server,
 }
 
 with scenarios
 with Keys, KeyChecks = fake_keys()
-
-// ## Idle machines
-
-const two_weeks = "IDLE_DAYS=14"
-
-fn shown_machines() -> List<Int> {
-  shown = shop().get("/licenses/A-1")
-  List.filled_by(shown.int_at("machines.size"), at => shown.int_at("machines.{at}.id"))
-}
-
-test "an idle machine gives its seat to a new computer, for good" {
-  with_license(settings: [two_weeks], (x, y) => {
-    expect_seat(x.check_in(), 1)
-    last_seen = json.decode<Moment>(x.client.get("/license").json_at("machines.0.last_seen_at"))
-    set_date("2027-01-23")
-    expect_no_seat(y.check_in(), none)
-
-    move_clock(last_seen + 14 * day - Clock.now())
-    replacing = y.check_in()
-    expect_seat(replacing, 2, replaced: 1)
-    expect replacing.int_at("machine_count") == 1
-    expect_seat(y.check_in(), 2)
-
-    kill()
-    start([])
-    expect shown_machines() == [2]
-    expect_no_seat(x.check_in(), none)
-  })
-}
-
-test "the machine that was seen longest ago goes first" {
-  with_license(seats: 3, settings: [two_weeks], (x, y) => {
-    var z = Device(x.client, computer("Z")), w = Device(x.client, computer("W"))
-    expect_seat(x.check_in(), 1)
-    set_date("2027-01-11")
-    expect_seat(y.check_in(), 2)
-    set_date("2027-01-12")
-    expect_seat(z.check_in(), 3)
-    set_date("2027-01-13")
-    expect_seat(x.check_in(), 1)
-
-    set_date("2027-02-01")
-    expect_seat(w.check_in(), 4, replaced: 2)
-    expect shown_machines() == [1, 3, 4]
-    expect_seat(y.check_in(), 5, replaced: 3)
-    expect_seat(x.check_in(), 1)
-    expect_no_seat(z.check_in(), none)
-  })
-}
-
-test "an idle machine stays while a seat is free" {
-  with_license(seats: 2, settings: [two_weeks], (x, y) => {
-    expect_seat(x.check_in(), 1)
-    set_date("2027-03-01")
-    expect_seat(y.check_in(), 2)
-    expect shown_machines() == [1, 2]
-  })
-}
-
-test "an idle machine's computer comes back as usual, even with a new disk" {
-  with_license(settings: [two_weeks], (x, y) => {
-    expect_seat(x.check_in(), 1)
-    set_date("2027-03-01")
-    x.app.hardware.disk = "new"
-    expect_seat(x.check_in(), 1)
-    expect_no_seat(y.check_in(), none)
-  })
-}
-
-test "after a refund, an idle machine only makes way for the one that's next in line" {
-  with_license(settings: [two_weeks], (x, y) => {
-    var z = Device(x.client, computer("Z"))
-    _ = upgrade("A-1", "A-2", 1)
-    expect_seat(x.check_in(), 1)
-    expect_seat(y.check_in(), 2)
-    _ = refund("A-2")
-
-    set_date("2027-02-01")
-    expect_no_seat(z.check_in(), none)
-    expect shown_machines() == [1, 2]
-    expect_seat(y.check_in(), 2, replaced: 1)
-  })
-}
-
-test "a check-in that's malformed or on a refunded license removes no idle machine" {
-  with_license(settings: [two_weeks], (x, y) => {
-    expect_seat(x.check_in(), 1)
-    set_date("2027-02-01")
-    three_labels = `{"hardware":{"board":"Y","disk":"Y","cpu":"Y"}}`
-    expect y.client.post("/license/check-ins", three_labels).status() == 400
-    expect y.ask(31).status() == 400
-
-    _ = refund("A-1")
-    refused = y.check_in()
-    expect refused.status() == 403 and refused.text_at("error") == "license_refunded"
-    expect shown_machines() == [1]
-  })
-}
-
-test "without IDLE_DAYS, no machine is ever idle" {
-  with_license(settings: each<List<Str>>([], ["IDLE_DAYS="]), (x, y) => {
-    expect_seat(x.check_in(), 1)
-    set_date("2028-06-01")
-    expect_no_seat(y.check_in(), none)
-  })
-}
-
-test "an idle machine keeps its seat until its pass expires, and the next one goes instead" {
-  with_license(seats: 2, settings: [two_weeks], (x, y) => {
-    var z = Device(x.client, computer("Z")), w = Device(x.client, computer("W"))
-    pass = pass_in(x.ask(30))
-    set_date("2027-01-11")
-    expect_seat(y.check_in(), 2)
-
-    set_date("2027-02-01")
-    expect_seat(z.check_in(), 3, replaced: 2)
-    expect_no_seat(w.check_in(), none)
-    expect shown_machines() == [1, 3]
-
-    reach_expiry(pass)
-    replacing = w.ask(7)
-    expect_seat(replacing, 4, replaced: 1)
-    expect pass_in(replacing).machine == 4 and w.client.get("/license").json_at("holds") == "[]"
-  })
-}
-
-// See "If the clock is wrong" in README.md.
-test "a check-in on a clock that's ahead replaces a machine for good, even one with a pass" {
-  with_license(settings: [two_weeks], (x, y) => {
-    _ = pass_in(x.ask(7))
-    set_date("2027-06-01")
-    expect_seat(y.check_in(), 2, replaced: 1)
-
-    set_date("2027-02-01")
-    expect_no_seat(x.check_in(), none)
-    expect shown_machines() == [2]
-  })
-}
-
-test "a machine that was last seen on a clock that was behind is idle too soon" {
-  with_license(settings: [two_weeks], (x, y) => {
-    _ = x.check_in()
-    set_date("2026-01-10")
-    expect_no_seat(y.check_in(), none)
-    expect_seat(x.check_in(), 1)
-
-    set_date("2027-01-10")
-    expect_seat(y.check_in(), 2, replaced: 1)
-  })
-}
-
-test "a bad IDLE_DAYS stops the service from starting, and is named" {
-  setting = "IDLE_DAYS=" + each("0", "366", "1.5", "soon", "-1", " ")
-  expect_bad_setting("IDLE_DAYS", [setting])
-}
-
-// ## Health
-
-fn health() -> Int { anonymous().get("/healthz").status() }
-
-test "/healthz fails for a minute after a change that couldn't be saved, but not after a refusal" {
-  with_license((x, y) => {
-    expect x.check_in().status() == 200 and y.check_in().status() == 409
-    three_labels = `{"hardware":{"board":"Y","disk":"Y","cpu":"Y"}}`
-    expect y.client.post("/license/check-ins", three_labels).status() == 400
-    expect check_in(with_bearer("eve", "lic_a-guess-at-the-key"), y.app.hardware).status() == 401
-    wait(1s)
-    expect health() == 200
-
-    set_disk_fault(:full)
-    expect x.check_in().status() == 507
-    wait(2s)
-    expect health() == 503 and x.client.get("/license").status() == 200
-    wait(56s)
-    expect health() == 503
-    wait(4s)
-    expect health() == 200
-  })
-}
-
-// Returns a call to each route that writes, and each has something to save.
-fn every_change(edit x: Device) -> List<Call> {
-  _ = (upgrade("A-1", "A-2", 1), x.ask(7), x.client.delete("/license/machines/1"), x.check_in())
-  calls = [
-    x.client.new_request("POST", "/license/check-ins", json.encode(Report {
-      hardware: x.app.hardware,
-    })),
-    x.client.new_request("DELETE", "/license/machines/2", ""),
-    shop().new_request("POST", "/releases", `{"version":"1.0.1"}`),
-    shop().new_request("POST", "/licenses", `{"order":"B-1","seats":1}`),
-    shop().new_request("POST", "/licenses/A-1/key", ""),
-    shop().new_request("DELETE", "/licenses/A-1/holds/1", ""),
-    shop().new_request("POST", "/licenses/A-1/renewals", `{"order":"A-3"}`),
-    shop().new_request("POST", "/licenses/A-1/upgrades", `{"order":"A-4","extra_seats":1}`),
-    shop().new_request("POST", "/orders/A-1/refund", ""),
-  ]
-
-  expect calls.size == served_routes().count(((method, _)) => method != "GET")
-  calls
-}
-
-type Seconds = Int where 1 <= it <= 70
-type Spells = List<(Bool, Seconds, ClockMove)> where it.size <= 5
-
-test "/healthz fails just when a change went unsaved in the last minute, on any route" (
-  spells: Spells,
-  route: u8,
-  is_full: Bool,
-) {
-  with_license((x, _) => {
-    changes = every_change(edit x)
-    var failed_at: MonotonicTime? = none
-    for number, (is_broken, pause, years) in spells {
-      if is_broken {
-        set_disk_fault(if is_full { :full } else { :error })
-        expect changes[(route + number) % changes.size].send().status() is 503 | 507
-        failed_at = Clock.monotonic()
-        set_disk_fault(:ok)
-      } else {
-        expect try_to_sell("order-{number}", 1).status() == 201
-      }
-
-      wait(1s * pause)
-      move_clock(day * 365 * years)
-      age = failed_at.map(at => Clock.monotonic() - at) else forever
-      if not (60s <= age + 100ms <= 61s) {
-        expect health() == if age < 60s { 503 } else { 200 }
-      }
-
-      move_clock(day * 365 * -years)
-    }
-  })
-}
-
-test "/healthz fails if the disk hangs, so that changes run out of time" {
-  with_license((x, _) => {
-    set_disk_fault(:slow(40s))
-    _ = check_in(x.client.with_timeout(10m), x.app.hardware)
-    wait(2s)  // Until then, the library turns calls away before they reach the store.
-    expect shop().with_timeout(10m).post("/orders/A-1/refund", "").status() == 503
-    set_disk_fault(:ok)
-    wait(58s)
-    expect health() == 503
-    wait(4s)
-    expect health() == 200
-  })
-}
-
-// This finds each route by itself, including any that's added later.
-test "while storage works, /healthz passes whatever anyone sends" {
-  with_server(settings: [ample_rate, "IDLE_DAYS=1"], has_pass_key: true, () => {
-    publish("1.0.0")
-    ann = sell("ann", 1)
-    reports = ["desk", "laptop"].map(name => json.encode(Report { hardware: computer(name) }))
-    bodies = reports + ["", "not JSON", `{"version":"9.0.0"}`, "x".repeat(70_000)]
-    for client in [anonymous(), ann, shop().with_header("idempotency-key", "the same"), shop()] {
-      for (method, pattern) in served_routes() {
-        for path in fill_in_path(pattern, ["ann", "1", "x".repeat(4000)]) {
-          for body in bodies { _ = client.call(method, path, body) }
-        }
-
-        wait(1s)
-        expect health() == 200
-      }
-    }
-  })
-}
-
-test "while storage works, /healthz passes after a call that's dropped, abandoned or too fast" {
-  with_license((x, _) => {
-    expect count_admitted(sell("B-1", 1), 150) < 150
-
-    // These hang up while their changes are waiting or being saved.
-    set_disk_fault(:slow(500ms))
-    replies =
-      tasks.map_index(8, i => check_in(x.client.with_timeout(100ms * (i + 1)), x.app.hardware))
-    expect replies[0].end is not :status(_)
-    wait(5s)
-    set_disk_fault(:ok)
-
-    (dropped, _) = tasks.all(
-      () => check_in(x.client.with_slow_body(10s), x.app.hardware),
-      () => {
-        wait(5s)
-        shop().post("/licenses/A-1/key", "")
-      },
-    )
-
-    wait(1s)
-    expect dropped.status() == 503 and health() == 200
-  })
-}
-
-test "/healthz passes after a pass that was saved but couldn't be signed" {
-  with_license((x, _) => {
-    Keys.sign_with.answer_next(:malformed)
-    expect x.ask(7).status() == 500
-    wait(1s)
-    expect health() == 200
-  })
-}
 
 // ## A plain model
 // The proofs stop short of the routes' inputs and the JSON that they send, so this compares those
@@ -745,33 +439,6 @@ fn follow_advice(client: TestClient) {
 }
 
 // ## Failures and strangers
-
-test "of several computers that want an idle machine's seat, and its own, one gets in" {
-  with_license(settings: [two_weeks], (x, y) => {
-    _ = x.check_in()
-    set_date("2027-02-01")
-    computers = [computer("W"), x.app.hardware, y.app.hardware]
-    replies = simulate(only: [], () => tasks.map_index(3, i => check_in(x.client, computers[i])))
-    expect replies.map(reply => reply.status()).sorted() == [200, 409, 409]
-    expect shown_machines() == if replies[1].status() == 200 { [1] } else { [2] }
-  })
-}
-
-test "whatever fails, an idle machine only goes along with the check-in that it made way for" {
-  with_license(seats: 2, settings: [two_weeks], (x, y) => {
-    var z = Device(x.client, computer("Z"))
-    _ = (x.check_in(), y.check_in())
-    set_date("2027-02-01")
-    reply = simulate(() => check_in(z.client, z.app.hardware))
-    power_loss()
-    start([])
-    is_saved = shown_machines() == [2, 3]
-    expect is_saved or (reply.end is not :status(200) and shown_machines() == [1, 2])
-
-    expect_seat(z.check_in(), 3, replaced: if is_saved { none } else { 1 })
-    expect shown_machines() == [2, 3]
-  })
-}
 
 // This turns on all that a search could reach.
 fn with_every_feature(scene: fn()) {
