@@ -1,22 +1,19 @@
-// These tests run the real server on a simulated network, disk and clock, which starts on
-// 2027-03-01.
+// Searches of every route, for a way to see or change another license, or to break a rule.
 import json
 import keys { KeyChecks, Keys }
 import server/access_test { Customer }
 import server/request_search
 import server/scenarios { TestClient, anonymous, move_clock }
 import server/two_worlds
-import ./machines { Report }
-import ./samples { computer }
-import ./scenes/helpers {
+import ../machines { Report }
+import ../samples { computer }
+import ./helpers {
   Device, ample_rate, check_in, fake_keys, pass_in, publish, refund, renew, sell, shop, try_to_sell,
   upgrade, with_server,
 }
 
 with scenarios
 with Keys, KeyChecks = fake_keys()
-
-// ## Failures and strangers
 
 // This turns on all that a search could reach.
 fn with_every_feature(scene: fn()) {
