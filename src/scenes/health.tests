@@ -9,7 +9,7 @@ import ../machines { Report }
 import ../samples { computer }
 import ./helpers {
   ClockMove, Device, ample_rate, check_in, count_admitted, fake_keys, publish, sell, shop,
-  try_to_sell, upgrade, with_bearer, with_license, with_server,
+  three_labels, try_to_sell, upgrade, with_bearer, with_license, with_server,
 }
 
 with scenarios
@@ -20,7 +20,6 @@ fn health() -> Int { anonymous().get("/healthz").status() }
 test "/healthz fails for a minute after a change that couldn't be saved, but not after a refusal" {
   with_license((x, y) => {
     expect x.check_in().status() == 200 and y.check_in().status() == 409
-    three_labels = `{"hardware":{"board":"Y","disk":"Y","cpu":"Y"}}`
     expect y.client.post("/license/check-ins", three_labels).status() == 400
     expect check_in(with_bearer("eve", "lic_a-guess-at-the-key"), y.app.hardware).status() == 401
     wait(1s)

@@ -100,6 +100,9 @@ pub fn check_in(client: TestClient, hardware: Hardware, ticket: Text? = none) ->
   client.post("/license/check-ins", json.encode(Report { hardware, ticket }))
 }
 
+// A check-in needs at least four.
+pub const three_labels = `{"hardware":{"board":"Y","disk":"Y","cpu":"Y"}}`
+
 // A copy of the app that has a license key, and so can call the service.
 pub data Device { client: TestClient, app: App }
 

@@ -6,7 +6,7 @@ import server/scenarios { day, kill, move_clock, power_loss, start }
 import ../samples { computer }
 import ./helpers {
   Device, check_in, expect_bad_setting, expect_no_seat, expect_seat, fake_keys, pass_in,
-  reach_expiry, refund, set_date, shop, upgrade, with_license,
+  reach_expiry, refund, set_date, shop, three_labels, upgrade, with_license,
 }
 
 with scenarios
@@ -97,7 +97,6 @@ test "a check-in that's malformed or on a refunded license removes no idle machi
   with_license(settings: [two_weeks], (x, y) => {
     expect_seat(x.check_in(), 1)
     set_date("2027-02-01")
-    three_labels = `{"hardware":{"board":"Y","disk":"Y","cpu":"Y"}}`
     expect y.client.post("/license/check-ins", three_labels).status() == 400
     expect y.ask(31).status() == 400
 

@@ -2,11 +2,11 @@
 import json
 import keys { KeyChecks, Keys }
 import tasks
-import server/scenarios { kill, start }
-import ../hardware { Hardware }
+import server/scenarios { Reply, kill, start }
+import ../hardware { Hardware, Part }
 import ../machines { Report }
 import ../samples { computer }
-import ./helpers { check_in, fake_keys, publish, renew, sell, with_server }
+import ./helpers { Device, check_in, fake_keys, publish, renew, sell, with_license, with_server }
 
 with scenarios
 with Keys, KeyChecks = fake_keys()
@@ -59,6 +59,35 @@ test "a report with too few parts is refused, and the answer still names the new
     expect refused.status() == 400 and refused.text_at("error") == "bad_request"
     expect refused.text_at("message").contains("at least four parts")
     expect refused.text_at("newest_release") == "1.0.0"
+  })
+}
+
+// This can send what a `Report` couldn't hold.
+fn check_in_as(device: Device, name: Str? = none, disk: Str? = none) -> Reply {
+  var hardware = json.object()
+  for part in Part.all {
+    own = device.app.hardware.label(part) else panic("it has every part")
+    hardware = hardware.put(part.name, if part is :disk { disk else own } else { own })
+  }
+
+  var body = json.object().object("hardware", hardware)
+  if name is some(text) { body = body.put("name", text) }
+  device.client.post("/license/check-ins", body.finish())
+}
+
+test "a name is 1 to 100 characters, and a label is at most 128 bytes" {
+  with_license((x, _) => {
+    (name, label) = ("é".repeat(100), "é".repeat(64))
+    expect check_in_as(x, name: name).status() == 200
+    for bad_name in [name + "é", ""] {
+      refused = check_in_as(x, name: bad_name)
+      expect refused.status() == 400 and refused.text_at("error") == "bad_request"
+      expect refused.text_at("newest_release") == "1.0.0"
+    }
+
+    expect check_in_as(x, disk: label).status() == 200
+    expect check_in_as(x, disk: label + "a").status() == 400
+    expect x.client.get("/license").text_at("machines.0.name") == name
   })
 }
 

@@ -4,8 +4,8 @@ import tasks
 import server/scenarios { Reply, TestClient, day, kill, move_clock, start }
 import ../samples { Small, computer }
 import ./helpers {
-  check_in, fake_keys, publish, refund, renew, sell, set_date, shop, try_to_sell, upgrade,
-  with_server,
+  check_in, fake_keys, has_field, publish, refund, renew, sell, set_date, shop, try_to_sell,
+  upgrade, with_license, with_server,
 }
 
 with scenarios
@@ -158,6 +158,18 @@ test "an order that was refunded early is refused just where a recorded one is" 
     }
 
     expect renew("nobody", order).status() == 404 and try_to_sell(order, 0).status() == 400
+  })
+}
+
+test "a refund in the wrong case misses its order, and a renewal before its sale is forgotten" {
+  with_license((x, _) => {
+    expect refund("a-1").status() == 202 and x.check_in().status() == 200
+
+    early = renew("C-1", "C-2")
+    expect early.status() == 404 and early.text_at("error") == "not_found"
+    expect not has_field(early, "newest_release")
+    _ = sell("C-1", 1)
+    expect renew("C-1", "C-2").status() == 201
   })
 }
 

@@ -2,16 +2,70 @@
 import json
 import keys { KeyChecks, Keys }
 import tasks
-import server/scenarios { fill_in_path, served_routes, start, wait }
+import server/scenarios { Reply, fill_in_path, served_routes, start, wait }
+import ../hardware { Hardware }
 import ../machines { Report }
 import ../samples { computer }
 import ./helpers {
-  ample_rate, check_in, customer_with_old_release, fake_keys, publish, refund, sell, shop,
-  with_server,
+  ample_rate, check_in, customer_with_old_release, expect_seat, fake_keys, publish, refund, renew,
+  sell, shop, three_labels, try_to_sell, upgrade, with_license, with_server,
 }
 
 with scenarios
 with Keys, KeyChecks = fake_keys()
+
+// ## The exact answers
+
+// Expects a body with just these fields. `newest_release` is left out if it's none.
+fn expect_refusal(reply: Reply, status: Int, code: Str, message: Str, newest_release: Str?) {
+  var body = json.object().put("error", code).put("message", message)
+  if newest_release is some(version) { body = body.put("newest_release", version) }
+  expect reply.status() == status and reply.body == body.finish()
+}
+
+test "a license takes no 101st seat or 201st purchase, and a refused order isn't used up" {
+  with_license(seats: 100, (_, _) => {
+    too_many_seats = "A license can't have that many seats."
+    expect_refusal(upgrade("A-1", "U-1", 1), 409, "too_many_seats", too_many_seats, "1.0.0")
+    for number in 1..=199 { expect renew("A-1", "U-{number}").status() == 201 }
+
+    too_many_purchases = "A license can't have any more purchases."
+    expect_refusal(renew("A-1", "U-200"), 409, "too_many_purchases", too_many_purchases, "1.0.0")
+  })
+}
+
+test "a refunded order is refused in the same words, and only a sale's refusal names no release" {
+  with_license((_, _) => {
+    expect refund("B-1").status() == 202
+    message = "That order has already been refunded."
+    expect_refusal(try_to_sell("B-1", 1), 409, "order_refunded", message, newest_release: none)
+    expect_refusal(renew("A-1", "B-1"), 409, "order_refunded", message, newest_release: "1.0.0")
+  })
+}
+
+test "a check-in on a refunded license is told so, even if it's malformed" {
+  with_license((x, _) => {
+    _ = refund("A-1")
+    for reply in [x.client.post("/license/check-ins", three_labels), x.ask(31)] {
+      expect reply.status() == 403 and reply.text_at("error") == "license_refunded"
+      expect reply.json_at("newest_release") == "null"
+    }
+  })
+}
+
+test "a computer that keeps no ticket is refused at its 501st new label" {
+  with_license(settings: [ample_rate], (x, _) => {
+    for disk in 1..=500 {
+      expect_seat(check_in(x.client, Hardware { ..x.app.hardware, disk: "{disk}" }), 1)
+    }
+
+    refused = check_in(x.client, Hardware { ..x.app.hardware, disk: "501" })
+    message = "Too many copies have checked in. Release a machine, and try again."
+    expect_refusal(refused, 409, "too_many_installations", message, "1.0.0")
+  })
+}
+
+// ## The newest release
 
 // This finds each route by itself, including any that's added later.
 test "whatever a customer sends to any path, the answer names their newest release" {
