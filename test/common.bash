@@ -9,6 +9,7 @@ for tool in openssl curl jq; do
   fi
 done
 
+token=the-developers-long-token
 readme_file=$(dirname "$0")/../README.md
 
 fail() {
@@ -25,4 +26,58 @@ run_readme() {
   block=$(awk -v RS= -v text="$1" '/^    / && index($0, text)' "$readme_file")
   [ -n "$block" ] || fail "README.md has no commands with $1"
   eval "$(sed "s|127.0.0.1:8080|$URL|; s|^    out/main\$|exec &|" <<<"$block")"
+}
+
+server=
+trap '[ -z "$server" ] || kill $server' EXIT
+
+# Runs this command, which becomes the server, and waits until it's ready. What it prints goes in
+# `log`, and what earlier servers printed is kept in `old-logs`.
+start() {
+  [ ! -e log ] || cat log >>old-logs
+  : >log
+  "$@" >>log 2>&1 &
+  server=$!
+  until grep -q '^ready' log; do
+    kill -0 $server 2>/dev/null || { server= && fail "it didn't start by $*: $(cat log)"; }
+    sleep 0.1
+  done
+}
+
+stop() {
+  kill $server
+  wait $server || fail "it didn't stop cleanly"
+  server=
+}
+
+crash() {
+  kill -9 $server
+  wait $server 2>/dev/null || true
+  server=
+}
+
+# Expects the server to exit with 2 and name the setting in $1, before it makes any data. $2 says
+# what's wrong with it.
+expect_bad_setting() {
+  local status=0
+  timeout 20 "$PROGRAM" >log 2>&1 || status=$?
+  [ $status = 2 ] && grep -q "$1" log || fail "$2 wasn't refused by name"
+  [ ! -e data ] || fail "$2 was only refused once the data was open"
+}
+
+# A script may add to these, which curl is given for every call.
+call_options=(-s)
+
+# Calls the path in $2 with the token or key in $1, and passes the rest on to curl.
+call() { curl "${call_options[@]}" "$URL$2" -H "Authorization: Bearer $1" "${@:3}"; }
+
+status_of() { call "$@" -o /dev/null -w '%{http_code}'; }
+
+# Sells the order in $1 with one seat, and prints its key.
+sell() { call "$token" /licenses --json "{\"order\": \"$1\", \"seats\": 1}" | jq -er .key; }
+
+# Checks in with the key in $1, as the computer whose labels are all $2, and asks for a pass.
+ask() {
+  call "$1" /license/check-ins --json \
+    "$(jq -n --arg l "$2" '{hardware: {board: $l, disk: $l, cpu: $l, gpu: $l}, offline_days: 14}')"
 }

@@ -2,7 +2,7 @@
 # Tries real keys on the built server, since the scenes only have fake ones.
 source "$(dirname "$0")/common.bash"
 
-export DEVELOPER_TOKEN=the-developers-long-token
+export DEVELOPER_TOKEN=$token
 
 run_readme genpkey
 openssl genpkey -algorithm rsa -out rsa.pem 2>/dev/null
@@ -13,36 +13,15 @@ head -c 70 pass-key.pem >cut.pem
 echo "not a key" >text.pem
 
 for bad in rsa x25519 public locked cut text; do
-  status=0
-  PASS_KEY=$(cat $bad.pem) timeout 20 "$PROGRAM" >log 2>&1 || status=$?
-  [ $status = 2 ] && grep -q PASS_KEY log || fail "the $bad key wasn't refused by name"
-  [ ! -e data ] || fail "the $bad key was only refused once the data was open"
+  PASS_KEY=$(cat $bad.pem) expect_bad_setting PASS_KEY "the $bad key"
 done
 
-server=
-trap '[ -z "$server" ] || kill $server' EXIT
-
-# Kills the server if it's running, and starts it with this PASS_KEY.
-restart() {
-  if [ -n "$server" ]; then
-    kill -9 $server
-    wait $server 2>/dev/null || true
-  fi
-
-  PASS_KEY=$1 "$PROGRAM" >>log 2>&1 &
-  server=$!
-  curl -fs --retry 30 --retry-connrefused --retry-delay 1 "$URL/healthz" >/dev/null
+start_with_key() {
+  PASS_KEY=$1 start "$PROGRAM"
+  [ "$(status_of "" /healthz)" = 200 ] || fail "/healthz failed after a start"
 }
 
-call() { curl -s "$URL$2" -H "Authorization: Bearer $1" "${@:3}"; }
-
-# Checks in as the computer whose labels are all $1, and asks for a pass.
-ask() {
-  call "$key" /license/check-ins --json \
-    "$(jq -n --arg l "$1" '{hardware: {board: $l, disk: $l, cpu: $l, gpu: $l}, offline_days: 14}')"
-}
-
-restart "$(cat pass-key.pem)"
+start_with_key "$(cat pass-key.pem)"
 run_readme 'shop=' >/dev/null 2>&1
 run_readme pkeyutl >verdict
 grep -q "Signature Verified Successfully" verdict || fail "the README's pass didn't verify"
@@ -53,15 +32,17 @@ if openssl pkeyutl -verify -pubin -inkey public.pem -rawin -in forged.json -sigf
   fail "a forged pass verified"
 fi
 
-key=$(call $DEVELOPER_TOKEN /licenses --json '{"order": "A-1", "seats": 1}' | jq -r .key)
-ask X | expect '.pass != null'
+key=$(sell A-1)
+ask "$key" X | expect '.pass != null'
 until=$(call "$key" /license | jq '.machines[0].offline_until | strings')
 
 # The pass and its hold both outlast the key, and an empty one counts as not set.
-restart ""
-ask X | expect '.machine == 1 and .pass == null and .no_pass == "not_offered"'
+crash
+start_with_key ""
+ask "$key" X | expect '.machine == 1 and .pass == null and .no_pass == "not_offered"'
 call "$key" /license/machines/1 -X DELETE | expect ".holds[0].offline_until == $until"
-restart ""
-ask Y | expect ".error == \"no_free_seat\" and .held_until == $until"
+crash
+start_with_key ""
+ask "$key" Y | expect ".error == \"no_free_seat\" and .held_until == $until"
 
-if grep -rqF "$(sed -n 2p pass-key.pem)" data log; then fail "the key was saved or logged"; fi
+if grep -rqF "$(sed -n 2p pass-key.pem)" data log old-logs; then fail "the key was saved or logged"; fi

@@ -6,45 +6,16 @@ source "$(dirname "$0")/common.bash"
 # A test can't make a release of its own, so this puts PROGRAM where one would be.
 stet() { [ "$*" = release ] && mkdir out && ln -s "$PROGRAM" out/main; }
 
-server=
-trap '[ -z "$server" ] || kill $server' EXIT
-
-# Runs this command, which becomes the server, and waits until it's ready.
-start() {
-  : >log
-  "$@" >>log 2>&1 &
-  server=$!
-  until grep -q '^ready' log; do
-    kill -0 $server 2>/dev/null || { server= && fail "it didn't start by $*: $(cat log)"; }
-    sleep 0.1
-  done
-}
-
-stop() {
-  kill $server
-  wait $server || fail "it didn't stop cleanly"
-  server=
-}
-
 start_in_public() { start run_readme out/main; }
 
-# Calls as the proxy would, with the token or key in $1.
-call() {
-  curl -s "$URL$2" -H "Authorization: Bearer $1" -H "Host: licenses.example.com" \
-    -H "X-Forwarded-For: 203.0.113.7" -H "X-Forwarded-Proto: https" "${@:3}"
-}
-
-status_of() { call "$@" -o /dev/null -w '%{http_code}'; }
-sell() { call "$token" /licenses --json "{\"order\": \"$1\", \"seats\": 1}" | jq -er .key; }
-
-check_in() {
-  call "$1" /license/check-ins --json \
-    '{"hardware": {"board": "X", "disk": "X", "cpu": "X", "gpu": "X"}, "offline_days": 1}'
-}
+# Every call comes as if through the proxy.
+call_options+=(
+  -H "Host: licenses.example.com" -H "X-Forwarded-For: 203.0.113.7" -H "X-Forwarded-Proto: https"
+)
 
 # Whatever setting the README gives a value, in any section, the service starts with it. The first
 # start has none, and makes the data.
-export DEVELOPER_TOKEN=the-developers-long-token
+export DEVELOPER_TOKEN=$token
 for setting in "" $(grep -oE '`[A-Z_]+=[^ `]+' "$readme_file" | tr -d '`'); do
   start env DATA=other-data $setting "$PROGRAM"
   stop
@@ -57,7 +28,7 @@ token=$(cat developer-token)
 start_in_public
 call "$token" /releases --json '{"version": "1.0.0"}' | expect '.version == "1.0.0"'
 first_key=$(sell A-1)
-check_in "$first_key" | expect '.machine == 1 and .newest_release == "1.0.0" and .pass != null'
+ask "$first_key" X | expect '.machine == 1 and .newest_release == "1.0.0" and .pass != null'
 stop
 if grep HOSTS log; then fail "it warned about HOSTS"; fi
 
@@ -71,7 +42,7 @@ second_key=$(sell A-2)
 stop
 restore
 start_in_public
-check_in "$first_key" | expect '.machine == 1'
+ask "$first_key" X | expect '.machine == 1'
 [ "$(status_of "$second_key" /license)" = 401 ] || fail "a sale outlasted the restore"
 third_key=$(sell A-3)
 stop
@@ -87,13 +58,11 @@ change_everything() {
   call "$token" /releases --json '{"version": "1.1.0"}' | expect '.error == null'
   call "$token" /licenses/A-1/renewals --json '{"order": "R-1"}' | expect '.error == null'
   call "$first_key" /license/machines/1 -X DELETE | expect '.holds != []'
-  check_in "$third_key" | expect '.pass != null'
+  ask "$third_key" X | expect '.pass != null'
   call "$token" /licenses/A-1/key -X POST | expect '.key != null'
   call "$token" /orders/A-3/refund -X POST | expect '.seats == 0'
   sell A-4 >/dev/null
-  kill -9 $server
-  wait $server 2>/dev/null || true
-  server=
+  crash
 }
 
 start_in_public
