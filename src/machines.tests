@@ -223,141 +223,6 @@ test "the store's rule refuses a check-in by a machine that has no seat" {
 
 type Index = Int where 0 <= it < 12
 type Answer = kept | lost
-
-type Step =
-  | check_in(Index, Answer)
-  | replace_part(Index, Part, Answer)
-  | reinstall(Index)
-  | clone(Index, Part)
-  | buy_another
-
-// This is short enough to stay within the limits on seats and installations, which have their own
-// tests.
-type History = List<Step> where it.size <= 40
-
-fn Hardware.with_label(self, part: Part, label: Label) -> Hardware {
-  match part {
-    :board => Hardware { ..self, board: label }
-    :disk => Hardware { ..self, disk: label }
-    :network => Hardware { ..self, network: label }
-    :cpu => Hardware { ..self, cpu: label }
-    :gpu => Hardware { ..self, gpu: label }
-    :memory => Hardware { ..self, memory: label }
-  }
-}
-
-// Each step ends with a check-in by the computer that it's about.
-fn live_through(steps: [Step]) -> (Fleet, List<App>) {
-  var fleet = Fleet(), apps: List<App> = [App { hardware: desk }]
-  for number, step in steps {
-    label = "part {number}"
-    var at = apps.size, answer = Answer.kept
-    match step {
-      :check_in(index, outcome) => {
-        at = index % apps.size
-        answer = outcome
-      }
-      :replace_part(index, part, outcome) => {
-        at = index % apps.size
-        answer = outcome
-        apps[at].hardware = apps[at].hardware.with_label(part, label)
-      }
-      :reinstall(index) => {
-        at = index % apps.size
-        apps[at].ticket = none
-      }
-      :clone(index, part) => {
-        original = apps[index % apps.size]
-        apps.push(App { ..original, hardware: original.hardware.with_label(part, label) })
-      }
-      :buy_another => apps.push(App { hardware: Hardware { ..desk, board: label, disk: label } })
-    }
-
-    var app = copy apps[at]
-    _ = fleet.visit(edit app)
-    if answer is :kept { apps[at] = app }
-  }
-
-  (fleet, apps)
-}
-
-test "a lone computer is one machine, whatever is replaced, reinstalled or lost" (steps: History) {
-  (fleet, _) = live_through(steps.filter(step => step is not :clone(_, _) | :buy_another))
-  expect fleet.activations <= 1
-}
-
-test "there are never more activations than computers" (steps: History) {
-  (fleet, apps) = live_through(steps)
-  expect fleet.activations <= apps.size
-}
-
-// Has every computer keep checking in, and returns the machines that they got the last time.
-fn Fleet.settle(edit self, edit apps: List<App>) -> Set<Int> {
-  var seen = Set<Int>()
-  for _ in 0..=2 * apps.size {
-    seen = Set()
-    for edit app in apps { seen.add(@visit(edit app)) }
-  }
-
-  seen
-}
-
-test "computers that all keep checking in end up as a machine each" (steps: History) {
-  var (fleet, apps) = live_through(steps)
-  expect fleet.settle(edit apps).size == apps.size
-}
-
-test "once computers are told apart, one can go back to an earlier state for free" (
-  earlier: History,
-  since: History,
-  which: Index,
-) {
-  // Together, these are no longer than one History.
-  (_, backups) = live_through(earlier.first_items(20))
-  var (fleet, apps) = live_through(earlier.first_items(20) + since.first_items(20))
-  _ = fleet.settle(edit apps)
-
-  at = which % backups.size
-  if not are_similar(backups[at].hardware, apps[at].hardware) { return }
-  apps[at] = backups[at]
-  _ = fleet.settle(edit apps)
-  expect fleet.activations == apps.size
-}
-
-test "a clone that loses the answer to its activation doesn't go back to its original's machine" {
-  (fleet, _) = live_through([
-    :clone(0, :cpu),
-    :check_in(0, :lost),
-    :clone(0, :disk),
-    :replace_part(1, :memory, :lost),
-    :check_in(0, :kept),
-    :check_in(1, :kept),
-    :check_in(2, :kept),
-    :reinstall(0),
-  ])
-
-  expect fleet.activations == 3
-}
-
-test "twins that lose their tickets and replace parts don't use up a spare activation" {
-  (fleet, _) = live_through([
-    :replace_part(0, :network, :lost),
-    :clone(0, :board),
-    :check_in(0, :lost),
-    :check_in(1, :lost),
-    :replace_part(0, :board, :lost),
-    :replace_part(1, :memory, :kept),
-    :check_in(0, :kept),
-    :replace_part(1, :network, :kept),
-  ])
-
-  expect fleet.activations == 2
-}
-
-// ## Rougher histories
-// Here parts come from a small drawer, so old ones return and computers grow alike again. Machines
-// are released, and seats are bought and refunded.
-
 type Spare = original | first | second | removed
 type FewSeats = Int where 0 <= it <= 4
 
@@ -370,17 +235,35 @@ type Event =
   | release(Index)
   | set_seats(FewSeats)
 
-type Events = List<Event> where it.size <= 40
+data World {
+  fleet: Fleet = Fleet(),
+  apps: List<App> = [App { hardware: desk }],
+  seats: Int = 100,
 
-data World { fleet: Fleet = Fleet(), apps: List<App> = [App { hardware: desk }], seats: Int = 100 }
+  // With a drawer, a part is the `Spare` that its event names. Without one, every part is new.
+  has_drawer: Bool,
+}
 
-// Only two parts are ever left out, so that four remain.
-fn Hardware.refitted(self, part: Part, spare: Spare) -> Hardware {
+fn Hardware.with_label(self, part: Part, label: Label) -> Hardware {
+  match part {
+    :board => Hardware { ..self, board: label }
+    :disk => Hardware { ..self, disk: label }
+    :network => Hardware { ..self, network: label }
+    :cpu => Hardware { ..self, cpu: label }
+    :gpu => Hardware { ..self, gpu: label }
+    :memory => Hardware { ..self, memory: label }
+  }
+}
+
+fn World.refitted(self, hardware: Hardware, part: Part, spare: Spare, new: Label) -> Hardware {
+  if not @has_drawer { return hardware.with_label(part, new) }
+
+  // Only two parts are ever left out, so that four remain.
   match (part, spare) {
-    (_, :original) => @with_label(part, desk.label(part) else panic("the desk has every part"))
-    (:gpu, :removed) => Hardware { ..self, gpu: none }
-    (:network, :removed) => Hardware { ..self, network: none }
-    else => @with_label(part, spare.name)
+    (_, :original) => hardware.with_label(part, desk.label(part) else panic("it has every part"))
+    (:gpu, :removed) => Hardware { ..hardware, gpu: none }
+    (:network, :removed) => Hardware { ..hardware, network: none }
+    else => hardware.with_label(part, spare.name)
   }
 }
 
@@ -397,21 +280,15 @@ fn World.visit(edit self, at: Int, answer: Answer = :kept) -> Int? {
   machine
 }
 
-fn World.after(events: [Event]) -> World {
-  var world = World {}
-  _ = world.visit(0)
-  for number, event in events { world.apply(event, "part {number}") }
-  world
-}
-
 // An event that's about a computer ends with its check-in.
 fn World.apply(edit self, event: Event, new_label: Label) {
   count = @apps.size
   match event {
     :check_in(index, answer) => _ = @visit(index % count, answer)
     :refit(index, part, spare, answer) => {
-      @apps[index % count].hardware = @apps[index % count].hardware.refitted(part, spare)
-      _ = @visit(index % count, answer)
+      at = index % count
+      @apps[at].hardware = @refitted(@apps[at].hardware, part, spare, new_label)
+      _ = @visit(at, answer)
     }
     :reinstall(index) => {
       @apps[index % count].ticket = none
@@ -419,19 +296,24 @@ fn World.apply(edit self, event: Event, new_label: Label) {
     }
     :clone(index, part, spare) => {
       original = @apps[index % count]
-      @apps.push(App { ..original, hardware: original.hardware.refitted(part, spare) })
+      hardware = @refitted(original.hardware, part, spare, new_label)
+      @apps.push(App { ..original, hardware })
       _ = @visit(count)
     }
     :buy_another => {
       @apps.push(App { hardware: Hardware { ..desk, board: new_label, disk: new_label } })
       _ = @visit(count)
     }
-    :release(index) => if @fleet.machines.get(index % max(@fleet.machines.size, 1))
-        is some(machine) {
+    :release(index) => {
+      machine = @fleet.machines.get(index % max(@fleet.machines.size, 1)) else return
       @fleet.release(machine.id)
     }
     :set_seats(seats) => @seats = seats
   }
+}
+
+fn World.live_through(edit self, events: [Event]) {
+  for number, event in events { @apply(event, "part {number}") }
 }
 
 // Has every computer keep checking in, and returns what each got the last time.
@@ -445,6 +327,99 @@ fn World.settle(edit self) -> List<Int?> {
   last
 }
 
+// ## Gentle histories
+// Here every part is new, no machine is released, and there are seats to spare.
+
+type GentleEvent = Event where it is not :release(_) | :set_seats(_)
+
+// This is short enough to stay within the limits on seats and installations, which have their own
+// tests.
+type GentleHistory = List<GentleEvent> where it.size <= 40
+
+fn World.after_gentle(events: [Event]) -> World {
+  var world = World { has_drawer: false }
+  world.live_through(events)
+  world
+}
+
+test "a lone computer is one machine, whatever is replaced, reinstalled or lost" (
+  events: GentleHistory,
+) {
+  world = World.after_gentle(events.filter(event => event is not :clone(_, _, _) | :buy_another))
+  expect world.fleet.activations <= 1
+}
+
+test "there are never more activations than computers" (events: GentleHistory) {
+  world = World.after_gentle(events)
+  expect world.fleet.activations <= world.apps.size
+}
+
+test "computers that all keep checking in end up as a machine each" (events: GentleHistory) {
+  var world = World.after_gentle(events)
+  machines = world.settle()
+  expect not machines.has(none) and Set.of(machines).size == world.apps.size
+}
+
+test "once computers are told apart, one can go back to an earlier state for free" (
+  earlier: GentleHistory,
+  since: GentleHistory,
+  which: Index,
+) {
+  // Together, these are no longer than one history.
+  backups = World.after_gentle(earlier.first_items(20)).apps
+  var world = World.after_gentle(earlier.first_items(20) + since.first_items(20))
+  _ = world.settle()
+
+  at = which % backups.size
+  if not are_similar(backups[at].hardware, world.apps[at].hardware) { return }
+  world.apps[at] = backups[at]
+  _ = world.settle()
+  expect world.fleet.activations == world.apps.size
+}
+
+test "a clone that loses the answer to its activation doesn't go back to its original's machine" {
+  world = World.after_gentle([
+    :clone(0, :cpu, :first),
+    :check_in(0, :lost),
+    :clone(0, :disk, :first),
+    :refit(1, :memory, :first, :lost),
+    :check_in(0, :kept),
+    :check_in(1, :kept),
+    :check_in(2, :kept),
+    :reinstall(0),
+  ])
+
+  expect world.fleet.activations == 3
+}
+
+test "twins that lose their tickets and replace parts don't use up a spare activation" {
+  world = World.after_gentle([
+    :refit(0, :network, :first, :lost),
+    :clone(0, :board, :first),
+    :check_in(0, :lost),
+    :check_in(1, :lost),
+    :refit(0, :board, :second, :lost),
+    :refit(1, :memory, :first, :kept),
+    :check_in(0, :kept),
+    :refit(1, :network, :second, :kept),
+  ])
+
+  expect world.fleet.activations == 2
+}
+
+// ## Rough histories
+// Here parts come from the drawer, so old ones return and computers grow alike again. Machines are
+// released, and seats are bought and refunded.
+
+type RoughHistory = List<Event> where it.size <= 40
+
+fn World.after_rough(events: [Event]) -> World {
+  var world = World { has_drawer: true }
+  _ = world.visit(0)
+  world.live_through(events)
+  world
+}
+
 fn Event.without_loss(self) -> Event {
   match self {
     :check_in(index, _) | :reinstall(index) => :check_in(index, :kept)
@@ -454,7 +429,7 @@ fn Event.without_loss(self) -> Event {
 }
 
 fn expect_no_shared_seat(events: [Event]) {
-  var world = World.after(events)
+  var world = World.after_rough(events)
   machines = world.settle()
   var running = List<Hardware>()
   for at, machine in machines {
@@ -469,7 +444,7 @@ fn expect_no_shared_seat(events: [Event]) {
 }
 
 test "different computers that keep checking in never share a seat, or outnumber the seats" (
-  events: Events,
+  events: RoughHistory,
 ) {
   expect_no_shared_seat(events)
 }
@@ -490,8 +465,8 @@ test "clones with the same labels, which void each other's tickets, can't keep t
   ])
 }
 
-test "a lone computer that keeps its ticket is never charged for one part" (events: Events) {
-  var world = World.after([]), last_let_in = desk
+test "a lone computer that keeps its ticket is never charged for one part" (events: RoughHistory) {
+  var world = World.after_rough([]), last_let_in = desk
   for event in events.filter(each => each is not :clone(_, _, _) | :buy_another) {
     earlier = copy world.fleet
     world.apply(event.without_loss(), "unused")
@@ -507,7 +482,7 @@ test "a lone computer that keeps its ticket is never charged for one part" (even
 
 // See "Where recognition falls short" in README.md.
 test "parts that are replaced while a machine is refused all count at its next check-in" {
-  world = World.after([
+  world = World.after_rough([
     :set_seats(0),
     :refit(0, :network, :first, :kept),
     :refit(0, :disk, :first, :kept),
@@ -518,8 +493,10 @@ test "parts that are replaced while a machine is refused all count at its next c
   expect world.fleet.activations == 2
 }
 
-test "with tickets kept and seats to spare, machines never outnumber computers" (events: Events) {
-  var world = World.after([])
+test "with tickets kept and seats to spare, machines never outnumber computers" (
+  events: RoughHistory,
+) {
+  var world = World.after_rough([])
   for number, event in events.filter(each => each is not :set_seats(_)) {
     world.apply(event.without_loss(), "part {number}")
     expect world.fleet.machines.size <= world.apps.size
@@ -529,13 +506,15 @@ test "with tickets kept and seats to spare, machines never outnumber computers" 
   expect world.fleet.machines.size <= world.apps.size
 }
 
-test "a seat for each computer is enough, once idle machines are released" (events: Events) {
-  var world = World.after(events)
+test "a seat for each computer is enough, once unused machines are released" (
+  events: RoughHistory,
+) {
+  var world = World.after_rough(events)
   world.seats = world.apps.size
   loop {
     in_use = world.settle()
-    idle = world.fleet.machines.first_where(machine => not in_use.has(machine.id))?.id
-    world.fleet.release(idle else break)
+    unused = world.fleet.machines.first_where(machine => not in_use.has(machine.id))?.id
+    world.fleet.release(unused else break)
   }
 
   expect not world.settle().has(none)
