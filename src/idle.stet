@@ -4,10 +4,10 @@ import ./machines { Machine, Report }
 import ./refusals { Refusal }
 import ./state { License, State }
 
-pub type Days = Int where 1 <= it <= 365
+pub type IdleDays = Int where 1 <= it <= 365
 
 // How long a machine may be quiet. Without `days`, none is ever idle.
-pub data IdleLimit { days: Days? }
+pub data IdleLimit { days: IdleDays? }
 
 pub fn from_settings() -> IdleLimit {
   IdleLimit { days: settings.int("IDLE_DAYS", min: 1, max: 365) }

@@ -3,7 +3,7 @@ part of machines
 
 // Whether the computer with this hardware and ticket was the last to check in as that machine,
 // which has a seat.
-spec fn Fleet.is_held_by(self, id: Int, hardware: Hardware, ticket: Str, seats: Size) -> Bool {
+spec fn Fleet.was_last_on(self, id: Int, hardware: Hardware, ticket: Str, seats: Size) -> Bool {
   (any machine in @seated(seats) { machine.id == id and machine.hardware == hardware })
     and any own in @installations {
       own.machine == id

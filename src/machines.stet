@@ -137,7 +137,7 @@ pub fn Fleet.check_in(edit self, report: Report, new_ticket: Str, seats: Size, n
   }
 
   claim if succeeds and (old self).is_unused(new_ticket) {
-    @is_held_by(result, report.hardware, new_ticket, seats)
+    @was_last_on(result, report.hardware, new_ticket, seats)
   }
 
   // Another machine's check-in doesn't disturb a computer.
@@ -146,15 +146,15 @@ pub fn Fleet.check_in(edit self, report: Report, new_ticket: Str, seats: Size, n
         and result != id
         and new_ticket != ticket
         and report.ticket != ticket
-        and (old self).is_held_by(id, hardware, ticket, seats) {
-      @is_held_by(id, hardware, ticket, seats)
+        and (old self).was_last_on(id, hardware, ticket, seats) {
+      @was_last_on(id, hardware, ticket, seats)
     }
   }
 
   // Replacing a part is free for a computer that sends its ticket, and for one that has lost it.
   claim every id: Int, hardware: Hardware {
     if report.ticket is some(ticket)
-        and (old self).is_held_by(id, hardware, ticket, seats)
+        and (old self).was_last_on(id, hardware, ticket, seats)
         and differ_in_at_most_one_part(hardware, report.hardware) {
       succeeds and result == id and @activations == old @activations
     }
@@ -246,8 +246,10 @@ pub fn Fleet.check_in(edit self, report: Report, new_ticket: Str, seats: Size, n
   }
 
   kept = @kept_machine(sender, report, seats)
-  prove every held: Int, hardware: Hardware {
-    if sender is some(known) and @is_held_by(held, hardware, known.ticket, seats) { kept == held }
+  prove every own_id: Int, hardware: Hardware {
+    if sender is some(known) and @was_last_on(own_id, hardware, known.ticket, seats) {
+      kept == own_id
+    }
   }
 
   matched = kept else @recognize(sender, report.hardware, seats)

@@ -65,7 +65,7 @@ pub fn main() {
   // Check the settings first, since opening the data may upgrade it, and that can't be undone.
   http_config.validate(host)
   with saved_state.Store = database.open(),
-      storage.Watch = storage.Outcomes(),
+      storage.Watch = storage.Alarm(),
       settings.Given = settings.give(signer),
       settings.Given = settings.give(idle_limit) {
     cores.each(config.core_count(port), _ => {

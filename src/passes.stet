@@ -4,7 +4,7 @@ import json { Json }
 import server/store
 import ./hardware { Hardware, are_similar }
 
-pub type Days = Int where 1 <= it <= 30
+pub type OfflineDays = Int where 1 <= it <= 30
 
 const max_label_sets = 10
 

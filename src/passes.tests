@@ -4,7 +4,7 @@ const start = Moment.epoch()
 
 fn on_day(day: Int) -> Moment { start + 24h * day }
 
-fn Passes.ask(edit self, hardware: Hardware, today: Int, days: Days) -> NoPass? {
+fn Passes.ask(edit self, hardware: Hardware, today: Int, days: OfflineDays) -> NoPass? {
   @add(Pass { hardware, expires_at: on_day(today + days) }, on_day(today))
 }
 
@@ -30,7 +30,7 @@ test "unlike hardware is the first reason, and an expired pass makes room" {
 // It keeps every pass that was ever given, and works out each reason from those.
 
 type Network = Int where 0 <= it < 12
-data Ask { board: Bit, disk: Bit, network: Network, days: Days, days_later: Bit }
+data Ask { board: Bit, disk: Bit, network: Network, days: OfflineDays, days_later: Bit }
 type Asks = List<Ask> where it.size <= 40
 
 test "passes are given just as if all of them were kept" (asks: Asks, crowd: Network) {

@@ -26,7 +26,7 @@ fn Other.put_in(self, edit state: State) {
   if @passes is some(passes) { state.passes.put(key, passes) } else { state.passes.remove(key) }
 }
 
-type Outcome<T> = replied(T) | failed(error.Error)
+type Ending<T> = replied(T) | failed(error.Error)
 
 spec fn agree_on(id: Str, one: State, other: State) -> Bool {
   identical(one.licenses.row(id), other.licenses.row(id)) and every machine: Int {
@@ -34,7 +34,7 @@ spec fn agree_on(id: Str, one: State, other: State) -> Bool {
   }
 }
 
-fn shown(state: State, id: Str, now: Moment) -> Outcome<LicenseAnswer> {
+fn shown(state: State, id: Str, now: Moment) -> Ending<LicenseAnswer> {
   :replied(replies.show(state, id, now) catch failure { return :failed(failure) })
 }
 
@@ -81,7 +81,7 @@ pub fn explaining_is_private(
   proof_only(identical(before, after))
 }
 
-fn released(edit state: State, id: Str, machine: Int, now: Moment) -> Outcome<Response> {
+fn released(edit state: State, id: Str, machine: Int, now: Moment) -> Ending<Response> {
   :replied(replies.release(edit state, id, machine, now) catch failure { return :failed(failure) })
 }
 
@@ -114,7 +114,7 @@ pub data Visit {
   now: Moment,
 }
 
-fn checked_in(edit state: State, id: Str, visit: Visit) -> Outcome<licenses.Outcome<Admission>> {
+fn checked_in(edit state: State, id: Str, visit: Visit) -> Ending<licenses.Outcome<Admission>> {
   outcome = replies.check_in(
     edit state,
     id,

@@ -173,8 +173,8 @@ test "a new purchase isn't fair if it repeats an order, or gives more or less th
   expect ledger.adds_fairly(3, bought) == (added == renewal or added == upgrade)
 }
 
-type Days = Int where 0 <= it <= 800
-type Step = wait(Days) | renew | upgrade(Seats) | refund(u8)
+type DaysWaited = Int where 0 <= it <= 800
+type Step = wait(DaysWaited) | renew | upgrade(Seats) | refund(u8)
 type History = List<Step> where it.size <= 40
 
 // It's the developer who'd be hurt by time or seats that nobody paid for.

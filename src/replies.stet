@@ -8,7 +8,7 @@ import ./answers { CheckInAnswer, PassTerms }
 import ./idle { IdleLimit }
 import ./licenses
 import ./machines { Report }
-import ./passes { Days, NoPass, Pass, Passes }
+import ./passes { OfflineDays, NoPass, Pass, Passes }
 import ./refusals { Refusal }
 import ./state { State, has_fair_passes, is_customers_change }
 
@@ -16,11 +16,19 @@ pub fn show(state: State, id: Str, now: Moment) -> answers.LicenseAnswer {
   answers.describe(id, error.found(state.licenses.get(id)), state, now)
 }
 
-// Recognition is only given the report, so asking for a pass can't affect it.
-pub data CheckIn { report: Flat<Report>, offline_days: Days?? = none }
-  where offline_days is not some(none), "offline_days can't be null"
+pub data CheckIn {
+  // Recognition is only given the report, so asking for a pass can't affect it.
+  report: Flat<Report>,
+
+  // This is none if the field was left out, and `some(none)` if it was null. A single `?` can't
+  // tell those apart, and `null_is_none = false` would word the refusal differently.
+  offline_days: OfflineDays?? = none,
+} where offline_days is not some(none), "offline_days can't be null"
 
 pub CheckIn is Json
+
+// Returns how long a pass should last, or none if the check-in didn't ask for one.
+fn CheckIn.pass_days(self) -> OfflineDays? { try @offline_days }
 
 // An accepted check-in's answer, and the pass to sign and add to it once the change is saved.
 pub data Admission { answer: CheckInAnswer, pass: PassTerms? = none }
@@ -125,7 +133,7 @@ fn add_pass(
     has_fair_row(old state, state, (id, (old answer).machine), now)
   }
 
-  some(some(days)) = asked.offline_days else return Admission { answer }
+  days = asked.pass_days() else return Admission { answer }
   pass = Pass { hardware: asked.report.value.hardware, expires_at: now + 24h * days }
   var own = state.passes.get((id, answer.machine)) else Passes()
   reason: NoPass? = if offers_passes { own.add(pass, now) } else { :not_offered }

@@ -10,18 +10,18 @@ const alarm_time = 60s
 // A change also runs out of time behind a long queue of others, but then those keep ending.
 const stuck_time = 10s
 
-// These go by the monotonic clock, so that setting the time can't end an alarm or draw it out.
-pub type Outcomes {
+// What /healthz goes by. Its times are monotonic, so setting the clock can't end it or draw it out.
+pub type Alarm {
   last_failure: MonotonicTime = MonotonicTime.distant_past(),
   last_answer: MonotonicTime = MonotonicTime.distant_past(),
 }
 
-pub locked port Watch = Outcomes { note, is_healthy }
+pub locked port Watch = Alarm { note, is_healthy }
 
-pub fn Outcomes.new() -> Outcomes { Outcomes {} }
+pub fn Alarm.new() -> Alarm { Alarm {} }
 
 // Takes note of a change that has ended, with its failure if it had one.
-fn Outcomes.note(edit self, failure: error.Error?, now: MonotonicTime) {
+fn Alarm.note(edit self, failure: error.Error?, now: MonotonicTime) {
   match failure {
     // It was called off, which says nothing about storage.
     some(error.Error { cause: :stopped | :not_started, .. }) => {}
@@ -33,7 +33,7 @@ fn Outcomes.note(edit self, failure: error.Error?, now: MonotonicTime) {
   }
 }
 
-fn Outcomes.is_healthy(self, now: MonotonicTime) -> Bool { now - @last_failure >= alarm_time }
+fn Alarm.is_healthy(self, now: MonotonicTime) -> Bool { now - @last_failure >= alarm_time }
 
 pub fn is_healthy() -> Bool { Watch.is_healthy(Clock.monotonic()) }
 

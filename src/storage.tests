@@ -1,19 +1,19 @@
 fn timeout() -> error.Error { error.new_with_cause(503, "it ran out of time", :slow) }
 
 test "a change that runs out of time behind others that are being saved isn't storage's failure" {
-  var outcomes = Outcomes()
+  var alarm = Alarm()
   start = Clock.monotonic()
-  outcomes.note(none, start)
-  outcomes.note(timeout(), start + 1s)
-  expect outcomes.is_healthy(start + 1s)
+  alarm.note(none, start)
+  alarm.note(timeout(), start + 1s)
+  expect alarm.is_healthy(start + 1s)
 
-  outcomes.note(timeout(), start + 30s)
-  expect not outcomes.is_healthy(start + 30s)
+  alarm.note(timeout(), start + 30s)
+  expect not alarm.is_healthy(start + 30s)
 }
 
 test "a change that's canceled, refused or breaks a rule isn't storage's failure" {
-  var outcomes = Outcomes()
+  var alarm = Alarm()
   failure = each(error.stopped("it was canceled"), error.conflict(), error.new(413), error.new(500))
-  outcomes.note(failure, Clock.monotonic())
-  expect outcomes.is_healthy(Clock.monotonic())
+  alarm.note(failure, Clock.monotonic())
+  expect alarm.is_healthy(Clock.monotonic())
 }
