@@ -3,6 +3,7 @@ import settings
 import ./machines { Machine, Report }
 import ./refusals { Refusal }
 import ./state { License, State }
+import ./store_rules { has_fair_machines, has_seat_for, is_customers_change }
 
 pub type IdleDays = Int where 1 <= it <= 365
 
@@ -182,12 +183,12 @@ spec fn is_fair(
   now: Moment,
 ) -> Bool {
   opaque
-  license.has_seat_for(seating.machine, report.hardware, now)
+  has_seat_for(license, seating.machine, report.hardware, now)
     and (every machine in was.fleet.machines {
       license.has_machine(machine.id) == (seating.replaced != machine.id)
     })
     and (if seating.replaced is some(gone) { not license.has_machine(gone) } else { true })
     and (every hold in license.holds.recorded { was.holds.recorded.has(hold) })
-    and state.is_customers_change(was, license, now)
-    and state.has_fair_machines(was, license, now)
+    and is_customers_change(was, license, now)
+    and has_fair_machines(was, license, now)
 }

@@ -10,7 +10,8 @@ import ./licenses
 import ./machines { Report }
 import ./passes { OfflineDays, NoPass, Pass, Passes }
 import ./refusals { Refusal }
-import ./state { State, has_fair_passes, is_customers_change }
+import ./state { State }
+import ./store_rules { has_fair_passes, has_seat_for, is_customers_change }
 
 pub fn show(state: State, id: Str, now: Moment) -> answers.LicenseAnswer {
   answers.describe(id, error.found(state.licenses.get(id)), state, now)
@@ -87,7 +88,7 @@ pub fn check_in(
     :refused(why) => :refused(why)
     :made((asked, answer)) => {
       prove state.licenses.row(id) is some(license)
-        and license.has_seat_for(answer.machine, asked.report.value.hardware, now)
+        and has_seat_for(license, answer.machine, asked.report.value.hardware, now)
         and if answer.replaced_machine is some(gone) {
           gone != answer.machine and not license.has_machine(gone)
         }
@@ -114,7 +115,7 @@ spec fn allows(state: State, terms: PassTerms) -> Bool {
   terms.expires_at <= terms.issued_at + 24h * 30
     and state.licenses.row(terms.license) is some(license)
     and license.ledger.has_newest(state.releases, terms.newest_release)
-    and license.has_seat_for(terms.machine, terms.hardware, terms.issued_at)
+    and has_seat_for(license, terms.machine, terms.hardware, terms.issued_at)
 }
 
 // Saves the pass that an accepted check-in asked for, or else says why it gets none.
@@ -129,7 +130,7 @@ fn add_pass(
   claim result.answer.replaced_machine == (old answer).replaced_machine
   claim state.passes.differs_only_at(old state.passes, (id, (old answer).machine))
   claim if state.licenses.row(id) is some(license)
-      and license.has_seat_for((old answer).machine, asked.report.value.hardware, now) {
+      and has_seat_for(license, (old answer).machine, asked.report.value.hardware, now) {
     has_fair_row(old state, state, (id, (old answer).machine), now)
   }
 

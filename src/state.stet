@@ -1,17 +1,14 @@
-// The stored data, and the rules that every change has to follow. Rows are kept in memory, and each
-// change is synced to a log on disk before its response is sent.
-part offline_rules
-
+// The stored tables. Rows are kept in memory, and each change is synced to a log on disk before its
+// response is sent. store_rules.stet has the rules that every change has to follow.
 import error
 import server/saved_state { Tx }
 import server/store
-import ./access
-import ./hardware { Hardware }
 import ./holds { Hold, Holds }
 import ./machines { Fleet, Report }
-import ./passes { Pass, Passes }
+import ./passes { Passes }
 import ./purchases { Ledger }
 import ./releases { Catalog }
+import ./store_rules { has_fair_machines, has_seat_for, is_customers_change }
 
 // A license key is shown once, and only its hash is kept.
 pub type License {
@@ -29,6 +26,10 @@ pub fn License.new(key_hash: Str, take ledger: Ledger) -> License {
 
 pub fn License.replace_key(edit self, key_hash: Str) { @key_hash = key_hash }
 
+pub fn License.has_machine(self, id: Int) -> Bool {
+  @fleet.machines.any(machine => machine.id == id)
+}
+
 // Returns how many seats the machines may use, which is those that no hold takes.
 pub fn License.usable_seats(self, now: Moment) -> Size {
   claim result <= @ledger.seats_paid_for()
@@ -37,7 +38,7 @@ pub fn License.usable_seats(self, now: Moment) -> Size {
 }
 
 pub fn License.check_in(edit self, report: Report, new_ticket: Str, now: Moment) -> Int {
-  claim if succeeds { @has_seat_for(result, report.hardware, now) }
+  claim if succeeds { has_seat_for(self, result, report.hardware, now) }
   claim if succeeds { is_customers_change(old self, self, now) }
   claim if succeeds { has_fair_machines(old self, self, now) }
   claim if succeeds {
@@ -140,134 +141,5 @@ pub State is saved_state.Stored {
     if @licenses.find(it => it.key_hash, hash) is none { fail error.new(401, code: "key_replaced") }
   }
 
-  fn rules(before: State, after: State, edit tx: Tx) {
-    // A new table won't compile until it's listed here.
-    State { releases, licenses, early_refunds, passes } = after
-
-    releases_stay = releases.all_old_rows(before.releases, _ => false)
-    kept_releases = tx.keeps_rule("a release is never removed or given another date", releases_stay)
-    proved require kept_releases
-
-    is_developer = tx.user_id == access.developer_id
-    published_fairly = releases.all_new_values(
-      before.releases,
-      release => release.published_at,
-      published_at => is_developer and published_at == tx.now,
-    )
-
-    kept_publishing = tx.keeps_rule("a release is the developer's, and dated now", published_fairly)
-    proved require kept_publishing
-
-    fair_refunds = early_refunds.all_changes(before.early_refunds, (order, was, refund) => {
-      is_developer
-        and was is none
-        and refund?.refunded_at == tx.now
-        and after.license_for_order(order) is none
-    })
-
-    kept_refunds = tx.keeps_rule(
-      "an early refund is the developer's, dated now, of an unrecorded order, and final",
-      fair_refunds,
-    )
-    proved require kept_refunds
-
-    // Each `all_changes` takes time in proportion to a license's size, so related rules share one.
-    fair_purchases = licenses.all_changes(before.licenses, (_, was, license) => {
-      has_fair_purchases(was, license else return false, after, tx.now)
-    })
-
-    kept_purchases = tx.keeps_rule(
-      "a purchase gives what was bought, until its own refund, which is final",
-      fair_purchases,
-    )
-    proved require kept_purchases
-
-    fair_machines = licenses.all_changes(before.licenses, (id, was, changed) => {
-      license = changed else return false
-      has_fair_machines(was, license, tx.now) and has_fair_holds(was, license, id, before, tx.now)
-    })
-
-    kept_machines = tx.keeps_rule(
-      "machines change by one release, which holds any pass's seat, or one check-in with a seat",
-      fair_machines,
-    )
-    proved require kept_machines
-
-    fair_passes = passes.all_changes(before.passes, (key, was, own) => {
-      access.license_of(tx.user_id) == key.0
-        and licenses.get(key.0) is some(license)
-        and has_fair_passes(was else Passes(), own else Passes(), license, key.1, tx.now)
-    })
-
-    kept_passes = tx.keeps_rule(
-      "a pass is for its customer's machine with a seat, and is kept until it expires or is released",
-      fair_passes,
-    )
-    proved require kept_passes
-
-    by_right = licenses.all_changes(before.licenses, (id, was, license) => {
-      if is_developer {
-        is_developers_change(was, license else return false)
-          and licenses.all_changes(before.licenses, (other, _, _) => other == id)
-      } else {
-        access.license_of(tx.user_id) == id
-          and is_customers_change(was else return false, license else return false, tx.now)
-      }
-    })
-
-    kept_rights = tx.keeps_rule(
-      "a change is to one license: its machines by its customer, or the rest by the developer",
-      by_right,
-    )
-    proved require kept_rights
-  }
-}
-
-// The index on orders keeps one from counting for two licenses.
-fn has_fair_purchases(old_license: License?, license: License, state: State, now: Moment) -> Bool {
-  ledger = license.ledger
-  was = old_license else return has_fair_additions(ledger, 0, state, now)
-  ledger.honors(was.ledger, state.releases, now)
-    and ledger.refunds_at_most_one_order(was.ledger)
-    and has_fair_additions(ledger, was.ledger.purchases.size, state, now)
-}
-
-// Whether each purchase after the first `count` is fair, and wasn't refunded before it came.
-fn has_fair_additions(ledger: Ledger, count: Size, state: State, now: Moment) -> Bool {
-  ledger.adds_fairly(count, now) and every at in count..ledger.purchases.size {
-    not state.early_refunds.has(ledger.purchases[at].order)
-  }
-}
-
-pub fn has_fair_machines(old_license: License?, license: License, now: Moment) -> Bool {
-  was = old_license else return license.fleet == Fleet()
-  seats = license.ledger.seats_paid_for()
-  machine_count = license.fleet.machines.size
-  (machine_count <= seats or machine_count <= was.fleet.machines.size)
-    and (license.seats_wanted() <= seats or license.seats_wanted() <= was.seats_wanted())
-    and (license.fleet.follows(was.fleet, was.usable_seats(now))
-      or has_one_replacement(was, license, now))
-}
-
-// Whether a quiet machine gave up its seat in a full license, and one check-in followed. A rule
-// isn't given the settings, so this goes by the least IDLE_DAYS.
-pub fn has_one_replacement(was: License, license: License, now: Moment) -> Bool {
-  seated = was.fleet.seated(was.usable_seats(now))
-  gone = seated.first_where(machine => not license.has_machine(machine.id)) else return false
-  rest = was.fleet.without(gone.id)
-  seated.size == was.usable_seats(now)
-    and now - gone.last_seen_at >= 24h
-    and license.holds.recorded.all(hold => was.holds.recorded.has(hold))
-    and license.fleet.has_one_check_in(rest, was.holds.seats_left(rest, was.ledger.seats(), now))
-}
-
-fn is_developers_change(old_license: License?, license: License) -> Bool {
-  was = old_license else return true
-  license.fleet == was.fleet
-}
-
-pub fn is_customers_change(was: License, license: License, now: Moment) -> Bool {
-  license.key_hash == was.key_hash
-    and license.ledger == was.ledger
-    and keeps_holds(was, license, now)
+  fn rules(before: State, after: State, edit tx: Tx) { store_rules.check(before, after, edit tx) }
 }

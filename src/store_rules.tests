@@ -1,10 +1,13 @@
-// These tests break each rule in `State.rules` on purpose. The routes never do, so nothing else
+// These tests break each rule in store_rules.stet on purpose. The routes never do, so nothing else
 // would notice if a rule were weakened or removed.
+import ./holds { Hold }
 import ./machines { Report }
+import ./passes { Pass }
 import ./purchases { Seats }
 import ./refusals { Refusal }
-import ./releases { Release, Version }
+import ./releases { Catalog, Release, Version }
 import ./samples { computer }
+import ./state { EarlyRefund }
 
 const first_version = Version { major: 1, minor: 0, patch: 0 }
 const now = Moment.epoch()
@@ -112,7 +115,7 @@ test "a new purchase is a new order, and gives what was bought" {
   expect usual().broken_by_license(license => license.ledger.renew("third", now + 1h))
     == purchases_rule
 
-  backdated = License { key_hash: "b", ledger: Ledger("bo", 1, now - 1h), fleet: Fleet() }
+  backdated = License("b", Ledger("bo", 1, now - 1h))
   expect usual().broken_by(state => state.licenses.insert("bo", backdated)) == purchases_rule
 }
 
@@ -162,7 +165,8 @@ test "machines change by one check-in or one release at a time" {
 
   expect broken_by_machines(names) == machines_rule
 
-  used = License { key_hash: "b", ledger: Ledger("bo", 1, now), fleet: with_machines(["desk"]) }
+  var used = License("b", Ledger("bo", 1, now))
+  used.fleet = with_machines(["desk"])
   expect usual().broken_by(state => state.licenses.insert("bo", used)) == machines_rule
 }
 
