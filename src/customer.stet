@@ -8,7 +8,7 @@ import server/verbs { Verbs }
 import ./access
 import ./answers
 import ./idle { IdleLimit }
-import ./licenses { Outcome }
+import ./license_changes { Outcome }
 import ./replies { Admission, CheckIn }
 import ./signing { Signer }
 import ./state { database, State }
@@ -47,7 +47,7 @@ fn check_in(caller: SignedIn<Text>, body: Later<CheckIn>) -> Response {
     id = access.own_license(tx.user_id)
     match replies.check_in(edit state, id, body, ticket, offers_passes, idle_limit, tx.now) {
       :made(admission) => :made(admission)
-      :refused(why) => :refused(licenses.explain(state, id, why, tx.now))
+      :refused(why) => :refused(license_changes.explain(state, id, why, tx.now))
     }
   })
 

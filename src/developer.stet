@@ -7,7 +7,7 @@ import server/http { Accepted, Created, Reply, Request, Response, Staff }
 import server/verbs { Verbs }
 import ./access
 import ./answers
-import ./licenses
+import ./license_changes
 import ./purchases { Ledger, Order, Seats }
 import ./refusals { Refusal }
 import ./releases { Version }
@@ -70,10 +70,10 @@ fn replace_key(caller: Staff<Text>, request: Request, id: Str) -> Response {
   key = auth.new_prefixed_token("lic_")
   storage.write(request, caller, (state, tx) => {
     access.require_developer(tx.user_id)
-    var license = error.found(state.licenses.get(id))
-    license.replace_key(codec.hex(key.hash))
-    state.licenses.put(id, license)
-    http.json_of(200, answers.describe(id, license, state, tx.now)).with_token("key", key)
+    key_hash = codec.hex(key.hash)
+    license_changes
+      .change(edit state, id, tx.now, (license, _) => license.replace_key(key_hash))
+      .with_token("key", key)
   })
 }
 
@@ -81,7 +81,12 @@ fn replace_key(caller: Staff<Text>, request: Request, id: Str) -> Response {
 fn end_hold(caller: Staff<Text>, request: Request, id: Str, machine: Int) -> Response {
   storage.write(request, caller, (state, tx) => {
     access.require_developer(tx.user_id)
-    licenses.change(edit state, id, tx.now, (license, _) => license.holds.end(machine, tx.now))
+    license_changes.change(
+      edit state,
+      id,
+      tx.now,
+      (license, _) => license.holds.end(machine, tx.now),
+    )
   })
 }
 
@@ -124,7 +129,7 @@ fn add_purchase(
 ) -> Response {
   is_recorded = state.license_for_order(order) is not none
   is_refunded = state.early_refunds.has(order)
-  licenses.change(edit state, id, now, status: 201, (license, _) => {
+  license_changes.change(edit state, id, now, status: 201, (license, _) => {
     if is_recorded { fail Refusal.order_recorded }
     if is_refunded { fail Refusal.order_refunded }
     add(edit license.ledger)
@@ -138,7 +143,7 @@ fn refund(caller: Staff<Text>, request: Request, order: Str) -> Response {
     tx.allow_when_full()
     id = state.license_for_order(order)
       else return refund_early(edit state, error.found(Order.of(order)), tx.now)
-    licenses.change(edit state, id, tx.now, (license, catalog) => {
+    license_changes.change(edit state, id, tx.now, (license, catalog) => {
       license.ledger.refund(order, catalog, tx.now)
     })
   })

@@ -8,7 +8,7 @@ import error
 import server/http { Later, Request, Response }
 import ./answers { LicenseAnswer }
 import ./idle { IdleLimit }
-import ./licenses
+import ./license_changes
 import ./passes { Passes }
 import ./replies { Admission, CheckIn }
 import ./state { License, State }
@@ -69,15 +69,15 @@ pub fn explaining_is_private(
   edit state: State,
   id: Str,
   other: Other,
-  why: licenses.Rejection,
+  why: license_changes.Rejection,
   now: Moment,
 ) -> ProofOnly<Bool> fails nothing {
   claim result
 
   if other.id == id { return proof_only(true) }
-  before = licenses.explain(state, id, why, now)
+  before = license_changes.explain(state, id, why, now)
   other.put_in(edit state)
-  after = licenses.explain(state, id, why, now)
+  after = license_changes.explain(state, id, why, now)
   proof_only(identical(before, after))
 }
 
@@ -114,7 +114,11 @@ pub data Visit {
   now: Moment,
 }
 
-fn checked_in(edit state: State, id: Str, visit: Visit) -> Ending<licenses.Outcome<Admission>> {
+fn checked_in(
+  edit state: State,
+  id: Str,
+  visit: Visit,
+) -> Ending<license_changes.Outcome<Admission>> {
   outcome = replies.check_in(
     edit state,
     id,

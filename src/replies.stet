@@ -6,7 +6,7 @@ import json { Json }
 import server/http { Later, Request, Response }
 import ./answers { CheckInAnswer, PassTerms }
 import ./idle { IdleLimit }
-import ./licenses
+import ./license_changes
 import ./machines { Report }
 import ./passes { OfflineDays, NoPass, Pass, Passes }
 import ./refusals { Refusal }
@@ -42,7 +42,7 @@ pub fn check_in(
   offers_passes: Bool,
   idle_limit: IdleLimit,
   now: Moment,
-) -> licenses.Outcome<Admission> {
+) -> license_changes.Outcome<Admission> {
   // A pass has been saved, and is for the labels that a machine with a seat has just sent.
   claim if succeeds and result is :made(admission) and admission.pass is some(terms) {
     offers_passes
@@ -77,7 +77,7 @@ pub fn check_in(
   }
 
   spare = idle.spare_machines(state, id, idle_limit, now)
-  outcome = licenses.try_change(edit state, id, (license, catalog) => {
+  outcome = license_changes.try_change(edit state, id, (license, catalog) => {
     if license.ledger.is_withdrawn() { fail Refusal.license_refunded }
     asked = body.read()
     seating = idle.check_in(edit license, asked.report.value, ticket, spare, now)
@@ -157,7 +157,8 @@ fn add_pass(
 
 pub fn release(edit state: State, id: Str, machine: Int, now: Moment) -> Response {
   until = state.offline_until(id, machine, now)
-  response = licenses.change(edit state, id, now, (license, _) => license.release(machine, until))
+  response =
+    license_changes.change(edit state, id, now, (license, _) => license.release(machine, until))
 
   // If the release was refused, there's no such machine, and so nothing to remove.
   state.passes.remove((id, machine))

@@ -1,4 +1,4 @@
-// The one way in which a route changes a license.
+// How a route changes a license once it has been sold, so that a refused change saves nothing.
 import error
 import server/http { Response }
 import ./answers
