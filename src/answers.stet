@@ -4,10 +4,11 @@ import json { Json }
 import server/http
 import ./hardware { Hardware }
 import ./idle { Seating }
+import ./licenses { License }
 import ./passes { NoPass }
 import ./purchases { Kind }
 import ./releases { Catalog, Version }
-import ./state { License, State }
+import ./state { State }
 
 pub data LicenseAnswer {
   id: Text,

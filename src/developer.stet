@@ -8,10 +8,11 @@ import server/verbs { Verbs }
 import ./access
 import ./answers
 import ./license_changes
+import ./licenses { License }
 import ./purchases { Ledger, Order, Seats }
 import ./refusals { Refusal }
 import ./releases { Version }
-import ./state { database, EarlyRefund, License, State }
+import ./state { database, EarlyRefund, State }
 import ./storage
 
 pub fn add_routes(edit router: http.Router<Text>) {

@@ -1,8 +1,9 @@
 // How a machine that has gone quiet makes way for a computer that needs its seat.
 import settings
+import ./licenses { License }
 import ./machines { Machine, Report }
 import ./refusals { Refusal }
-import ./state { License, State }
+import ./state { State }
 import ./store_rules { has_fair_machines, has_seat_for, is_customers_change }
 
 pub type IdleDays = Int where 1 <= it <= 365

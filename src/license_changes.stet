@@ -2,9 +2,10 @@
 import error
 import server/http { Response }
 import ./answers
+import ./licenses { License }
 import ./refusals { Refusal }
 import ./releases { Catalog }
-import ./state { License, State }
+import ./state { State }
 
 pub type Outcome<T, R = Rejection> = made(T) | refused(R)
 pub type Rejection = refusal(Refusal) | bad_request(Text)
@@ -51,7 +52,7 @@ pub fn explain(state: State, id: Str, why: Rejection, now: Moment) -> Response {
   match why {
     :bad_request(message) => answers.refuse(400, "bad_request", message, newest_release)
     :refusal(refusal) if refusal is :no_free_seat => {
-      message = if state.can_free_a_seat(id, license, now) {
+      message = if state.can_free_a_seat(id, now) {
         refusal.message
       } else {
         refusals.every_seat_is_kept

@@ -12,12 +12,13 @@ import ./customer
 import ./developer
 import ./holds { Holds }
 import ./idle
+import ./licenses { License }
 import ./machines { Fleet }
 import ./privacy
 import ./purchases { Ledger }
 import ./releases { Release }
 import ./signing { Signer }
-import ./state { database, License }
+import ./state { database }
 import ./storage
 
 // The store's rules can't tell which route made a change, so these say which may take something

@@ -9,9 +9,10 @@ import server/http { Later, Request, Response }
 import ./answers { LicenseAnswer }
 import ./idle { IdleLimit }
 import ./license_changes
+import ./licenses { License }
 import ./passes { Passes }
 import ./replies { Admission, CheckIn }
-import ./state { License, State }
+import ./state { State }
 
 pub data Other { id: Text, license: License?, machine: Int, passes: Passes? }
 

@@ -4,10 +4,11 @@
 import server/saved_state { Tx }
 import ./access
 import ./hardware { Hardware }
+import ./licenses { License }
 import ./machines { Fleet }
 import ./passes { Passes }
 import ./purchases { Ledger }
-import ./state { License, State }
+import ./state { State }
 
 pub fn check(before: State, after: State, edit tx: Tx) {
   // A new table won't compile until it's listed here.
