@@ -1,7 +1,6 @@
 // What the service says about a license. These have their own types, so that a field that's added
 // to a stored row isn't sent by accident.
 import json { Json }
-import server/http
 import ./hardware { Hardware }
 import ./idle { Seating }
 import ./licenses { License }
@@ -133,18 +132,4 @@ pub fn admit(seating: Seating, ticket: Str, license: License, catalog: Catalog) 
     machine_count: license.fleet.machines.size,
     replaced_machine: seating.replaced,
   }
-}
-
-data RefusalAnswer { error: Text, message: Text, newest_release: Version?, held_until: Moment?? }
-RefusalAnswer is Json { writes_null = true }
-
-// `held_until` is left out unless it's given.
-pub fn refuse(
-  status: u16,
-  code: Str,
-  message: Str,
-  newest_release: Version?,
-  held_until: Moment?? = none,
-) -> http.Response {
-  http.json(status, json.encode(RefusalAnswer { error: code, message, newest_release, held_until }))
 }

@@ -5,7 +5,7 @@ import error
 import server/http { Arrived, OrderSteps, Request, Response }
 import server/rate
 import ./access
-import ./replies
+import ./refusals
 import ./state { database }
 
 const burst_seconds = 5
@@ -21,7 +21,7 @@ pub Reception is http.Order<Text> {
       if license_id is some(id) { @count_call(id) }
       answer_as_usual(edit arrived, steps)
     } catch failure {
-      response = refuse(arrived.request(), license_id, failure)
+      response = answer_failure(arrived.request(), license_id, failure)
       if response.status == 405 {
         response.header("allow", allowed_methods(arrived))
       } else {
@@ -38,10 +38,7 @@ fn Reception.count_call(self, id: Str) {
   key_hash = database.state().licenses.read(id, license => license.key_hash)
     else panic("a license is never removed")
   calls = rate.Rate { name: "calls", n: 1, burst: burst_seconds, multiplier: @calls_per_second }
-  rate.enforce(calls, key_hash) catch over {
-    refusal = error.new(429, "This key is calling too fast. Wait, and try again.", code: "too_many")
-    fail error.with_retry_after(refusal, over.wait())
-  }
+  rate.enforce(calls, key_hash) catch over { fail refusals.too_fast(over.wait()) }
 }
 
 fn answer_as_usual(edit arrived: Arrived<Text>, steps: OrderSteps<Text>) -> Response {
@@ -56,10 +53,11 @@ fn allowed_methods(arrived: Arrived<Text>) -> Text {
   routes.map(route => if route.method == "GET" { "GET, HEAD" } else { route.method }).join(", ")
 }
 
-fn refuse(request: Request, license_id: Str?, take failure: error.Error) -> Response {
+// Passes the failure on to the library, unless it refuses a customer.
+fn answer_failure(request: Request, license_id: Str?, take failure: error.Error) -> Response {
   // After a 401 the key is no longer theirs, and a failure of the server's has to be logged.
   if failure.status == 401 or failure.status >= 500 { fail failure }
 
   id = license_id else fail failure
-  replies.refuse(database.state(), id, request, failure)
+  refusals.with_newest_release(database.state(), id, request, failure)
 }

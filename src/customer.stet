@@ -8,7 +8,7 @@ import server/verbs { Verbs }
 import ./access
 import ./answers
 import ./idle { IdleLimit }
-import ./license_changes { Outcome }
+import ./refusals
 import ./replies { Admission, CheckIn }
 import ./signing { Signer }
 import ./state { database, State }
@@ -26,13 +26,15 @@ fn show(caller: SignedIn<Text>, request: Request) -> answers.LicenseAnswer {
   database.read(request, state => replies.show(state, id, now))
 }
 
+type Verdict = admitted(Admission) | refused(Response)
+
 // A check-in is safe to repeat, so it ignores an idempotency key. With one, two copies could be
 // sent a stored answer, and never be counted.
 fn check_in(caller: SignedIn<Text>, body: Later<CheckIn>) -> Response {
   // Only a pass that a saved change returned is signed.
   claim before Signer.sign(_, terms) {
-    any saved_state.Database<State>.change<Outcome<Admission, Response>>(_, _) returned saved {
-      saved is :made(admission) and admission.pass == terms
+    any saved_state.Database<State>.change<Verdict>(_, _) returned saved {
+      saved is :admitted(admission) and admission.pass == terms
     }
   }
 
@@ -43,17 +45,19 @@ fn check_in(caller: SignedIn<Text>, body: Later<CheckIn>) -> Response {
   idle_limit = settings.Given<IdleLimit>.get()
 
   // Unlike `write`, this can return a pass, which is only signed once it has been saved.
-  outcome: Outcome<Admission, Response> = storage.change(caller, (state, tx) => {
+  verdict: Verdict = storage.change(caller, (state, tx) => {
     id = access.own_license(tx.user_id)
     match replies.check_in(edit state, id, body, ticket, offers_passes, idle_limit, tx.now) {
-      :made(admission) => :made(admission)
-      :refused(why) => :refused(license_changes.explain(state, id, why, tx.now))
+      :made(admission) => :admitted(admission)
+      // This has to read the same state as the check-in. It's a step of its own because the proof
+      // of privacy is too large with both in one function.
+      :refused(why) => :refused(refusals.explain(state, id, why, tx.now))
     }
   })
 
-  match take outcome {
+  match take verdict {
     :refused(response) => response
-    :made(admission) => {
+    :admitted(admission) => {
       var answer = admission.answer
       if admission.pass is some(terms) { answer.pass = some(signer.sign(terms)) }
       http.json_of(200, answer)

@@ -39,19 +39,19 @@ fn publish(caller: Staff<Text>, request: Request, new: NewRelease) -> Response {
   })
 }
 
+// Returns why this order can't buy anything, if it has been heard of before.
+fn order_refusal(state: State, order: Str) -> Refusal? {
+  if state.license_for_order(order) is not none { return :order_recorded }
+  if state.early_refunds.has(order) { :order_refunded } else { none }
+}
+
 data Sale is Json { order: Order, seats: Seats }
 
 fn sell(caller: Staff<Text>, request: Request, sale: Sale) -> Response {
   key = auth.new_prefixed_token("lic_")
   storage.write(request, caller, (state, tx) => {
     access.require_developer(tx.user_id)
-    if state.license_for_order(sale.order) is not none {
-      fail error.conflict("That order has already been recorded.", code: "order_recorded")
-    }
-
-    if state.early_refunds.has(sale.order) {
-      fail error.conflict("That order has already been refunded.", code: "order_refunded")
-    }
+    if order_refusal(state, sale.order) is some(refusal) { fail refusal.as_error() }
 
     license = License(codec.hex(key.hash), Ledger(sale.order, sale.seats, tx.now))
     state.licenses.insert(sale.order, license)
@@ -128,11 +128,9 @@ fn add_purchase(
   now: Moment,
   add: fn(edit Ledger) fails Refusal,
 ) -> Response {
-  is_recorded = state.license_for_order(order) is not none
-  is_refunded = state.early_refunds.has(order)
+  refusal = order_refusal(state, order)
   license_changes.change(edit state, id, now, status: 201, (license, _) => {
-    if is_recorded { fail Refusal.order_recorded }
-    if is_refunded { fail Refusal.order_refunded }
+    if refusal is some(why) { fail why }
     add(edit license.ledger)
   })
 }

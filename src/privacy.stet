@@ -2,15 +2,16 @@
 //
 // Each proof makes a call twice, and the second time another license and its passes have been
 // added, changed or removed. That makes no difference to what the customer is told, even in a
-// refusal, or to what becomes of their own license. Add one for each new function of replies.stet,
-// since a single proof of them all is too large.
+// refusal, or to what becomes of their own license. Add one for each new function that a
+// customer's answer comes from, since a single proof of them all is too large.
 import error
 import server/http { Later, Request, Response }
 import ./answers { LicenseAnswer }
 import ./idle { IdleLimit }
-import ./license_changes
+import ./license_changes { Attempt }
 import ./licenses { License }
 import ./passes { Passes }
+import ./refusals { Rejection }
 import ./replies { Admission, CheckIn }
 import ./state { State }
 
@@ -59,9 +60,9 @@ pub fn refusing_is_private(
   claim result
 
   if other.id == id { return proof_only(true) }
-  before = replies.refuse(state, id, request, failure)
+  before = refusals.with_newest_release(state, id, request, failure)
   other.put_in(edit state)
-  after = replies.refuse(state, id, request, failure)
+  after = refusals.with_newest_release(state, id, request, failure)
   proof_only(identical(before, after))
 }
 
@@ -70,15 +71,15 @@ pub fn explaining_is_private(
   edit state: State,
   id: Str,
   other: Other,
-  why: license_changes.Rejection,
+  why: Rejection,
   now: Moment,
 ) -> ProofOnly<Bool> fails nothing {
   claim result
 
   if other.id == id { return proof_only(true) }
-  before = license_changes.explain(state, id, why, now)
+  before = refusals.explain(state, id, why, now)
   other.put_in(edit state)
-  after = license_changes.explain(state, id, why, now)
+  after = refusals.explain(state, id, why, now)
   proof_only(identical(before, after))
 }
 
@@ -115,11 +116,7 @@ pub data Visit {
   now: Moment,
 }
 
-fn checked_in(
-  edit state: State,
-  id: Str,
-  visit: Visit,
-) -> Ending<license_changes.Outcome<Admission>> {
+fn checked_in(edit state: State, id: Str, visit: Visit) -> Ending<Attempt<Admission>> {
   outcome = replies.check_in(
     edit state,
     id,

@@ -1,6 +1,6 @@
 // The app's releases.
-import error
 import server/store
+import ./refusals
 
 // Versions are ordered by their numbers, so 1.10.0 is newer than 1.9.0, whichever came out first.
 pub data Version { major: u32, minor: u32, patch: u32 }
@@ -43,19 +43,13 @@ pub fn publish(edit catalog: Catalog, version: Version, may_jump: Bool, now: Mom
   claim if succeeds { catalog.row(version)?.published_at == now }
   claim catalog.differs_only_at(old catalog, version)
 
-  if catalog.has(version) {
-    fail error.conflict("That version has already been published.", code: "already_published")
-  }
+  if catalog.has(version) { fail refusals.already_published() }
 
   if not may_jump
       and highest_version(catalog) is some(highest)
       and version > highest
       and not version.is_next_after(highest) {
-    name: error.Sentence = "{highest.major}.{highest.minor}.{highest.patch}"
-    fail error.conflict(
-      "That jumps ahead of the highest version, {name}. To confirm it, send \"jump\": true.",
-      code: "version_jump",
-    )
+    fail refusals.version_jump(highest)
   }
 
   catalog.insert(version, Release(now))

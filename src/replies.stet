@@ -3,7 +3,7 @@
 import error
 import format { Flat }
 import json { Json }
-import server/http { Later, Request, Response }
+import server/http { Later, Response }
 import ./answers { CheckInAnswer, PassTerms }
 import ./idle { IdleLimit }
 import ./license_changes
@@ -42,7 +42,7 @@ pub fn check_in(
   offers_passes: Bool,
   idle_limit: IdleLimit,
   now: Moment,
-) -> license_changes.Outcome<Admission> {
+) -> license_changes.Attempt<Admission> {
   // A pass has been saved, and is for the labels that a machine with a seat has just sent.
   claim if succeeds and result is :made(admission) and admission.pass is some(terms) {
     offers_passes
@@ -163,20 +163,4 @@ pub fn release(edit state: State, id: Str, machine: Int, now: Moment) -> Respons
   // If the release was refused, there's no such machine, and so nothing to remove.
   state.passes.remove((id, machine))
   response
-}
-
-// Returns the library's usual response to a failure, with the newest release added. Each call of a
-// flood ends here, so this doesn't copy the license.
-pub fn refuse(state: State, id: Str, request: Request, take failure: error.Error) -> Response {
-  newest_release = state.licenses.read(id, license => license.ledger.newest_release(state.releases))
-    else panic("a license is never removed")
-  usual = http.coded_errors(request, failure)
-  text = usual.bytes()?.utf8() else panic("a coded error has a body")
-  var body = json.try_decode<json.Tree>(text) else panic("a coded error is JSON")
-  _ = body.put("newest_release", match newest_release {
-    some(version) => :text("{version}")
-    none => :null
-  })
-
-  http.json(usual.status, body.json()).with_failure(failure)
 }

@@ -1,10 +1,10 @@
 // The stored tables. Rows are kept in memory, and each change is synced to a log on disk before its
 // response is sent. store_rules.stet has the rules that every change has to follow.
-import error
 import server/saved_state { Tx }
 import server/store
 import ./licenses { License }
 import ./passes { Passes }
+import ./refusals
 import ./releases { Catalog }
 import ./store_rules
 
@@ -76,7 +76,7 @@ pub State is saved_state.Stored {
   // A key may be replaced while a request that sent it is waiting for its turn.
   fn check_caller(self, user: saved_state.AppUser, _now: Moment) {
     hash = user.key_hash else return
-    if @licenses.find(it => it.key_hash, hash) is none { fail error.new(401, code: "key_replaced") }
+    if @licenses.find(it => it.key_hash, hash) is none { fail refusals.key_replaced() }
   }
 
   fn rules(before: State, after: State, edit tx: Tx) { store_rules.check(before, after, edit tx) }
