@@ -1,4 +1,4 @@
-// The terms that machines.stet's claims use, and the proofs about several check-ins.
+// The terms that machine_claims.stet uses, and the proofs about several check-ins.
 part of machines
 
 // Whether the computer with this hardware and ticket was the last to check in as that machine,

@@ -4,7 +4,7 @@
 // a ticket, which the installation sends with its next check-in, and that lets us follow each copy
 // of the app. A copy that we can't follow may be a clone, but may as well be a reinstall or a
 // restored backup. So it shares its machine until it's seen to take turns with another copy.
-part machine_proofs, machine_rules
+part machine_claims, machine_proofs, machine_rules
 
 import json { Json }
 import server/store
@@ -85,217 +85,21 @@ fn Fleet.is_seated(self, id: Int, seats: Size) -> Bool {
   @seated(seats).any(machine => machine.id == id)
 }
 
-// Returns the id of the machine that sent the report, and activates it if it's new. The sender has
-// to be given `new_ticket`.
-pub fn Fleet.check_in(edit self, report: Report, new_ticket: Str, seats: Size, now: Moment) -> Int {
-  // Only an activation takes a seat, and nobody is refused one while there's one free.
-  claim @machines.size - old @machines.size == @activations - old @activations
-  claim if fails :no_free_seat { @machines.size >= seats }
+// ## A check-in
 
-  // The only other refusal is at the limit on installations, and neither changes anything.
-  claim if fails and not fails :no_free_seat {
-    fails :too_many_installations and @installations.size >= 500
-  }
-
-  claim if fails { self == old self }
-
-  // Short of the hard limit, only a machine that has used up its own share turns a copy away.
-  claim if fails :too_many_installations and @installations.size < 1000 {
-    not @is_stranger(report.hardware, seats) and any machine in @seated(seats) {
-      @count_installations(machine.id) >= 5
-        and (are_similar(machine.hardware, report.hardware) or machine.may_be_vacant)
-    }
-  }
-
-  claim @installations.size <= max(old @installations.size, 1000)
-
-  // A computer that's like none with a seat never gets in on another's activation.
-  claim if succeeds and (old self).is_stranger(report.hardware, seats) {
-    result == @activations and @activations == old @activations + 1
-  }
-
-  // A copy never gets a fresh start just by losing its ticket.
-  claim every own in old @installations {
-    if succeeds and own.hardware == report.hardware {
-      @installations.last() is some(next) and next.first_turn < @turn
-    }
-  }
-
-  // The other machines are left alone.
-  claim if succeeds { @has_one_check_in(old self, seats) }
-
-  // One is only thought to be vacant after a check-in that's like it.
-  claim every at, was in old @machines {
-    if @machines[at].may_be_vacant {
-      was.may_be_vacant or are_similar(was.hardware, report.hardware)
-    }
-  }
-
-  // Whoever is let in has a seat, and can be followed from here.
-  claim if succeeds {
-    any machine in @seated(seats) { machine.id == result and machine.hardware == report.hardware }
-  }
-
-  claim if succeeds and (old self).is_unused(new_ticket) {
-    @was_last_on(result, report.hardware, new_ticket, seats)
-  }
-
-  // Another machine's check-in doesn't disturb a computer.
-  claim every id: Int, hardware: Hardware, ticket: Text {
-    if succeeds
-        and result != id
-        and new_ticket != ticket
-        and report.ticket != ticket
-        and (old self).was_last_on(id, hardware, ticket, seats) {
-      @was_last_on(id, hardware, ticket, seats)
-    }
-  }
-
-  // Replacing a part is free for a computer that sends its ticket, and for one that has lost it.
-  claim every id: Int, hardware: Hardware {
-    if report.ticket is some(ticket)
-        and (old self).was_last_on(id, hardware, ticket, seats)
-        and differ_in_at_most_one_part(hardware, report.hardware) {
-      succeeds and result == id and @activations == old @activations
-    }
-  }
-
-  claim every machine in (old self).seated(seats) {
-    if (old self).is_unfamiliar(report)
-        and differ_in_at_most_one_part(machine.hardware, report.hardware) {
-      @activations == old @activations
-        and not fails :no_free_seat
-        and if succeeds {
-          (old self).has_match_as_close(result, machine, report.hardware, seats)
-        }
-    }
-  }
-
-  // So is going back to labels or a ticket from before that machine's last copy was first seen.
-  claim every machine in (old self).seated(seats) {
-    if (old self).predates(report, machine)
-        and differ_in_at_most_one_part(machine.hardware, report.hardware) {
-      @activations == old @activations and not fails :no_free_seat
-    }
-  }
-
-  // The copy that activates a machine is the first on it, and the first is never pushed off.
-  claim if succeeds and @activations > old @activations {
-    @installations.last() is some(own) and @is_first_on_machine(own, seats)
-  }
-
-  claim every own in old @installations {
-    if (old self).is_first_on_machine(own, seats)
-        and own.ticket != report.ticket
-        and own.hardware != report.hardware {
-      @is_first_on_machine(own, seats)
-    }
-  }
-
-  claim every own in old @installations {
-    if (old self).is_sent_by(own, report)
-        and (old self).is_seated(own.machine, seats)
-        and not (old self).is_clone(own, report.hardware) {
-      succeeds and result == own.machine and @installations.last()?.moved_turn == own.moved_turn
-    }
-  }
-
-  // The rest is what `clones_are_told_apart` goes by.
-  claim if succeeds {
-    @turn == old @turn + 1
-      and @is_occupied(result, @turn)
-      and @installations.last() is some(own)
-      and own.machine == result
-      and own.hardware == report.hardware
-      and own.ticket == new_ticket
-      and own.last_turn == @turn
-  }
-
-  claim every at in 0..@installations.size - 1 { (old @installations).has(@installations[at]) }
-  claim every other in old @installations {
-    if other.ticket != report.ticket and other.hardware != report.hardware {
-      @installations.has(other)
-    }
-  }
-
-  claim every own in old @installations {
-    if succeeds and (old self).is_sent_by(own, report) {
-      @installations.last()?.first_turn == own.first_turn
-    }
-  }
-
-  // A copy that has run alongside a machine's last one can't join it, but only stay on it.
-  claim every own in old @installations {
-    every other in old @installations {
-      if succeeds
-          and (old self).is_sent_by(own, report)
-          and (old self).is_occupied(result, other.last_turn)
-          and own.overlaps(other) {
-        result == own.machine
-          and @installations.last()?.moved_turn == own.moved_turn
-          and not (old self).is_clone(own, report.hardware)
-      }
-    }
-  }
-
+// Returns the id of the machine that sent the report, and activates it if it's new. Other modules
+// call this as `Fleet.check_in`, in machine_claims.stet, which says what's proved of it.
+fn Fleet.match_report(edit self, report: Report, new_ticket: Str, seats: Size, now: Moment) -> Int {
+  // A copy that we know stays on its machine, unless it has to leave. Any other goes by its labels.
   sender = @find_sender(report)
-
-  // A ticket that only one installation was given leads to that one.
-  prove every own in @installations {
-    if @is_sent_by(own, report) { sender == own }
-  }
-
   kept = @kept_machine(sender, report, seats)
-  prove every own_id: Int, hardware: Hardware {
-    if sender is some(known) and @was_last_on(own_id, hardware, known.ticket, seats) {
-      kept == own_id
-    }
-  }
-
   matched = kept else @recognize(sender, report.hardware, seats)
-  prove every machine in @seated(seats) {
-    if sender is none and differ_in_at_most_one_part(machine.hardware, report.hardware) {
-      matched is some(found) and @has_match_as_close(found, machine, report.hardware, seats)
-    }
-  }
 
+  // A new copy needs room, and one that matched no machine needs a seat.
   if sender is none and not @has_room_on(matched) { fail Refusal.too_many_installations }
-
   id = matched else @activate(report.hardware, seats, now)
-  prove every other in old @installations {
-    if kept is none and sender is some(known) and known.overlaps(other) {
-      not (old self).is_occupied(id, other.last_turn)
-    }
-  }
 
-  @turn += 1
-
-  spec unvisited = @machines
-  for at, edit machine in @machines {
-    invariant every done in 0..at {
-      @machines[done].id == unvisited[done].id
-        and (unvisited[done].id != id or not @machines[done].may_be_vacant)
-        and @machines[done].hardware
-          == if unvisited[done].id == id { report.hardware } else { unvisited[done].hardware }
-    }
-
-    invariant every done in 0..at {
-      @machines[done].activated_at == unvisited[done].activated_at
-        and if unvisited[done].id == id {
-          @machines[done].last_turn == @turn
-        } else {
-          @machines[done].is_untouched(unvisited[done])
-            and (@machines[done] == unvisited[done]
-              or are_similar(unvisited[done].hardware, report.hardware))
-        }
-    }
-
-    if machine.id == id {
-      machine.note_check_in(report, @turn, now)
-    } else if could_be(sender, report.hardware, machine, @installations) {
-      machine.may_be_vacant = true
-    }
-  }
+  @take_turn(id, sender, report, now)
 
   // Copies on exactly the same hardware, such as two systems on one computer, are merged.
   @installations.retain(other => {
@@ -311,20 +115,7 @@ pub fn Fleet.check_in(edit self, report: Report, new_ticket: Str, seats: Size, n
     moved_turn: if sender is not none and kept is none { @turn } else { sender?.moved_turn },
   })
 
-  // No two machines share a number, so the loop only checked in the one at this place.
-  spec place = unvisited.find_where(machine => machine.id == id) else 0
-  prove place < min(@machines.size, seats) and unvisited[place].id == id
-  prove @has_recognized(place, old self) or @has_activated(place, old self)
-
   id
-}
-
-fn Machine.note_check_in(edit self, report: Report, turn: Int, now: Moment) {
-  if report.name is not none { @name = report.name }
-  @hardware = report.hardware
-  @last_turn = turn
-  @last_seen_at = now
-  @may_be_vacant = false
 }
 
 // Returns the installation that sent the report, if it's known. A ticket counts only on similar
@@ -437,6 +228,48 @@ fn Fleet.activate(edit self, hardware: Hardware, seats: Size, now: Moment) -> In
 
   @activations
 }
+
+// Gives that machine the next turn, and marks any other that the sender could have left as vacant.
+fn Fleet.take_turn(edit self, id: Int, sender: Installation?, report: Report, now: Moment) {
+  @turn += 1
+
+  spec unvisited = @machines
+  for at, edit machine in @machines {
+    invariant every done in 0..at {
+      @machines[done].id == unvisited[done].id
+        and (unvisited[done].id != id or not @machines[done].may_be_vacant)
+        and @machines[done].hardware
+          == if unvisited[done].id == id { report.hardware } else { unvisited[done].hardware }
+    }
+
+    invariant every done in 0..at {
+      @machines[done].activated_at == unvisited[done].activated_at
+        and if unvisited[done].id == id {
+          @machines[done].last_turn == @turn
+        } else {
+          @machines[done].is_untouched(unvisited[done])
+            and (@machines[done] == unvisited[done]
+              or are_similar(unvisited[done].hardware, report.hardware))
+        }
+    }
+
+    if machine.id == id {
+      machine.note_check_in(report, @turn, now)
+    } else if could_be(sender, report.hardware, machine, @installations) {
+      machine.may_be_vacant = true
+    }
+  }
+}
+
+fn Machine.note_check_in(edit self, report: Report, turn: Int, now: Moment) {
+  if report.name is not none { @name = report.name }
+  @hardware = report.hardware
+  @last_turn = turn
+  @last_seen_at = now
+  @may_be_vacant = false
+}
+
+// ## Removing a machine
 
 pub fn Fleet.release(edit self, id: Int) {
   // That machine is gone, and every other can still be followed.
