@@ -118,7 +118,12 @@ pub data PassTerms {
 
 pub PassTerms is Json { writes_null = true }
 
-pub fn admit(seating: Seating, ticket: Str, license: License, catalog: Catalog) -> CheckInAnswer {
+pub fn describe_check_in(
+  seating: Seating,
+  ticket: Str,
+  license: License,
+  catalog: Catalog,
+) -> CheckInAnswer {
   claim license.ledger.has_newest(catalog, result.newest_release)
   claim result.seats == license.ledger.seats_paid_for()
   claim result.machine == seating.machine and result.replaced_machine == seating.replaced

@@ -28,6 +28,13 @@ fn show(caller: SignedIn<Text>, request: Request) -> answers.LicenseAnswer {
 
 type Verdict = admitted(Admission) | refused(Response)
 
+// A check-in goes down through these, and each adds one thing:
+// - This route makes the ticket and the change, and signs a pass once that's saved.
+// - `replies.admit` refuses a refunded license or a bad body, and stores the license and the pass.
+// - `idle.take_seat_or_replace` has an idle machine make way, if no seat is free.
+// - `License.take_seat` leaves out the seats that are held.
+// - `Fleet.check_in` decides which machine the computer is. Its steps are `Fleet.match_report`.
+//
 // A check-in is safe to repeat, so it ignores an idempotency key. With one, two copies could be
 // sent a stored answer, and never be counted.
 fn check_in(caller: SignedIn<Text>, body: Later<CheckIn>) -> Response {
@@ -47,7 +54,7 @@ fn check_in(caller: SignedIn<Text>, body: Later<CheckIn>) -> Response {
   // Unlike `write`, this can return a pass, which is only signed once it has been saved.
   verdict: Verdict = storage.change(caller, (state, tx) => {
     id = access.own_license(tx.user_id)
-    match replies.check_in(edit state, id, body, ticket, offers_passes, idle_limit, tx.now) {
+    match replies.admit(edit state, id, body, ticket, offers_passes, idle_limit, tx.now) {
       :made(admission) => :admitted(admission)
       // This has to read the same state as the check-in. It's a step of its own because the proof
       // of privacy is too large with both in one function.

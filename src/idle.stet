@@ -59,9 +59,8 @@ pub fn spare_machines(state: State, id: Str, limit: IdleLimit, now: Moment) -> L
 // The machine that a computer was let in as, and the one that made way for it.
 pub data Seating { machine: Int, replaced: Int? = none }
 
-// Checks in as usual. If that finds no free seat, the first of `spare` that lets the computer in
-// makes way.
-pub fn check_in(
+// Seats the computer as usual. If no seat is free, the first of `spare` that lets it in makes way.
+pub fn take_seat_or_replace(
   edit license: License,
   report: Report,
   new_ticket: Str,
@@ -79,22 +78,16 @@ pub fn check_in(
   // Nothing is different unless the answer would have been `no_free_seat`.
   claim if usual_refusal(old license, report, new_ticket, now) == :no_free_seat {
     if succeeds {
-      any at, gone in spare {
-        result.replaced == gone.id and every earlier in 0..at {
-          not would_let_in(old license, spare[earlier].id, report, new_ticket, now)
-        }
-      }
+      is_first_to_let_in(old license, result.replaced, spare, report, new_ticket, now)
     } else {
-      fails :no_free_seat and every machine in spare {
-        not would_let_in(old license, machine.id, report, new_ticket, now)
-      }
+      fails :no_free_seat and none_lets_in(old license, spare, report, new_ticket, now)
     }
   } else {
     fails == (usual_refusal(old license, report, new_ticket, now) is not none)
       and if succeeds { result.replaced is none }
   }
 
-  machine = license.check_in(report, new_ticket, now) catch :no_free_seat {
+  machine = license.take_seat(report, new_ticket, now) catch :no_free_seat {
     return replace_one(edit license, report, new_ticket, spare, now)
   }
 
@@ -117,26 +110,18 @@ fn replace_one(
   claim if fails { license == old license }
   claim if succeeds { spare.any(machine => machine.id == result.replaced) }
   claim if succeeds {
-    any at, gone in spare {
-      result.replaced == gone.id and every earlier in 0..at {
-        not would_let_in(old license, spare[earlier].id, report, new_ticket, now)
-      }
-    }
+    is_first_to_let_in(old license, result.replaced, spare, report, new_ticket, now)
   } else {
-    fails :no_free_seat and every machine in spare {
-      not would_let_in(old license, machine.id, report, new_ticket, now)
-    }
+    fails :no_free_seat and none_lets_in(old license, spare, report, new_ticket, now)
   }
 
   for at, gone in spare {
-    invariant every earlier in 0..at {
-      not would_let_in(license, spare[earlier].id, report, new_ticket, now)
-    }
+    invariant none_lets_in(license, spare[..at], report, new_ticket, now)
 
     var trial = copy license
     trial.fleet.make_way(gone.id, report)
     spec roomier = trial
-    machine = trial.check_in(report, new_ticket, now) catch _ { continue }
+    machine = trial.take_seat(report, new_ticket, now) catch _ { continue }
     spec rest = license.fleet.without(gone.id)
     spec seats = license.holds.seats_left(rest, license.ledger.seats(), now)
     prove seats == roomier.usable_seats(now)
@@ -156,7 +141,7 @@ fn replace_one(
 pub spec fn usual_refusal(license: License, report: Report, ticket: Str, now: Moment) -> Refusal? {
   opaque
   var trial = copy license
-  _ = trial.check_in(report, ticket, now) catch refusal { return refusal }
+  _ = trial.take_seat(report, ticket, now) catch refusal { return refusal }
   none
 }
 
@@ -165,6 +150,30 @@ spec fn would_let_in(license: License, id: Int, report: Report, ticket: Str, now
   var trial = copy license
   trial.fleet.make_way(id, report)
   usual_refusal(trial, report, ticket, now) is none
+}
+
+// Whether `replaced` is one of `spare`, and none before it would have let the computer in.
+spec fn is_first_to_let_in(
+  license: License,
+  replaced: Int?,
+  spare: [Machine],
+  report: Report,
+  ticket: Str,
+  now: Moment,
+) -> Bool {
+  any at, gone in spare {
+    replaced == gone.id and none_lets_in(license, spare[..at], report, ticket, now)
+  }
+}
+
+spec fn none_lets_in(
+  license: License,
+  spare: [Machine],
+  report: Report,
+  ticket: Str,
+  now: Moment,
+) -> Bool {
+  every machine in spare { not would_let_in(license, machine.id, report, ticket, now) }
 }
 
 spec fn may_make_way(license: License, spare: [Machine], now: Moment) -> Bool {

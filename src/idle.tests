@@ -39,7 +39,7 @@ fn Office.visit(edit self, edit app: App) -> Seating {
   spare = spare_machines(state, "A-1", IdleLimit { days: 2 }, @now) catch _ { panic("it's there") }
 
   @tickets += 1
-  seating = check_in(edit @license, app.report(), "{@tickets}", spare, @now)
+  seating = take_seat_or_replace(edit @license, app.report(), "{@tickets}", spare, @now)
   app.ticket = "{@tickets}"
   seating
 }
@@ -156,7 +156,7 @@ fn Office.visit_and_compare(edit self, edit app: App) {
   }
 
   var usual = copy was
-  if (some(usual.check_in(report, "{@tickets}", now)) catch _ { none }) is some(machine) {
+  if (some(usual.take_seat(report, "{@tickets}", now)) catch _ { none }) is some(machine) {
     expect seating == Seating { machine } and @license == usual
     return
   }
@@ -166,7 +166,7 @@ fn Office.visit_and_compare(edit self, edit app: App) {
     if at >= was.usable_seats(now) or now < machine.last_seen_at + 48h { continue }
     var without = copy was
     without.fleet.make_way(machine.id, report)
-    _ = without.check_in(report, "unused", now) catch _ { continue }
+    _ = without.take_seat(report, "unused", now) catch _ { continue }
     if oldest is some(other) and other.last_seen_at <= machine.last_seen_at { continue }
     oldest = machine
   }

@@ -32,7 +32,8 @@ pub fn License.usable_seats(self, now: Moment) -> Size {
   @holds.seats_left(@fleet, @ledger.seats(), now)
 }
 
-pub fn License.check_in(edit self, report: Report, new_ticket: Str, now: Moment) -> Int {
+// Checks the computer in to the fleet, with the seats that no hold takes, and returns its machine.
+pub fn License.take_seat(edit self, report: Report, new_ticket: Str, now: Moment) -> Int {
   claim if succeeds { has_seat_for(self, result, report.hardware, now) }
   claim if succeeds { is_customers_change(old self, self, now) }
   claim if succeeds { has_fair_machines(old self, self, now) }

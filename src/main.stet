@@ -25,8 +25,8 @@ import ./storage
 // away.
 claim never uses Ledger.refund except [developer.refund]
 claim never uses Fleet.release except [customer.release]
-claim never uses Fleet.make_way except [idle.check_in]
-claim never uses idle.check_in except [customer.check_in]
+claim never uses Fleet.make_way except [idle.take_seat_or_replace]
+claim never uses idle.take_seat_or_replace except [customer.check_in]
 claim never uses Holds.end except [developer.end_hold]
 claim never uses License.replace_key except [developer.replace_key]
 claim never uses License.new except [developer.sell]

@@ -117,7 +117,7 @@ pub data Visit {
 }
 
 fn checked_in(edit state: State, id: Str, visit: Visit) -> Ending<Attempt<Admission>> {
-  outcome = replies.check_in(
+  outcome = replies.admit(
     edit state,
     id,
     visit.body,

@@ -34,7 +34,8 @@ fn CheckIn.pass_days(self) -> OfflineDays? { try @offline_days }
 // An accepted check-in's answer, and the pass to sign and add to it once the change is saved.
 pub data Admission { answer: CheckInAnswer, pass: PassTerms? = none }
 
-pub fn check_in(
+// Reads a check-in, and saves what it does to the license, along with any pass that it's given.
+pub fn admit(
   edit state: State,
   id: Str,
   body: Later<CheckIn>,
@@ -80,8 +81,8 @@ pub fn check_in(
   outcome = license_changes.try_change(edit state, id, (license, catalog) => {
     if license.ledger.is_withdrawn() { fail Refusal.license_refunded }
     asked = body.read()
-    seating = idle.check_in(edit license, asked.report.value, ticket, spare, now)
-    (asked, answers.admit(seating, ticket, license, catalog))
+    seating = idle.take_seat_or_replace(edit license, asked.report.value, ticket, spare, now)
+    (asked, answers.describe_check_in(seating, ticket, license, catalog))
   })
 
   match take outcome {

@@ -234,7 +234,7 @@ test "no check-in gets a seat that's held" {
 test "a hold that has ended is forgotten by the change that uses its seat" {
   (report, later) = (Report { hardware: computer("new") }, now + 24h)
   trial = offline(at: later)
-  expect trial.broken_by_license(license => _ = license.check_in(report, "t", later)) is none
+  expect trial.broken_by_license(license => _ = license.take_seat(report, "t", later)) is none
   expect trial.broken_by_license(license => _ = license.fleet.check_in(report, "t", 3, later))
     == machines_rule
 }
