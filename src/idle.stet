@@ -3,8 +3,7 @@ import settings
 import ./licenses { License }
 import ./machines { Machine, Report }
 import ./refusals { Refusal }
-import ./state { State }
-import ./store_rules { has_fair_machines, has_seat_for, is_customers_change }
+import ./state { State, has_fair_machines, has_seat_for, is_customers_change }
 
 pub type IdleDays = Int where 1 <= it <= 365
 

@@ -3,7 +3,7 @@ import server/store
 import ./holds { Hold, Holds }
 import ./machines { Fleet, Report }
 import ./purchases { Ledger }
-import ./store_rules { has_fair_machines, has_seat_for, is_customers_change }
+import ./state { has_fair_machines, has_seat_for, is_customers_change }
 
 // A license key is shown once, and only its hash is kept.
 pub type License {

@@ -10,8 +10,7 @@ import ./license_changes
 import ./machines { Report }
 import ./passes { OfflineDays, NoPass, Pass, Passes }
 import ./refusals { Refusal }
-import ./state { State }
-import ./store_rules { has_fair_passes, has_seat_for, is_customers_change }
+import ./state { State, has_fair_passes, has_seat_for, is_customers_change }
 
 pub fn show(state: State, id: Str, now: Moment) -> answers.LicenseAnswer {
   answers.describe(id, error.found(state.licenses.get(id)), state, now)

@@ -1,12 +1,17 @@
 // The stored tables. Rows are kept in memory, and each change is synced to a log on disk before its
 // response is sent. store_rules.stet has the rules that every change has to follow.
+part store_rules
+
 import server/saved_state { Tx }
 import server/store
+import ./access
+import ./hardware { Hardware }
 import ./licenses { License }
+import ./machines { Fleet }
 import ./passes { Passes }
+import ./purchases { Ledger }
 import ./refusals
 import ./releases { Catalog }
-import ./store_rules
 
 pub data LicenseIndexes { key_hash: store.Index<Text>, order: store.Index<Text> }
 
@@ -71,13 +76,3 @@ pub fn State.can_free_a_seat(self, id: Str, now: Moment) -> Bool {
 }
 
 pub const database = saved_state.Database<State>.new()
-
-pub State is saved_state.Stored {
-  // A key may be replaced while a request that sent it is waiting for its turn.
-  fn check_caller(self, user: saved_state.AppUser, _now: Moment) {
-    hash = user.key_hash else return
-    if @licenses.find(it => it.key_hash, hash) is none { fail refusals.key_replaced() }
-  }
-
-  fn rules(before: State, after: State, edit tx: Tx) { store_rules.check(before, after, edit tx) }
-}

@@ -1,72 +1,89 @@
 // The rules that every change to the tables has to follow. Each is proved for every route, and is
 // also checked as each change is saved. Those that look inside a fleet or a ledger go on in
 // machine_rules.stet and purchase_rules.stet.
-import server/saved_state { Tx }
-import ./access
-import ./hardware { Hardware }
-import ./licenses { License }
-import ./machines { Fleet }
-import ./passes { Passes }
-import ./purchases { Ledger }
-import ./state { State }
+part of state
 
-pub fn check(before: State, after: State, edit tx: Tx) {
-  // A new table won't compile until it's listed here.
-  State { releases: _, licenses: _, early_refunds: _, passes: _ } = after
+pub State is saved_state.Stored {
+  // A key may be replaced while a request that sent it is waiting for its turn.
+  fn check_caller(self, user: saved_state.AppUser, _now: Moment) {
+    hash = user.key_hash else return
+    if @licenses.find(it => it.key_hash, hash) is none { fail refusals.key_replaced() }
+  }
 
-  // Each `all_changes` takes time in proportion to a license's size, so related rules share one.
-  check_releases(before, after, edit tx)
-  check_early_refunds(before, after, edit tx)
-  check_purchases(before, after, edit tx)
-  check_machines(before, after, edit tx)
-  check_passes(before, after, edit tx)
-  check_rights(before, after, edit tx)
+  // Each `proved require` has to be here, and not in a helper, to be proved of the routes.
+  fn rules(before: State, after: State, edit tx: Tx) {
+    // A new table won't compile until it's listed here.
+    State { releases: _, licenses: _, early_refunds: _, passes: _ } = after
+
+    kept_releases = tx.keeps_rule(
+      "a release is never removed or given another date",
+      after.releases.all_old_rows(before.releases, _ => false),
+    )
+    proved require kept_releases
+
+    kept_publishing = tx.keeps_rule(
+      "a release is the developer's, and dated now",
+      publishes_fairly(before, after, tx),
+    )
+    proved require kept_publishing
+
+    kept_refunds = tx.keeps_rule(
+      "an early refund is the developer's, dated now, of an unrecorded order, and final",
+      refunds_early_fairly(before, after, tx),
+    )
+    proved require kept_refunds
+
+    kept_purchases = tx.keeps_rule(
+      "a purchase gives what was bought, until its own refund, which is final",
+      changes_purchases_fairly(before, after, tx),
+    )
+    proved require kept_purchases
+
+    kept_machines = tx.keeps_rule(
+      "machines change by one release, which holds any pass's seat, or one check-in with a seat",
+      changes_machines_fairly(before, after, tx),
+    )
+    proved require kept_machines
+
+    kept_passes = tx.keeps_rule(
+      "a pass is for its customer's machine with a seat, and is kept until it expires or is released",
+      changes_passes_fairly(before, after, tx),
+    )
+    proved require kept_passes
+
+    kept_rights = tx.keeps_rule(
+      "a change is to one license: its machines by its customer, or the rest by the developer",
+      is_by_right(before, after, tx),
+    )
+    proved require kept_rights
+  }
 }
 
 // ## Releases
 
-fn check_releases(before: State, after: State, edit tx: Tx) {
-  releases_stay = after.releases.all_old_rows(before.releases, _ => false)
-  kept_releases = tx.keeps_rule("a release is never removed or given another date", releases_stay)
-  proved require kept_releases
-
-  published_fairly = after.releases.all_new_values(
+fn publishes_fairly(before: State, after: State, tx: Tx) -> Bool {
+  after.releases.all_new_values(
     before.releases,
     release => release.published_at,
     published_at => tx.user_id == access.developer_id and published_at == tx.now,
   )
-
-  kept_publishing = tx.keeps_rule("a release is the developer's, and dated now", published_fairly)
-  proved require kept_publishing
 }
 
 // ## Purchases
 
-fn check_early_refunds(before: State, after: State, edit tx: Tx) {
-  fair_refunds = after.early_refunds.all_changes(before.early_refunds, (order, was, refund) => {
+fn refunds_early_fairly(before: State, after: State, tx: Tx) -> Bool {
+  after.early_refunds.all_changes(before.early_refunds, (order, was, refund) => {
     tx.user_id == access.developer_id
       and was is none
       and refund?.refunded_at == tx.now
       and after.license_for_order(order) is none
   })
-
-  kept_refunds = tx.keeps_rule(
-    "an early refund is the developer's, dated now, of an unrecorded order, and final",
-    fair_refunds,
-  )
-  proved require kept_refunds
 }
 
-fn check_purchases(before: State, after: State, edit tx: Tx) {
-  fair_purchases = after.licenses.all_changes(before.licenses, (_, was, license) => {
+fn changes_purchases_fairly(before: State, after: State, tx: Tx) -> Bool {
+  after.licenses.all_changes(before.licenses, (_, was, license) => {
     has_fair_purchases(was, license else return false, after, tx.now)
   })
-
-  kept_purchases = tx.keeps_rule(
-    "a purchase gives what was bought, until its own refund, which is final",
-    fair_purchases,
-  )
-  proved require kept_purchases
 }
 
 // The index on orders keeps one from counting for two licenses.
@@ -87,17 +104,12 @@ fn has_fair_additions(ledger: Ledger, count: Size, state: State, now: Moment) ->
 
 // ## Machines and holds
 
-fn check_machines(before: State, after: State, edit tx: Tx) {
-  fair_machines = after.licenses.all_changes(before.licenses, (id, was, changed) => {
+// Each `all_changes` takes time in proportion to a license's size, so these two share one.
+fn changes_machines_fairly(before: State, after: State, tx: Tx) -> Bool {
+  after.licenses.all_changes(before.licenses, (id, was, changed) => {
     license = changed else return false
     has_fair_machines(was, license, tx.now) and has_fair_holds(was, license, id, before, tx.now)
   })
-
-  kept_machines = tx.keeps_rule(
-    "machines change by one release, which holds any pass's seat, or one check-in with a seat",
-    fair_machines,
-  )
-  proved require kept_machines
 }
 
 pub fn has_fair_machines(old_license: License?, license: License, now: Moment) -> Bool {
@@ -153,18 +165,12 @@ fn has_fair_holds(
 
 // ## Passes
 
-fn check_passes(before: State, after: State, edit tx: Tx) {
-  fair_passes = after.passes.all_changes(before.passes, (key, was, own) => {
+fn changes_passes_fairly(before: State, after: State, tx: Tx) -> Bool {
+  after.passes.all_changes(before.passes, (key, was, own) => {
     access.license_of(tx.user_id) == key.0
       and after.licenses.get(key.0) is some(license)
       and has_fair_passes(was else Passes(), own else Passes(), license, key.1, tx.now)
   })
-
-  kept_passes = tx.keeps_rule(
-    "a pass is for its customer's machine with a seat, and is kept until it expires or is released",
-    fair_passes,
-  )
-  proved require kept_passes
 }
 
 // Whether a machine keeps its unexpired passes while it's there, and any new one is for at most 30
@@ -189,8 +195,8 @@ pub fn has_seat_for(license: License, id: Int, hardware: Hardware, now: Moment) 
 
 // ## Who may change what
 
-fn check_rights(before: State, after: State, edit tx: Tx) {
-  by_right = after.licenses.all_changes(before.licenses, (id, was, license) => {
+fn is_by_right(before: State, after: State, tx: Tx) -> Bool {
+  after.licenses.all_changes(before.licenses, (id, was, license) => {
     if tx.user_id == access.developer_id {
       is_developers_change(was, license else return false)
         and after.licenses.all_changes(before.licenses, (other, _, _) => other == id)
@@ -199,12 +205,6 @@ fn check_rights(before: State, after: State, edit tx: Tx) {
         and is_customers_change(was else return false, license else return false, tx.now)
     }
   })
-
-  kept_rights = tx.keeps_rule(
-    "a change is to one license: its machines by its customer, or the rest by the developer",
-    by_right,
-  )
-  proved require kept_rights
 }
 
 fn is_developers_change(old_license: License?, license: License) -> Bool {

@@ -7,7 +7,6 @@ import ./purchases { Seats }
 import ./refusals { Refusal }
 import ./releases { Catalog, Release, Version }
 import ./samples { computer }
-import ./state { EarlyRefund }
 
 const first_version = Version { major: 1, minor: 0, patch: 0 }
 const now = Moment.epoch()
