@@ -31,8 +31,7 @@ None.
     released without a hold.
 
 README.md gives the limits of the first two under "Where recognition falls short", what a pass means
-for the others under "Where passes fall short", and what a restore undoes under "Backing up and
-restoring".
+for the others under "Where passes fall short", and docs/OPERATING.md says what a restore undoes.
 
 ## Other rules
 Purchases:

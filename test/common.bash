@@ -10,7 +10,7 @@ for tool in openssl curl jq; do
 done
 
 token=the-developers-long-token
-readme_file=$(dirname "$0")/../README.md
+pages=("$(dirname "$0")"/../README.md "$(dirname "$0")"/../docs/*.md)
 
 fail() {
   echo "$1" >&2
@@ -19,13 +19,14 @@ fail() {
 
 expect() { jq -e "$1" >/dev/null || fail "this isn't true: $1"; }
 
-# Runs the README's block of commands that has this text, aimed at this test's server. A block that
-# ends by starting the release becomes that process.
-run_readme() {
+# Runs the one block of commands in the pages that has this text, aimed at this test's server. A
+# block that ends by starting the program becomes that process.
+run_documented() {
   local block
-  block=$(awk -v RS= -v text="$1" '/^    / && index($0, text)' "$readme_file")
-  [ -n "$block" ] || fail "README.md has no commands with $1"
-  eval "$(sed "s|127.0.0.1:8080|$URL|; s|^    out/main\$|exec &|" <<<"$block")"
+  block=$(awk -v RS= -v ORS='\n\n' -v text="$1" '/^    / && index($0, text)' "${pages[@]}")
+  [ -n "$block" ] || fail "no page has commands with $1"
+  [[ $block != *$'\n\n'* ]] || fail "several blocks of commands have $1"
+  eval "$(sed -E "s|127.0.0.1:8080|$URL|; s#^    (out|tmp)/main\$#exec &#" <<<"$block")"
 }
 
 server=

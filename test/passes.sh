@@ -2,9 +2,11 @@
 # Tries real keys on the built server, since the scenes only have fake ones.
 source "$(dirname "$0")/common.bash"
 
+# This is the token that the README's commands send.
+token=choose-a-long-random-secret
 export DEVELOPER_TOKEN=$token
 
-run_readme genpkey
+run_documented genpkey
 openssl genpkey -algorithm rsa -out rsa.pem 2>/dev/null
 openssl genpkey -algorithm x25519 -out x25519.pem
 cp pass-public.pem public.pem
@@ -22,9 +24,10 @@ start_with_key() {
 }
 
 start_with_key "$(cat pass-key.pem)"
-run_readme 'shop=' >/dev/null 2>&1
-run_readme pkeyutl >verdict
-grep -q "Signature Verified Successfully" verdict || fail "the README's pass didn't verify"
+run_documented 'shop=' >/dev/null 2>&1
+run_documented '"Study"' >/dev/null 2>&1
+run_documented pkeyutl >verdict
+grep -q "Signature Verified Successfully" verdict || fail "the documented pass didn't verify"
 expect 'keys == ["expires_at", "hardware", "issued_at", "license", "machine", "newest_release"]' <pass.json
 
 sed 's/"machine":1/"machine":2/' pass.json >forged.json

@@ -1,29 +1,29 @@
 #!/usr/bin/env bash
-# Runs the README's own commands for running in public, backing up and restoring. It also tries
-# every other setting that the README shows, and breaks the real storage.
+# Runs the commands in docs/OPERATING.md for running in public, backing up and restoring. It also tries
+# every other setting that a page shows, and breaks the real storage.
 source "$(dirname "$0")/common.bash"
 
 # A test can't make a release of its own, so this puts PROGRAM where one would be.
 stet() { [ "$*" = release ] && mkdir out && ln -s "$PROGRAM" out/main; }
 
-start_in_public() { start run_readme out/main; }
+start_in_public() { start run_documented out/main; }
 
 # Every call comes as if through the proxy.
 call_options+=(
   -H "Host: licenses.example.com" -H "X-Forwarded-For: 203.0.113.7" -H "X-Forwarded-Proto: https"
 )
 
-# Whatever setting the README gives a value, in any section, the service starts with it. The first
+# Whatever setting a page gives a value, in any section, the service starts with it. The first
 # start has none, and makes the data.
 export DEVELOPER_TOKEN=$token
-for setting in "" $(grep -oE '`[A-Z_]+=[^ `]+' "$readme_file" | tr -d '`'); do
+for setting in "" $(grep -ohE '`[A-Z_]+=[^ `]+' "${pages[@]}" | tr -d '`'); do
   start env DATA=other-data $setting "$PROGRAM"
   stop
 done
 unset DEVELOPER_TOKEN
 
-run_readme genpkey
-run_readme "stet release"
+run_documented genpkey
+run_documented "stet release"
 token=$(cat developer-token)
 start_in_public
 call "$token" /releases --json '{"version": "1.0.0"}' | expect '.version == "1.0.0"'
@@ -33,8 +33,8 @@ stop
 if grep HOSTS log; then fail "it warned about HOSTS"; fi
 
 # A restore goes back to the backup, and what's sold after it is kept.
-back_up() { run_readme "tar -czf"; }
-restore() { run_readme "tar -xzf"; }
+back_up() { run_documented "tar -czf"; }
+restore() { run_documented "tar -xzf"; }
 
 back_up
 start_in_public
@@ -99,7 +99,7 @@ cp -a data copy && rm -r data && mv copy data
 expect_alarm "after the data folder was swapped"
 stop
 
-start_with_small_files() { ulimit -f 32 && DATA=small-data run_readme out/main; }
+start_with_small_files() { ulimit -f 32 && DATA=small-data run_documented out/main; }
 start start_with_small_files
 expect_alarm "with a limit on the size of files"
 stop
