@@ -30,10 +30,12 @@ None.
 15. Nobody gets "Release a machine, or upgrade." unless some machine that has a seat could be
     released without a hold.
 
-README.md gives the limits of the first two under "Where recognition falls short", what a pass means
-for the others under "Where passes fall short", and docs/OPERATING.md says what a restore undoes.
+docs/LIMITS.md gives the limits of the first two, and what a pass means for the others.
+docs/OPERATING.md says what a restore undoes.
 
 ## Other rules
+SPEC.md, README.md and the pages in docs/ give the rest.
+
 Purchases:
 - A year of updates ends on the same date and time a year later, in UTC, and one from February 29
   ends on February 28. A release at that very moment is outside it.

@@ -480,7 +480,7 @@ test "a lone computer that keeps its ticket is never charged for one part" (even
   }
 }
 
-// See "Where recognition falls short" in README.md.
+// See "Where recognition falls short" in docs/LIMITS.md.
 test "parts that are replaced while a machine is refused all count at its next check-in" {
   world = World.after_rough([
     :set_seats(0),

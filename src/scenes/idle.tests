@@ -134,7 +134,7 @@ test "an idle machine keeps its seat until its pass expires, and the next one go
   })
 }
 
-// See "If the clock is wrong" in README.md.
+// See "If the clock is wrong" in docs/LIMITS.md.
 test "a check-in on a clock that's ahead replaces a machine for good, even one with a pass" {
   with_license(settings: [two_weeks], (x, y) => {
     _ = pass_in(x.ask(7))

@@ -1,6 +1,6 @@
 // A plain model of two licenses' purchases, releases and machines. The proofs stop short of the
-// routes' inputs and the JSON that they send, so this compares those with the rules as README.md
-// and NOTES.md give them. Its computers have no part in common.
+// routes' inputs and the JSON that they send, so this compares those with the rules as docs/ and
+// NOTES.md give them. Its computers have no part in common.
 import json
 import keys { KeyChecks, Keys }
 import time { Date }
